@@ -1,0 +1,18 @@
+# Notes
+
+## Open questions about the spec
+- **Is "weight going in" taken before a subrecipe is cooked?** We take it that way. If 1,000 g of
+  tomatoes cook down to 500 g of sauce, and a dish uses 250 g of that sauce, then 500 g of tomatoes
+  went in. Water that later boils off is ranked by what went in too. Some labeling laws differ.
+- **Which way does an amount go when it's exactly halfway between two steps?** We round it up.
+- **What if a recipe gives no surviving fraction for a nutrient?** We take it that all of it
+  survives. Every other gap in the data stops the label.
+
+## Rules that must always hold
+1. Nothing is rounded until the amounts are scaled to one serving.
+2. The unrounded amount decides the band, and a printed number is the nearest multiple of that
+   band's step.
+3. Losing water concentrates a nutrient, but never makes or destroys any of it.
+4. Each cooking loss counts once, at the stage where it happens.
+5. Every raw ingredient is listed once, by its combined weight going in, heaviest first.
+6. Missing data is never taken for zero, and a circular recipe never gets a label.

@@ -1,6 +1,4 @@
-import big { Nat }
-
-pub fn fraction(top: u64, bottom: u64) -> Ratio { Ratio(Nat.from_u64(top), Nat.from_u64(bottom)) }
+import ./helpers { fraction }
 
 expect fraction(1, 10).plus(fraction(2, 10)) == fraction(3, 10)
 expect fraction(1, 3).times(Ratio.whole(3)) == Ratio.whole(1)

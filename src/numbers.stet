@@ -1,0 +1,111 @@
+// Numbers and weights as people write them, and rounding back to such a number.
+import big { Nat }
+import system
+import ./ratio { Fraction, Positive, Ratio }
+
+// A number with a decimal point, such as 2.50, whose digits are 250 and which has 2 places.
+pub data Numeral { digits: Nat, places: Size }
+
+// Accepts digits, with at most one point between them. There's no sign, and no comma, since "1,500"
+// means different things in different countries.
+pub fn Numeral.parse(text: Str) -> Numeral? {
+  (whole, after_point) = text.cut('.')
+  if whole.is_empty() or after_point == "" { return none }
+  decimals = after_point else ""
+  digits = try Nat.parse_decimal("{whole}{decimals}", system.no_limit)
+  Numeral { digits, places: decimals.size }
+}
+
+pub spec fn Numeral.value(self) -> Fraction {
+  Fraction { top: @digits.value(), bottom: big.power(10, @places) }
+}
+
+pub fn Numeral.ratio(self) -> Ratio {
+  claim result.value().equals(@value())
+
+  Ratio(@digits, Nat.from_u64(10).pow(@places))
+}
+
+pub fn Numeral.text(self) -> Text {
+  digits = @digits.decimal().pad_start(@places + 1, '0')
+  point = digits.size - @places
+  if @places == 0 { digits } else { "{digits[..point]}.{digits[point..]}" }
+}
+
+pub type Step = Numeral where not it.digits.is_zero()
+
+// The number is a multiple of the step, and the amount lies between half a step below it
+// (included) and half a step above it (left out).
+pub spec fn is_nearest_multiple(number: Numeral, amount: Fraction, step: Step) -> Bool {
+  halves = 2 * big.power(10, step.places)
+  low = Fraction { top: 2 * number.digits.value() - step.digits.value(), bottom: halves }
+  high = Fraction { top: 2 * number.digits.value() + step.digits.value(), bottom: halves }
+  number.places == step.places
+    and number.digits.value() % step.digits.value() == 0
+    and not amount.is_below(low)
+    and amount.is_below(high)
+}
+
+// Returns the multiple of the step that's nearest to the amount, with as many places as the step.
+pub fn round_to(amount: Ratio, step: Step) -> Numeral {
+  claim is_nearest_multiple(result, amount.value(), step)
+
+  steps =
+    nearest_whole(amount.top.mul(Nat.from_u64(10).pow(step.places)), amount.bottom.mul(step.digits))
+  Numeral { digits: steps.mul(step.digits), places: step.places }
+}
+
+// Divides, and rounds a half upward.
+fn nearest_whole(top: Nat, bottom: Nat) -> Nat {
+  require not bottom.is_zero()
+  claim (2 * result.value() - 1) * bottom.value() <= 2 * top.value()
+  claim 2 * top.value() < (2 * result.value() + 1) * bottom.value()
+
+  division = top.add(top).add(bottom).div_rem(bottom.add(bottom)) else panic("bottom isn't zero")
+  division.quotient
+}
+
+// Splits text such as "2.5 kg flour" or "80%" into its number and the rest.
+pub fn leading_number(text: Str) -> (Numeral, Str)? {
+  end = text.bytes.find_where(byte => not byte.is_digit() and byte != '.' and byte != ',')
+    else text.size
+  (try Numeral.parse(text[..end]), text[end..].trim())
+}
+
+// The ounce and the pound are exactly these weights, by definition.
+table WeightUnit | nanograms: u64 {
+  mg             | 1_000_000
+  g              | 1_000_000_000
+  kg             | 1_000_000_000_000
+  oz             | 28_349_523_125
+  lb             | 453_592_370_000
+}
+
+pub data Weight { grams: Positive, text: Text }
+
+// Splits text such as "2.5 kg flour" into a weight, which is above zero, and the rest.
+pub fn leading_weight(text: Str) -> (Weight, Str)? {
+  (number, after_number) = try leading_number(text)
+  (unit_name, rest) = after_number.cut(' ')
+  unit = try WeightUnit.from_name(unit_name)
+  unit_grams = Ratio.whole(unit.nanograms).over(Ratio.whole(WeightUnit.g.nanograms))
+  grams = try Positive.of(number.ratio().times(unit_grams))
+  (Weight { grams, text: "{number.text()} {unit.name}" }, rest else "")
+}
+
+pub fn Weight.parse(text: Str) -> Weight? {
+  (weight, rest) = try leading_weight(text)
+  if rest.is_empty() { weight } else { none }
+}
+
+pub type Share = Ratio where not Ratio.whole(1).is_below(it)
+
+// Reads a share of a whole, written either as "70%" or as "0.7".
+pub fn parse_share(text: Str) -> Share? {
+  (number, rest) = try leading_number(text)
+  match rest {
+    "" => Share.of(number.ratio())
+    "%" => Share.of(number.ratio().over(Ratio.whole(100)))
+    else => none
+  }
+}

@@ -1,4 +1,5 @@
 import big { Nat }
+import ./dish { Batch, Food, Part }
 import ./numbers { Numeral }
 import ./ratio { Ratio }
 
@@ -7,3 +8,19 @@ pub fn fraction(top: u64, bottom: u64) -> Ratio { Ratio(Nat.from_u64(top), Nat.f
 pub fn numeral(text: Str) -> Numeral { Numeral.parse(text) else panic("{text} isn't a number") }
 
 pub fn exactly(text: Str) -> Ratio { numeral(text).ratio() }
+
+// A raw ingredient with one nutrient.
+pub fn raw(name: Str, per_gram: Str = "0") -> Food {
+  Food { name, source: :raw([exactly(per_gram)]) }
+}
+
+// A recipe whose parts are each a food's position and its grams.
+pub fn made(parts: [(Size, u64)], cooked_grams: u64, kept: Str = "1") -> Food {
+  batch = Batch {
+    parts: parts.map(((food, grams)) => Part { food, grams: Ratio.whole(grams) }),
+    cooked_grams: Ratio.whole(cooked_grams),
+    kept: [exactly(kept)],
+  }
+
+  Food { name: "a recipe", source: :made(batch) }
+}

@@ -1,5 +1,7 @@
 // Exact fractions of any size, none of them negative. Every weight and amount is one of these, so
 // an amount that belongs exactly on the edge of a band can't drift across it.
+part proofs/ratio
+
 import big { Nat }
 
 // A Ratio is kept in lowest terms, which stops nested recipes from growing needlessly long numbers.

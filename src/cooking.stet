@@ -1,0 +1,77 @@
+// Follows a nutrient through each stage of cooking, to one serving.
+import ./dish { Dish, Food, Part }
+import ./numbers { Share }
+import ./ratio { Fraction, Positive, Ratio, share_is_conserved }
+
+spec fn nothing() -> Fraction { Fraction { top: 0, bottom: 1 } }
+
+// The rule for how much of a nutrient is in a gram of a food: for a recipe, it's what its parts
+// bring, times the share that survives this stage, over the cooked weight.
+spec fn content(foods: [Food], at: Int, nutrient: Size) -> Fraction {
+  decreases (at, 1, 0)
+  claim result.bottom > 0
+
+  food = foods.get(at) else return nothing()
+  match food.source {
+    :raw(amounts) => if nutrient < amounts.size { amounts[nutrient].value() } else { nothing() }
+    :made(batch) => {
+      kept = batch.kept.get(nutrient) else return nothing()
+      brought(foods, at, batch.parts, nutrient).times(kept.value()).over(batch.cooked_grams.value())
+    }
+  }
+}
+
+// What these parts of the food at `at` bring to it, all together.
+spec fn brought(foods: [Food], at: Int, parts: [Part], nutrient: Size) -> Fraction {
+  decreases (at, 0, parts.size)
+  claim result.bottom > 0
+
+  last = parts.last() else return nothing()
+  if last.food >= at { return nothing() }  // A Dish has no such part.
+  brought(foods, at, parts[..parts.size - 1], nutrient)
+    .plus(content(foods, last.food, nutrient).times(last.grams.value()))
+}
+
+// Returns the exact amount of a nutrient in a serving of the dish.
+pub fn amount_in_serving(dish: Dish, nutrient: Size, serving_grams: Positive) -> Ratio {
+  claim result.value()
+    .equals(content(dish.foods, dish.foods.size - 1, nutrient).times(serving_grams.value()))
+
+  var per_gram = List<Ratio>()
+  for at, food in dish.foods {
+    invariant per_gram.size == at
+    invariant every i in 0..at { per_gram[i].value().equals(content(dish.foods, i, nutrient)) }
+
+    match food.source {
+      :raw(amounts) => per_gram.push(amounts[nutrient])
+      :made(batch) => {
+        var going_in = Ratio.whole(0)
+        for done, part in batch.parts {
+          invariant going_in.value().equals(brought(dish.foods, at, batch.parts[..done], nutrient))
+
+          going_in = going_in.plus(per_gram[part.food].times(part.grams))
+        }
+
+        per_gram.push(cook(going_in, batch.kept[nutrient], batch.cooked_grams))
+      }
+    }
+  }
+
+  per_gram[per_gram.size - 1].times(serving_grams)
+}
+
+// Returns the amount in each gram of a cooked batch. A recipe that uses the batch starts from this
+// figure, so it never applies this stage's losses again.
+fn cook(going_in: Ratio, kept: Share, cooked_grams: Positive) -> Ratio {
+  claim result.value().equals(going_in.value().times(kept.value()).over(cooked_grams.value()))
+
+  // Whatever the batch weighs afterward, it never holds more than went in, and it holds all of that
+  // unless the recipe declares a loss.
+  spec in_batch = result.value().times(cooked_grams.value())
+  claim not going_in.value().is_below(in_batch)
+  claim if kept.top == kept.bottom { in_batch.equals(going_in.value()) }
+
+  per_gram = going_in.times(kept).over(cooked_grams)
+  proof share_is_conserved(per_gram.value(), going_in.value(), kept.value(), cooked_grams.value())
+  per_gram
+}

@@ -1,0 +1,27 @@
+// A dish with everything that goes into it, once names have been looked up and no data is missing.
+// Nutrients are numbered in the panel's order.
+import ./numbers { Share }
+import ./ratio { Positive, Ratio }
+
+// So many grams of another food, given by its position in the dish's list.
+pub data Part { food: Size, grams: Positive }
+
+// One batch of a recipe. `kept` has the share of each nutrient that survives this stage.
+pub data Batch { parts: List<Part>, cooked_grams: Positive, kept: List<Share> }
+
+pub type Source = raw(per_gram: List<Ratio>) | made(Batch)
+
+pub data Food { name: Text, source: Source }
+
+// Each food is listed once, after all of its parts, so a Dish can't be circular. The last food is
+// the one that's served.
+pub data Dish { foods: List<Food> } where not foods.is_empty() and parts_come_first(foods)
+
+fn parts_come_first(foods: [Food]) -> Bool {
+  every at, food in foods {
+    match food.source {
+      :raw(_) => true
+      :made(batch) => batch.parts.all(part => part.food < at)
+    }
+  }
+}

@@ -1,0 +1,55 @@
+// The code reduces its fractions and the claims don't. These lemmas say that it makes no
+// difference.
+part of ratio
+
+pub proof fn times_is_exact(product: Fraction, a: Fraction, exact: Fraction, factor: Fraction) {
+  about product.equals(a.times(factor)), a.equals(exact)
+
+  require a.bottom > 0, factor.bottom > 0, a.equals(exact), product.equals(a.times(factor))
+
+  claim product.equals(exact.times(factor))
+}
+
+pub proof fn over_is_exact(quotient: Fraction, a: Fraction, exact: Fraction, divisor: Fraction) {
+  about quotient.equals(a.over(divisor)), a.equals(exact)
+
+  require a.bottom > 0, divisor.top > 0, a.equals(exact), quotient.equals(a.over(divisor))
+
+  claim quotient.equals(exact.over(divisor))
+}
+
+pub proof fn plus_is_exact(
+  sum: Fraction,
+  a: Fraction,
+  exact_a: Fraction,
+  b: Fraction,
+  exact_b: Fraction,
+) {
+  about sum.equals(a.plus(b)), a.equals(exact_a), b.equals(exact_b)
+
+  require a.bottom > 0, b.bottom > 0, a.equals(exact_a), b.equals(exact_b), sum.equals(a.plus(b))
+
+  claim sum.equals(exact_a.plus(exact_b))
+}
+
+// Dividing a share of a whole by something, and multiplying back, gives that share of the whole.
+pub proof fn share_is_conserved(
+  portion: Fraction,
+  whole: Fraction,
+  share: Fraction,
+  divisor: Fraction,
+) {
+  require portion.bottom > 0, whole.top >= 0, whole.bottom > 0, divisor.top > 0, divisor.bottom > 0
+  require share.bottom > 0,
+    share.top <= share.bottom,
+    portion.equals(whole.times(share).over(divisor))
+  claim not whole.is_below(portion.times(divisor))
+  claim if share.top == share.bottom { portion.times(divisor).equals(whole) }
+
+  spec back = portion.top * divisor.top * whole.bottom
+  spec full = whole.top * portion.bottom * divisor.bottom
+  prove back * share.bottom == full * share.top
+  prove full >= 0
+  mul_monotonic(share.top, share.bottom, full)
+  prove back <= full
+}

@@ -53,3 +53,12 @@ pub proof fn share_is_conserved(
   mul_monotonic(share.top, share.bottom, full)
   prove back <= full
 }
+
+// If a is below c, then any b is above a or below c. Sorting needs this.
+pub proof fn order_is_consistent(a: Fraction, b: Fraction, c: Fraction) {
+  about a.is_below(c), a.is_below(b)
+
+  require a.bottom > 0, b.bottom > 0, c.bottom > 0, a.is_below(c)
+
+  claim a.is_below(b) or b.is_below(c)
+}

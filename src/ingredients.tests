@@ -1,0 +1,32 @@
+import ./dish { Food }
+import ./helpers { exactly, made, raw }
+
+fn ranking(foods: List<Food>, grams: Str) -> Text {
+  ingredient_list(Dish { foods }, exactly(grams))
+    .map(item => "{item.name} {item.grams.top}/{item.grams.bottom}")
+    .join(", ")
+}
+
+test "an ingredient of several subrecipes is listed once, by its combined weight" {
+  foods: List<Food> = [
+    raw("butter"),
+    raw("flour"),
+    raw("milk"),
+    made([(0, 30), (1, 50)], 80),
+    made([(0, 30), (2, 40)], 70),
+    made([(3, 80), (4, 70)], 150),
+  ]
+  expect ranking(foods, "150") == "butter 60/1, flour 50/1, milk 40/1"
+}
+
+test "part of a batch counts for that part of its raw weights" {
+  sauce = made([(0, 1000)], 500)
+  foods: List<Food> = [raw("tomatoes"), raw("pasta"), sauce, made([(2, 250), (1, 400)], 600)]
+  expect ranking(foods, "600") == "tomatoes 500/1, pasta 400/1"
+  expect ranking(foods, "100") == "tomatoes 250/3, pasta 200/3"
+}
+
+test "a tie goes by name, whatever its case" {
+  foods: List<Food> = [raw("Salt"), raw("basil"), raw("oil"), made([(0, 5), (1, 5), (2, 5)], 15)]
+  expect ranking(foods, "15") == "basil 5/1, oil 5/1, Salt 5/1"
+}

@@ -1,7 +1,9 @@
 import big { Nat }
 import ./dish { Batch, Food, Part }
 import ./numbers { Numeral }
+import ./problems { Place }
 import ./ratio { Ratio }
+import ./sections { Line, Section }
 
 pub fn fraction(top: u64, bottom: u64) -> Ratio { Ratio(Nat.from_u64(top), Nat.from_u64(bottom)) }
 
@@ -23,4 +25,14 @@ pub fn made(parts: [(Size, u64)], cooked_grams: u64, kept: Str = "1") -> Food {
   }
 
   Food { name: "a recipe", source: :made(batch) }
+}
+
+// A section of a file named f, with its heading on line 1 and these lines below it.
+pub fn section_of(lines: [Str]) -> Section {
+  var body = List<Line>()
+  for index, text in lines {
+    body.push(Line { place: Place { file: "f", line: index + 2 }, text })
+  }
+
+  Section { heading: Line { place: Place { file: "f", line: 1 }, text: "heading" }, body }
 }

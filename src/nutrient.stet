@@ -1,0 +1,64 @@
+// A nutrient's section, which has its unit and its rounding bands.
+import ./bands { Band, Bands, Limit, Style }
+import ./numbers { Numeral, Step }
+import ./problems { Place }
+import ./sections { Line, Section }
+
+pub data Nutrient { name: Text, unit: Text, bands: Bands }
+
+// Fails with the section's first Problem.
+pub fn Nutrient.parse(name: Str, section: Section) -> Nutrient {
+  var unit: Text? = none, limited = List<Band>(), otherwise: Style? = none
+  for line in section.body {
+    (label, some(rest)) = line.text.cut(':') else fail line.place.problem(expected_line)
+    value = rest.trim()
+    if label.trim() == "unit" {
+      if unit is not none { fail line.place.problem("the unit is given twice") }
+      if value.is_empty() { fail line.place.problem("expected a unit, as in 'unit: mg'") }
+      unit = value
+    } else if otherwise is not none {
+      fail line.place.problem("no band can come after 'otherwise'")
+    } else if label.trim() == "otherwise" {
+      otherwise = parse_style(value, line.place)
+    } else {
+      limit = parse_limit(label.trim()) else fail line.place.problem(expected_line)
+      if not limit.can_follow(limited) {
+        fail line.place.problem(
+          "no amount can fall in this band; list bands from lowest to highest"
+        )
+      }
+
+      limited.push(Band { limit, style: parse_style(value, line.place) })
+    }
+  }
+
+  place = section.heading.place
+  found_unit = unit else fail place.problem("'{name}' needs a unit, as in 'unit: mg'")
+  last_style =
+    otherwise else fail place.problem("'{name}' needs a last band, as in 'otherwise: round to 1'")
+
+  Nutrient { name, unit: found_unit, bands: Bands { limited, otherwise: last_style } }
+}
+
+const expected_line = "expected 'unit:', 'under NUMBER:', 'up to NUMBER:' or 'otherwise:'"
+
+fn parse_limit(label: Str) -> Limit? {
+  number = try (label.strip_prefix("under ") else label.strip_prefix("up to "))
+  Limit { amount: (try Numeral.parse(number)).ratio(), is_included: label.starts_with("up to ") }
+}
+
+fn parse_style(text: Str, place: Place) -> Style {
+  if text.strip_prefix("round to ") is some(number) {
+    if Numeral.parse(number) is some(numeral) and Step.of(numeral) is some(step) {
+      return :round_to(step)
+    }
+
+    fail place.problem("expected a step above zero, with no unit, as in 'round to 0.5'")
+  }
+
+  if text.strip_prefix("print \"")?.strip_suffix("\"") is some(wording) and not wording.is_blank() {
+    return :wording(wording)
+  }
+
+  fail place.problem("expected 'round to STEP' or 'print \"WORDING\"'")
+}

@@ -1,0 +1,37 @@
+import ./helpers { exactly, section_of }
+
+test "a nutrient has a unit, and bands that round or print a wording" {
+  lines: [Str] = [
+    "unit: g",
+    `under 0.5: print "none: really"`,
+    "up to 5 : round to 0.5",
+    "otherwise: round to 1",
+  ]
+  fat = Nutrient.parse("Fat", section_of(lines))
+  expect fat.bands.describe(exactly("0.49"), fat.unit) == "none: really"
+  expect fat.bands.describe(exactly("0.5"), fat.unit) == "0.5 g"
+  expect fat.bands.describe(exactly("5"), fat.unit) == "5.0 g"
+  expect fat.bands.describe(exactly("5.4"), fat.unit) == "5 g"
+}
+
+fn problem_in(lines: [Str]) -> Text {
+  _ = Nutrient.parse("Fat", section_of(lines)) catch problem { return problem.text() }
+  "no problem"
+}
+
+expect problem_in(["otherwise: round to 1"]) == "f:1: 'Fat' needs a unit, as in 'unit: mg'"
+expect problem_in(["unit: g"]) == "f:1: 'Fat' needs a last band, as in 'otherwise: round to 1'"
+expect problem_in(["unit:"]) == "f:2: expected a unit, as in 'unit: mg'"
+expect problem_in(["unit: g", "unit: mg"]) == "f:3: the unit is given twice"
+expect problem_in(["over 5: round to 1"]) == "f:2: {expected_line}"
+expect problem_in(["under 5 round to 1"]) == "f:2: {expected_line}"
+expect problem_in(["under 5: print 0"]) == `f:2: expected 'round to STEP' or 'print "WORDING"'`
+
+expect problem_in(["under 5: round to 0"])
+  == "f:2: expected a step above zero, with no unit, as in 'round to 0.5'"
+
+expect problem_in(["under 5: round to 1", "under 2: round to 1"])
+  == "f:3: no amount can fall in this band; list bands from lowest to highest"
+
+expect problem_in(["otherwise: round to 1", "under 2: round to 1"])
+  == "f:3: no band can come after 'otherwise'"

@@ -1,0 +1,14 @@
+// Mistakes and gaps in the user's files.
+
+pub data Place { file: Text, line: Int }
+
+pub fn Place.text(self) -> Text { "{@file}:{@line}" }
+
+pub data Problem { place: Place, message: Text }
+
+pub fn Problem.text(self) -> Text { "{@place.text()}: {@message}" }
+
+pub fn Place.problem(self, message: Str) -> Problem { Problem { place: self, message } }
+
+// A failure that has all the problems that were found, so that they can be mended in one go.
+pub data Problems { all: List<Problem> }

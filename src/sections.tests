@@ -1,0 +1,15 @@
+fn outline(contents: Str) -> Text {
+  var problems = List<Problem>()
+  sections = split("f", contents, edit problems)
+  if not problems.is_empty() { return problems.map(problem => problem.text()).join("\n") }
+  sections
+    .map(section => "{section.heading.text}[{section.body.map(line => line.text).join("|")}]")
+    .join(" ")
+}
+
+expect outline("") == ""
+expect outline("a\n  b\n\n\tc   d \ne\n") == "a[b|c d] e[]"
+expect outline("# note\na\n  # note\n# note\n  Red #40") == "a[Red #40]"
+expect outline("\u{feff}a\r\n\u{a0}b\r\n") == "a[b]"
+expect outline("\n  b") == "f:2: this line is indented, but there's no heading above it"
+expect outline("a\n  \u{1b}[2J") == "f:2: this line has a control character"

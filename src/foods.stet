@@ -1,0 +1,103 @@
+// The sections for raw ingredients and recipes, as they're written. The names in them aren't looked
+// up until a label needs them. Each `parse` fails with its section's first Problem.
+import unicode
+import ./numbers { Numeral, Share, Weight, leading_number, leading_weight, parse_share }
+import ./problems { Place }
+import ./ratio { Positive, Ratio }
+import ./sections { Line, Section }
+
+// A use of the name of a nutrient or a food. Names are compared by `key`, which ignores case.
+pub data Mention { name: Text, key: Text, place: Place }
+
+fn mention(name: Str, line: Line) -> Mention {
+  Mention { name, key: unicode.name_key(name), place: line.place }
+}
+
+pub data Value { nutrient: Mention, amount: Ratio, unit: Text }
+
+// `values` are for `per_grams` of the ingredient, and are found by their nutrient's key.
+pub data Ingredient { per_grams: Positive, values: Map<Text, Value> }
+
+pub fn Ingredient.parse(section: Section) -> Ingredient {
+  var per: Weight? = none, values = Map<Text, Value>()
+  for line in section.body {
+    (label, value) = labeled(line) else fail line.place.problem(expected_value)
+    nutrient = mention(label, line)
+    if label == "per" {
+      set_once(edit per, weight_in(value, line), "per", line)
+    } else if values.has(nutrient.key) {
+      fail line.place.problem("'{label}' is given twice")
+    } else if leading_number(value) is some((number, unit)) and not unit.is_empty() {
+      values[nutrient.key] = Value { nutrient, amount: number.ratio(), unit }
+    } else {
+      fail line.place.problem(expected_value)
+    }
+  }
+
+  Ingredient { per_grams: per?.grams else Ratio.whole(100), values }
+}
+
+const expected_value = "expected a nutrient, an amount and a unit, as in 'Fat: 0.2 g'"
+
+pub data Use { food: Mention, grams: Positive }
+pub data Retention { nutrient: Mention, kept: Share }
+pub type CookedWeight = weighed(Positive) | unchanged
+
+// `retentions` are found by their nutrient's key.
+pub data Recipe {
+  uses: List<Use>,
+  cooked: CookedWeight?,
+  retentions: Map<Text, Retention>,
+  serving: Weight?,
+}
+
+pub fn Recipe.parse(section: Section) -> Recipe {
+  var recipe = Recipe { uses: [], cooked: none, retentions: Map(), serving: none }
+  for line in section.body {
+    if leading_weight(line.text) is some((weight, name)) and not name.is_empty() {
+      recipe.uses.push(Use { food: mention(name, line), grams: weight.grams })
+      continue
+    }
+
+    (label, value) = labeled(line) else fail line.place.problem(expected_use)
+    if label == "cooked weight" {
+      cooked: CookedWeight = if value == "unchanged" {
+        :unchanged
+      } else {
+        :weighed(weight_in(value, line).grams)
+      }
+
+      set_once(edit recipe.cooked, cooked, label, line)
+    } else if label == "serving" {
+      set_once(edit recipe.serving, weight_in(value, line), label, line)
+    } else if label.strip_prefix("keeps ") is some(name) {
+      nutrient = mention(name, line)
+      if recipe.retentions.has(nutrient.key) { fail line.place.problem("'{label}' is given twice") }
+      kept = parse_share(value) else fail line.place.problem(expected_share)
+      recipe.retentions[nutrient.key] = Retention { nutrient, kept }
+    } else {
+      fail line.place.problem("expected 'cooked weight:', 'keeps NUTRIENT:' or 'serving:'")
+    }
+  }
+
+  recipe
+}
+
+const expected_weight = "expected a weight above zero in mg, g, kg, oz or lb"
+const expected_use = "{expected_weight} and then a food, as in '250 g flour'"
+const expected_share = "expected a share from 0% to 100%, or from 0 to 1"
+
+// Splits at the last colon, since a nutrient such as "18:3 fatty acids" has one in its name.
+fn labeled(line: Line) -> (Str, Str)? {
+  (label, value) = line.text.cut_last(':')
+  (label.trim(), (try value).trim())
+}
+
+fn weight_in(text: Str, line: Line) -> Weight {
+  Weight.parse(text) else fail line.place.problem(expected_weight)
+}
+
+fn set_once<T>(edit slot: T?, take value: T, label: Str, line: Line) {
+  if slot is not none { fail line.place.problem("'{label}' is given twice") }
+  slot = value
+}

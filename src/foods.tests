@@ -1,0 +1,60 @@
+import ./helpers { exactly, section_of }
+
+test "an ingredient's values are for 100 g unless it says otherwise" {
+  oil = Ingredient.parse(section_of(["FAT: 100g", "18:3 acids: 0.7 g"]))
+  expect oil.per_grams == exactly("100")
+  expect oil.values["fat"].amount == exactly("100") and oil.values["fat"].unit == "g"
+  expect oil.values["18:3 acids"].amount == exactly("0.7")
+  expect Ingredient.parse(section_of(["per: 30 g"])).per_grams == exactly("30")
+}
+
+fn ingredient_problem(lines: [Str]) -> Text {
+  _ = Ingredient.parse(section_of(lines)) catch problem { return problem.text() }
+  "no problem"
+}
+
+test "a value needs an amount that isn't negative, and a unit" {
+  line = each("Fat 1 g", "Fat:", "Fat: 1", "Fat: -1 g", "Fat: 1,5 g", "Fat: trace")
+  expect ingredient_problem([line]) == "f:2: {expected_value}"
+}
+
+expect ingredient_problem(["Fat: 1 g", "fat: 2 g"]) == "f:3: 'fat' is given twice"
+expect ingredient_problem(["per: 1 g", "per: 2 g"]) == "f:3: 'per' is given twice"
+expect ingredient_problem(["per: 0 g"]) == "f:2: {expected_weight}"
+
+test "a recipe has parts, a cooked weight, losses and a serving" {
+  sauce = Recipe.parse(section_of([
+    "1.2 kg Plum Tomatoes",
+    "5 g mix: herbs",
+    "cooked weight: 900 g",
+    "keeps Vitamin C: 70%",
+    "serving: 4 oz",
+  ]))
+  expect sauce.uses.map(use => use.food.key) == ["plum tomatoes", "mix: herbs"]
+  expect sauce.uses[0].grams == exactly("1200")
+  expect sauce.cooked == :weighed(exactly("900"))
+  expect sauce.retentions["vitamin c"].kept == exactly("0.7")
+  expect sauce.serving?.text == "4 oz"
+  expect Recipe.parse(section_of(["cooked weight: unchanged"])).cooked == :unchanged
+}
+
+fn recipe_problem(lines: [Str]) -> Text {
+  _ = Recipe.parse(section_of(lines)) catch problem { return problem.text() }
+  "no problem"
+}
+
+test "a part needs a weight and a name" {
+  expect recipe_problem([each("2 eggs", "0 g salt", "250 g", "flour")]) == "f:2: {expected_use}"
+}
+
+test "nothing but a part can be given twice" {
+  (label, value) = each(("cooked weight", "1 g"), ("serving", "1 g"), ("keeps Fat", "1"))
+  line = "{label}: {value}"
+  expect recipe_problem([line, line]) == "f:3: '{label}' is given twice"
+}
+
+expect recipe_problem(["cooked weight: 0 g"]) == "f:2: {expected_weight}"
+expect recipe_problem(["keeps Fat: 70"]) == "f:2: {expected_share}"
+
+expect recipe_problem(["serves: 4"])
+  == "f:2: expected 'cooked weight:', 'keeps NUTRIENT:' or 'serving:'"

@@ -4,10 +4,10 @@ import ./numbers { Numeral, Step }
 import ./problems { Place }
 import ./sections { Line, Section }
 
-pub data Nutrient { name: Text, unit: Text, bands: Bands }
+pub data Nutrient { unit: Text, bands: Bands }
 
 // Fails with the section's first Problem.
-pub fn Nutrient.parse(name: Str, section: Section) -> Nutrient {
+pub fn Nutrient.parse(section: Section) -> Nutrient {
   var unit: Text? = none, limited = List<Band>(), otherwise: Style? = none
   for line in section.body {
     (label, some(rest)) = line.text.cut(':') else fail line.place.problem(expected_line)
@@ -33,11 +33,11 @@ pub fn Nutrient.parse(name: Str, section: Section) -> Nutrient {
   }
 
   place = section.heading.place
-  found_unit = unit else fail place.problem("'{name}' needs a unit, as in 'unit: mg'")
-  last_style =
-    otherwise else fail place.problem("'{name}' needs a last band, as in 'otherwise: round to 1'")
+  found_unit = unit else fail place.problem("this nutrient needs a unit, as in 'unit: mg'")
+  last_style = otherwise
+    else fail place.problem("this nutrient needs a last band, as in 'otherwise: round to 1'")
 
-  Nutrient { name, unit: found_unit, bands: Bands { limited, otherwise: last_style } }
+  Nutrient { unit: found_unit, bands: Bands { limited, otherwise: last_style } }
 }
 
 const expected_line = "expected 'unit:', 'under NUMBER:', 'up to NUMBER:' or 'otherwise:'"

@@ -7,7 +7,7 @@ test "a nutrient has a unit, and bands that round or print a wording" {
     "up to 5 : round to 0.5",
     "otherwise: round to 1",
   ]
-  fat = Nutrient.parse("Fat", section_of(lines))
+  fat = Nutrient.parse(section_of(lines))
   expect fat.bands.describe(exactly("0.49"), fat.unit) == "none: really"
   expect fat.bands.describe(exactly("0.5"), fat.unit) == "0.5 g"
   expect fat.bands.describe(exactly("5"), fat.unit) == "5.0 g"
@@ -15,12 +15,15 @@ test "a nutrient has a unit, and bands that round or print a wording" {
 }
 
 fn problem_in(lines: [Str]) -> Text {
-  _ = Nutrient.parse("Fat", section_of(lines)) catch problem { return problem.text() }
+  _ = Nutrient.parse(section_of(lines)) catch problem { return problem.text() }
   "no problem"
 }
 
-expect problem_in(["otherwise: round to 1"]) == "f:1: 'Fat' needs a unit, as in 'unit: mg'"
-expect problem_in(["unit: g"]) == "f:1: 'Fat' needs a last band, as in 'otherwise: round to 1'"
+expect problem_in(["otherwise: round to 1"]) == "f:1: this nutrient needs a unit, as in 'unit: mg'"
+
+expect problem_in(["unit: g"])
+  == "f:1: this nutrient needs a last band, as in 'otherwise: round to 1'"
+
 expect problem_in(["unit:"]) == "f:2: expected a unit, as in 'unit: mg'"
 expect problem_in(["unit: g", "unit: mg"]) == "f:3: the unit is given twice"
 expect problem_in(["over 5: round to 1"]) == "f:2: {expected_line}"

@@ -1,0 +1,77 @@
+import ./book { SourceFile }
+import ./helpers { exactly }
+
+const pantry = """
+  nutrient Fat
+    unit: g
+    otherwise: round to 1
+  ingredient oil
+    per: 10 g
+    fat: 9 g
+  """
+
+fn pie(recipes: Str) -> Dish {
+  files = [
+    SourceFile { name: "pantry", contents: pantry },
+    SourceFile { name: "f", contents: recipes },
+  ]
+  dish_for(Book.parse(files), "pie")
+}
+
+fn problems_in(recipes: Str) -> List<Text> {
+  _ = pie(recipes) catch found { return found.all.map(problem => problem.text()) }
+  []
+}
+
+fn recipe(name: Str, parts: [Str]) -> Text {
+  "recipe {name}\n{parts.map(part => "  5 g {part}\n").join("")}  cooked weight: unchanged\n"
+}
+
+test "each food comes once, after its parts, wherever it was defined" {
+  dish = pie(recipe("pie", ["OIL", "crust", "crust"]) + recipe("crust", ["oil"]))
+  expect dish.foods.map(food => food.name) == ["oil", "crust", "pie"]
+  expect dish.foods[0].source == :raw([exactly("0.9")])
+  expect dish.foods[2].source is :made(batch)
+    and batch.parts.map(part => part.food) == [0, 1, 1]
+    and batch.cooked_grams == exactly("15")
+    and batch.kept == [exactly("1")]
+}
+
+test "missing data is reported all at once, and never taken for zero" {
+  recipes = """
+    recipe pie
+      5 g lard
+      5 g suet
+      5 g ghee
+      5 g air
+      keeps Fta: 50%
+    recipe air
+    ingredient lard
+      Fta: 99 g
+    ingredient ghee
+      Fat: 99 mg
+    """
+  expect problems_in(recipes).sorted() == [
+    "f:11: 'Fat' is measured in g, not mg",
+    "f:1: 'pie' needs 'cooked weight:', with a weight or 'unchanged'",
+    "f:3: there's no ingredient or recipe named 'suet'",
+    "f:6: there's no nutrient named 'Fta'",
+    "f:7: 'air' has nothing in it",
+    "f:8: 'lard' has no value for 'Fat'",
+    "f:9: there's no nutrient named 'Fta'",
+  ]
+}
+
+test "a circle is spelled out" {
+  expect problems_in(recipe("pie", ["oil", "pie"])) == ["f:1: circular recipe: pie -> pie"]
+  recipes = recipe("pie", ["stock"])
+    + recipe("stock", ["soup"])
+    + recipe("soup", ["gravy"])
+    + recipe("gravy", ["stock"])
+  expect problems_in(recipes) == ["f:10: circular recipe: gravy -> stock -> soup -> gravy"]
+}
+
+test "gaps and circles in foods that aren't used don't matter" {
+  expect problems_in(recipe("pie", ["oil"]) + recipe("loop", ["loop", "x"]) + "ingredient lard")
+    == []
+}

@@ -1,0 +1,65 @@
+import ./book { SourceFile }
+import ./helpers { exactly }
+
+const pantry = """
+  nutrient Salt
+    unit: g
+    under 0.3: print "trace"
+    otherwise: round to 0.1
+  ingredient stock
+    Salt: 0.1 g
+  """
+
+fn labels(recipes: Str, names: List<Text> = []) -> List<Label> {
+  labels_for(Book.parse([SourceFile { name: "f", contents: "{recipes}\n{pantry}" }]), names)
+}
+
+const soups = """
+  recipe soup
+    100 g stock
+    200 g stock
+    cooked weight: 100 g
+    serving: 100 g
+  recipe base
+    1 g stock
+    cooked weight: unchanged
+  recipe thin broth
+    300 g base
+    cooked weight: unchanged
+    serving: 299 g
+  """
+
+test "0.1 and 0.2 make exactly 0.3, and an amount just below stays in the band below" {
+  [soup, broth] = labels(soups) else panic("two recipes have a serving")
+  expect soup.rows[0].amount == exactly("0.3") and soup.rows[0].printed == "0.3 g"
+  expect broth.rows[0].amount == exactly("0.299") and broth.rows[0].printed == "trace"
+}
+
+test "recipes can be chosen by name" {
+  expect labels(soups, [" Thin  Broth", "soup"]).map(label => label.title) == ["thin broth", "soup"]
+  expect labels(soups, ["stew"]) fails Missing { message: "there's no recipe named 'stew'" }
+}
+
+expect labels("") fails Missing { message: "no recipe has a 'serving:' line" }
+expect labels_for(Book.parse([]), []) fails Missing { message: "the files define no nutrient" }
+
+fn problems_in(recipes: Str, names: List<Text> = []) -> List<Text> {
+  _ = labels(recipes, names) catch Problems(found) {
+    return found.all.map(problem => problem.text())
+  }
+
+  []
+}
+
+test "only a recipe with a serving size has a label" {
+  expect problems_in(soups, ["stock", "base"]) == [
+    "f:6: 'base' needs a 'serving:' line for a label",
+    "f:17: 'stock' is an ingredient, not a recipe",
+  ]
+}
+
+test "a problem that holds up several labels is reported once" {
+  rest = "  cooked weight: 1 g\n  serving: 1 g\n"
+  expect problems_in("recipe a\n  1 g b\n{rest}recipe b\n  1 g a\n{rest}")
+    == ["f:1: circular recipe: a -> b -> a"]
+}

@@ -1,0 +1,35 @@
+// Lays a label out as plain text.
+import unicode
+import unicode/wrapping
+import ./label { Label }
+
+const min_width = 40
+
+// The panel widens to fit its longest row, so no name or amount is ever cut short.
+pub fn draw(label: Label) -> Text {
+  serving = ("Serving size", label.serving[..])
+  rows = label.rows.map(row => (row.name[..], row.printed[..]))
+  var width = max(min_width, least_width(serving))
+  for row in rows { width = max(width, least_width(row)) }
+
+  names = label.ingredients.map(item => item.name).join(", ")
+  var lines = wrap(label.title, width)
+  lines.append(["=".repeat(width), "Nutrition Facts", spread(serving, width), "-".repeat(width)])
+  lines.push("Amount per serving")
+  lines.append(rows.map(row => spread(row, width)))
+  lines.push("=".repeat(width))
+  lines.append(wrap("Ingredients: {names}", width))
+  lines.join("\n") + "\n"
+}
+
+fn least_width(row: (Str, Str)) -> Int {
+  unicode.display_width(row.0) + 2 + unicode.display_width(row.1)
+}
+
+fn spread(row: (Str, Str), width: Int) -> Text {
+  unicode.pad_end(row.0, width - unicode.display_width(row.1)) + row.1
+}
+
+fn wrap(text: Str, width: Int) -> List<Text> {
+  wrapping.at_spaces(text, F64(width), words => F64(unicode.display_width(words)))
+}

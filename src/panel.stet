@@ -12,7 +12,9 @@ pub fn draw(label: Label) -> Text {
   var width = max(min_width, least_width(serving))
   for row in rows { width = max(width, least_width(row)) }
 
-  names = label.ingredients.map(item => item.name).join(", ")
+  // With commas between them, a name such as "flour, wheat" would read as two ingredients.
+  separator = if label.ingredients.any(item => item.name.contains(",")) { "; " } else { ", " }
+  names = label.ingredients.map(item => item.name).join(separator)
   var lines = wrap(label.title, width)
   lines.append(["=".repeat(width), "Nutrition Facts", spread(serving, width), "-".repeat(width)])
   lines.push("Amount per serving")

@@ -32,3 +32,9 @@ test "the panel widens for a long row, lines up wide characters and wraps the in
 
     """
 }
+
+test "semicolons separate the ingredients if a name has a comma" {
+  ingredients = ["flour, wheat", "salt"].map(name => Listed { name, grams: exactly("1") })
+  label = Label { title: "Dough", serving: "2 g", rows: [], ingredients }
+  expect draw(label).ends_with("\nIngredients: flour, wheat; salt\n")
+}

@@ -14,6 +14,7 @@ const program = "nutrition-panel"
 data Options {
   files: Files,
   recipes: List<Text>,  // print only this recipe's label (may be repeated)
+  working: Bool,        // also show the unrounded amounts and the ingredients' weights
 }
 
 type Files = List<cli.File> where it.size > 0
@@ -24,7 +25,9 @@ fn labels_text(options: Options) -> Text {
   files =
     options.files.map(file => SourceFile { name: file.text(), contents: io.read_text(file.path()) })
   labels = label.labels_for(Book.parse(files), options.recipes)
-  labels.map(one => panel.draw(one)).join("\n")
+  labels
+    .map(one => panel.draw(one) + if options.working { panel.draw_working(one) } else { "" })
+    .join("\n")
 }
 
 fn report(exit_code: u8, messages: [Text]) -> u8 {

@@ -39,6 +39,33 @@ test "the lasagna's label, whatever the order of the files" with scenarios {
   })
 }
 
+test "--working shows the figures behind the label" with scenarios {
+  working = """
+
+    In a serving, before rounding:
+      Energy     ~522.7254  kcal
+      Fat         ~26.5817  g
+      Protein     ~24.3574  g
+      Sodium     ~742.8418  mg
+      Vitamin C    11.7600  mg
+
+    Weight going into a serving:
+      tomatoes      150.0000  g
+      milk          ~83.3333  g
+      ground beef    62.5000  g
+      pasta sheets  ~41.6667  g
+      butter        ~11.6667  g
+      parmesan       10.0000  g
+      flour          ~6.6667  g
+      salt           ~1.3333  g
+
+    """
+  with_examples(() => {
+    expect run_command("nutrients pantry lasagna --working")
+      == CommandResult { stdout: lasagna_label + working }
+  })
+}
+
 test "one faulty recipe stops every label, unless it's left out" with scenarios {
   with_examples(() => {
     write_file("pie", "recipe pie\n  5 g lard\n  serving: 5 g\n")

@@ -1,7 +1,10 @@
 // Lays a label out as plain text.
+import big { Nat }
 import unicode
 import unicode/wrapping
 import ./label { Label }
+import ./numbers { Numeral, round_to }
+import ./ratio { Ratio }
 
 const min_width = 40
 
@@ -34,4 +37,19 @@ fn spread(row: (Str, Str), width: Int) -> Text {
 
 fn wrap(text: Str, width: Int) -> List<Text> {
   wrapping.at_spaces(text, F64(width), words => F64(unicode.display_width(words)))
+}
+
+// The figures behind a label, so that its maker can check a band or a ranking.
+pub fn draw_working(label: Label) -> Text {
+  amounts: List<List<Text>> = label.rows.map(row => ["  {row.name}", figure(row.amount), row.unit])
+  weights: List<List<Text>> =
+    label.ingredients.map(item => ["  {item.name}", figure(item.grams), "g"])
+  "\nIn a serving, before rounding:\n{unicode.format_table(amounts, [:left, :right])}"
+    + "\nWeight going into a serving:\n{unicode.format_table(weights, [:left, :right])}"
+}
+
+// Shows four places, after a ~ if they aren't the whole of it.
+fn figure(amount: Ratio) -> Text {
+  shown = round_to(amount, Numeral { digits: Nat.from_u64(1), places: 4 })
+  if shown.ratio() == amount { shown.text() } else { "~{shown.text()}" }
 }

@@ -16,3 +16,17 @@
 4. Each cooking loss counts once, at the stage where it happens.
 5. Every raw ingredient is listed once, by its combined weight going in, heaviest first.
 6. Missing data is never taken for zero, and a circular recipe never gets a label.
+
+## Other rules
+- Names match whatever their case and spacing. A label spells a name as its heading does.
+- A name can be defined only once in all the files, and an ingredient can't share one with a recipe.
+- A line that can't be read stops every label. Missing data or a circle only stops the run if a
+  label that was asked for depends on it.
+- A value or a `keeps` line for a nutrient that isn't defined is a mistake, since it may be a typo.
+- Every weight has to be above zero, and every band has to cover at least one amount.
+- A cooked weight may be more than went in, as when pasta takes up water. A recipe or a serving may
+  use more than one batch.
+- An amount that rounds across its band's limit keeps that band's step.
+- Ingredients of equal weight are in order of name, ignoring case.
+- If any ingredient's name has a comma, the list is separated by semicolons.
+- A line with a control character or a text direction mark is refused, unless it's a comment.

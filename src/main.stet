@@ -13,7 +13,7 @@ const program = "nutrition-panel"
 // files define the nutrients, ingredients and recipes, in any order.
 data Options {
   files: Files,
-  recipes: List<Text>,  // print only this recipe's label (may be repeated)
+  recipes: List<Text>,  // print only this recipe's label
   working: Bool,        // also show the unrounded amounts and the ingredients' weights
 }
 

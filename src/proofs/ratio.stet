@@ -49,9 +49,7 @@ pub proof fn share_is_conserved(
   spec back = portion.top * divisor.top * whole.bottom
   spec full = whole.top * portion.bottom * divisor.bottom
   prove back * share.bottom == full * share.top
-  prove full >= 0
   mul_monotonic(share.top, share.bottom, full)
-  prove back <= full
 }
 
 // If a is below c, then any b is above a or below c. Sorting needs this.

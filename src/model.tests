@@ -2,48 +2,11 @@
 // program. The model follows every path from the dish down to a raw ingredient on its own, where
 // the program works a stage at a time.
 import big { Nat }
-import ./book { Book, SourceFile }
-import ./label
+import ./book { Book }
+import ./kitchen { Kitchen, Step, Weight, name, nutrient_names, nutrient_units, wording }
+import ./label { Label }
+import ./panel
 import ./ratio { Ratio }
-
-type Grams = Int where 1 <= it <= 12  // Small numbers often tie, or land on the edge of a band.
-type Percent = Int where 0 <= it <= 100
-type Parts = List<(u8, Grams)> where 1 <= it.size <= 3
-type Stages = List<Stage> where 1 <= it.size <= 5
-
-// A part picks any raw ingredient or earlier stage. With no cooked weight, it's unchanged.
-data Stage { parts: Parts, cooked: Grams?, fat_kept: Percent?, iron_kept: Percent? }
-
-// Foods are numbered with the three raw ingredients first. Their values are for 10 g.
-data Kitchen { fat: [u8; 3], iron: [u8; 3], stages: Stages, serving: Grams }
-
-fn name(food: Int) -> Text {
-  if food < 3 { ["oil", "beans", "rice"][food] } else { "stage {food}" }
-}
-
-fn Kitchen.text(self) -> Text {
-  var text = ""
-  for index, stage in reverse @stages {
-    food = index + 3
-    text += "recipe {name(food)}\n"
-    for (pick, grams) in stage.parts { text += " {grams} g {name(Int(pick) % food)}\n" }
-    text += " cooked weight: {stage.cooked.map(grams => "{grams} g") else "unchanged"}\n"
-    if stage.iron_kept is some(percent) { text += " keeps iron: {percent}%\n" }
-    if stage.fat_kept is some(percent) { text += " keeps fat: {percent}%\n" }
-    if index == @stages.size - 1 { text += " serving: {@serving} g\n" }
-  }
-
-  for food in 0..3 {
-    text += "ingredient {name(food)}\n iron: {@iron[food]} u\n fat: {@fat[food]} u\n per: 10 g\n"
-  }
-
-  for nutrient in ["fat", "iron"] {
-    text += "nutrient {nutrient}\n unit: u\n under 1: print \"trace\"\n up to 6: round to 0.4\n"
-    text += " otherwise: round to 5\n"
-  }
-
-  text
-}
 
 data Exact { top: Nat, bottom: Nat }
 
@@ -51,8 +14,8 @@ fn nat(n: Int) -> Nat { Nat.from_u64(u64(n)) }
 
 fn exact(top: Int, bottom: Int = 1) -> Exact { Exact { top: nat(top), bottom: nat(bottom) } }
 
-fn Exact.scaled(self, top: Int, bottom: Int) -> Exact {
-  Exact { top: @top.mul(nat(top)), bottom: @bottom.mul(nat(bottom)) }
+fn Exact.scaled(self, by: Exact, over: Exact = exact(1)) -> Exact {
+  Exact { top: @top.mul(by.top).mul(over.bottom), bottom: @bottom.mul(by.bottom).mul(over.top) }
 }
 
 fn Exact.add(edit self, other: Exact) {
@@ -66,62 +29,99 @@ fn Exact.compare(self, other: Exact) -> Int {
 
 fn Exact.is_same_as(self, ratio: Ratio) -> Bool { @top.mul(ratio.bottom) == ratio.top.mul(@bottom) }
 
-data Totals { grams: List<Exact>, fat: Exact, iron: Exact }
+fn grams_of(kitchen: Kitchen, weight: Weight) -> Exact {
+  measure = kitchen.measure(weight)
+  exact(weight.count * measure.top, measure.bottom)
+}
 
-// `grams` of this food are in the serving. `for_fat` and `for_iron` are those grams after the
-// losses of the stages above it.
-fn Kitchen.follow(
-  self,
-  food: Int,
-  grams: Exact,
-  for_fat: Exact,
-  for_iron: Exact,
-  edit totals: Totals,
-) {
+// A serving's weight of each raw ingredient, and its amount of each nutrient.
+data Totals { grams: List<Exact>, amounts: List<Exact> }
+
+// `grams` of this food are in the serving. `kept` is the share of each nutrient that survives the
+// stages above it.
+fn follow(kitchen: Kitchen, food: Int, grams: Exact, kept: [Exact], edit totals: Totals) {
   if food < 3 {
+    raw = kitchen.raws[food]
+    per = raw.per.map(weight => grams_of(kitchen, weight)) else exact(100)
     totals.grams[food].add(grams)
-    totals.fat.add(for_fat.scaled(@fat[food], 10))
-    totals.iron.add(for_iron.scaled(@iron[food], 10))
+    for nutrient, value in raw.values {
+      totals.amounts[nutrient].add(exact(value).scaled(grams, over: per).scaled(kept[nutrient]))
+    }
+
     return
   }
 
-  stage = @stages[food - 3]
-  cooked = stage.cooked else stage.parts.sum(part => Int(part.1))
-  for (pick, used) in stage.parts {
-    fat = for_fat.scaled(used, cooked).scaled(stage.fat_kept else 100, 100)
-    iron = for_iron.scaled(used, cooked).scaled(stage.iron_kept else 100, 100)
-    @follow(Int(pick) % food, grams.scaled(used, cooked), fat, iron, edit totals)
+  stage = kitchen.stages[food - 3]
+  var going_in = exact(0)
+  for (_, weight) in kitchen.parts(food) { going_in.add(grams_of(kitchen, weight)) }
+  cooked = stage.cooked.map(weight => grams_of(kitchen, weight)) else going_in
+  still_kept = List.filled_by(2, at => kept[at].scaled(exact(stage.kept[at] else 100, 100)))
+  for (part, weight) in kitchen.parts(food) {
+    used = grams.scaled(grams_of(kitchen, weight), over: cooked)
+    follow(kitchen, part, used, still_kept, edit totals)
   }
 }
 
-fn printed(amount: Exact) -> Text {
-  if amount.compare(exact(1)) < 0 { return "trace" }
-  if amount.compare(exact(6)) <= 0 {
-    var tenths = 0
-    while amount.compare(exact(tenths + 2, 10)) >= 0 { tenths += 4 }
-    return "{tenths / 10}.{tenths % 10} u"
+fn printed(kitchen: Kitchen, nutrient: Int, amount: Exact) -> Text {
+  scale = kitchen.scales[nutrient]
+  var band = 0, halves = 0
+  for one in scale.bands {
+    halves += one.rise
+    if amount.compare(exact(halves, 2)) >= if one.is_included { 1 } else { 0 } { band += 1 }
   }
 
-  fives = amount.top.div_rem(amount.bottom.mul(nat(5))) else panic("no weight is zero")
-  is_nearer_below = fives.remainder.mul(nat(2)).compare(amount.bottom.mul(nat(5))) < 0
-  "{fives.quotient.add(nat(if is_nearer_below { 0 } else { 1 })).mul(nat(5))} u"
+  step = if band < scale.bands.size { scale.bands[band].step } else { scale.otherwise }
+  step.map(one => "{rounded(amount, one)} {nutrient_units[nutrient]}") else wording(nutrient, band)
 }
 
-test "a label agrees with the model" (kitchen: Kitchen) {
-  var totals = Totals { grams: List.filled(3, exact(0)), fat: exact(0), iron: exact(0) }
-  serving = exact(kitchen.serving)
-  kitchen.follow(kitchen.stages.size + 2, serving, serving, serving, edit totals)
+fn divide(top: Nat, bottom: Nat) -> big.NatDivision {
+  top.div_rem(bottom) else panic("no weight or step is zero")
+}
 
-  var ranked = [1, 0, 2].filter(food => not totals.grams[food].top.is_zero())  // in order of name
+fn rounded(amount: Exact, step: Step) -> Text {
+  in_steps = amount.scaled(exact(100, step.hundredths))
+  steps = divide(in_steps.top, in_steps.bottom)
+  is_nearer_below = steps.remainder.mul(nat(2)).compare(in_steps.bottom) < 0
+  hundredths =
+    steps.quotient.add(nat(if is_nearer_below { 0 } else { 1 })).mul(nat(step.hundredths))
+  units = divide(hundredths, nat(100))
+  decimals = "{units.remainder.add(nat(100))}"[1..1 + step.places]
+  if decimals.is_empty() { "{units.quotient}" } else { "{units.quotient}.{decimals}" }
+}
+
+pub fn expect_label(kitchen: Kitchen, food: Int, actual: Label) {
+  serving = kitchen.serving(food) else panic("only a recipe with a serving has a label")
+  var totals = Totals { grams: List.filled(3, exact(0)), amounts: List.filled(2, exact(0)) }
+  follow(kitchen, food, grams_of(kitchen, serving), List.filled(2, exact(1)), edit totals)
+
+  var ranked = [1, 0, 2].filter(raw => not totals.grams[raw].top.is_zero())  // in order of name
   ranked.sort_with((a, b) => totals.grams[a].compare(totals.grams[b]) > 0)
-
-  labels = label.labels_for(Book.parse([SourceFile { name: "f", contents: kitchen.text() }]), [])
-  [actual] = labels else panic("one recipe has a serving")
-  expect totals.fat.is_same_as(actual.rows[0].amount)
-    and totals.iron.is_same_as(actual.rows[1].amount)
-  expect actual.rows.map(row => row.printed) == [printed(totals.fat), printed(totals.iron)]
-  expect actual.ingredients.map(item => item.name) == ranked.map(food => name(food))
-  for rank, food in ranked {
-    expect totals.grams[food].is_same_as(actual.ingredients[rank].grams)
+  expect actual.ingredients.map(item => item.name) == ranked.map(raw => name(raw))
+  for rank, raw in ranked {
+    expect totals.grams[raw].is_same_as(actual.ingredients[rank].grams)
   }
+
+  var lines: List<Text> = [name(food), "Nutrition Facts"]
+  lines.append(["Serving size {kitchen.weight_text(serving)}", "Amount per serving"])
+  for nutrient, amount in totals.amounts {
+    expect amount.is_same_as(actual.rows[nutrient].amount)
+    expect actual.rows[nutrient].printed == printed(kitchen, nutrient, amount)
+    lines.push("{nutrient_names[nutrient]} {printed(kitchen, nutrient, amount)}")
+  }
+
+  lines.push("Ingredients: {ranked.map(raw => name(raw)).join(", ")}")
+  expect without_layout(panel.draw(actual)) == lines
+}
+
+fn without_layout(drawn: Str) -> List<Text> {
+  drawn.lines()
+    .filter(line => not line.starts_with("====") and not line.starts_with("----"))
+    .map(line => line.words().list().join(" "))
+}
+
+test "every label agrees with the model" (kitchen: Kitchen) {
+  served = kitchen.written_order().filter(food => kitchen.serving(food) is not none)
+  labels = label.labels_for(Book.parse(kitchen.files()), [])
+  expect labels.size == served.size
+  for at, food in served { expect_label(kitchen, food, labels[at]) }
 }

@@ -1,0 +1,153 @@
+// A small set of nutrients, ingredients and recipes that a test can generate, and write as files.
+import ./book { Book, SourceFile }
+
+// Small numbers often tie, or land on the edge of a band.
+pub type Count = Int where 1 <= it <= 12
+pub type Percent = Int where 0 <= it <= 100
+
+// One of these weighs `top` / `bottom` grams.
+pub table Measure | top: Int   | bottom: Int {
+  g               | 1          | 1
+  tenths          | 1          | 10
+  mg              | 1          | 1000
+  kg              | 1000       | 1
+  oz              | 45_359_237 | 1_600_000
+  lb              | 45_359_237 | 100_000
+}
+
+pub data Weight { count: Count, measure: Measure }
+
+// A band ends `rise` halves above the one before it. With no step, it prints a wording.
+pub data Band { rise: Count, is_included: Bool, step: Step? }
+
+pub table Step | text: Str | hundredths: Int | places: Size {
+  fine         | "0.05"    | 5               | 2
+  odd          | "0.4"     | 40              | 1
+  padded       | "0.50"    | 50              | 2
+  one          | "1"       | 100             | 0
+  five         | "5"       | 500             | 0
+}
+
+pub type Bands = List<Band> where it.size <= 3
+pub data Scale { bands: Bands, otherwise: Step? }
+
+// A raw ingredient, with a value for each nutrient.
+pub data Raw { per: Weight?, values: [u8; 2] }
+
+// A part picks any raw ingredient or earlier stage. With no cooked weight, it's unchanged.
+pub data Stage { parts: Parts, cooked: Weight?, kept: [Percent?; 2], serving: Weight? }
+pub type Parts = List<(u8, Weight)> where 1 <= it.size <= 3
+pub type Stages = List<Stage> where 1 <= it.size <= 5
+
+// Foods are numbered with the three raw ingredients first.
+pub data Kitchen {
+  scales: [Scale; 2],
+  raws: [Raw; 3],
+  stages: Stages,
+  last_serving: Weight,  // for the last stage, if it has none of its own
+  mixes_units: Bool,     // If not, every weight is in whole grams, so that more of them tie.
+  first_file: u16,       // a bit for each food that's defined in the first of two files
+}
+
+pub const nutrient_names: List<Text> = ["fat", "Iron"]
+pub const nutrient_units: List<Text> = ["g", "mg"]
+
+pub fn name(food: Int) -> Text {
+  if food < 3 { ["Oil", "beans", "rice"][food] } else { "stage {food}" }
+}
+
+pub fn Kitchen.food_count(self) -> Int { @stages.size + 3 }
+
+pub fn Kitchen.measure(self, weight: Weight) -> Measure {
+  if @mixes_units { weight.measure } else { :g }
+}
+
+pub fn Kitchen.parts(self, food: Int) -> List<(Int, Weight)> {
+  if food < 3 { return [] }
+  @stages[food - 3].parts.map(((pick, weight)) => (Int(pick) % food, weight))
+}
+
+pub fn Kitchen.serving(self, food: Int) -> Weight? {
+  if food < 3 { return none }
+  @stages[food - 3].serving else if food == @food_count() - 1 { @last_serving } else { none }
+}
+
+// The foods in the order that they're written. A recipe comes before its parts in each file.
+pub fn Kitchen.written_order(self) -> List<Int> {
+  List
+    .filled_by(@food_count(), food => food)
+    .sorted_by(food => (not @is_in_first_file(food), -food))
+}
+
+fn Kitchen.is_in_first_file(self, food: Int) -> Bool { (@first_file >> food) % 2 == 1 }
+
+pub fn Kitchen.weight_text(self, weight: Weight) -> Text {
+  measure = @measure(weight)
+  if measure is :tenths { return "{weight.count / 10}.{weight.count % 10} g" }
+  "{weight.count} {measure.name}"
+}
+
+// Names are used in another case than their headings', and nutrients in another order.
+fn Kitchen.raw_section(self, food: Int) -> Text {
+  raw = @raws[food]
+  var text = "ingredient {name(food)}\n"
+  for nutrient in reverse 0..2 {
+    text += " {nutrient_names[nutrient].upper_ascii()}: "
+    text += "{raw.values[nutrient]} {nutrient_units[nutrient]}\n"
+  }
+
+  if raw.per is some(weight) { text += " per: {@weight_text(weight)}\n" }
+  text
+}
+
+fn Kitchen.recipe_section(self, food: Int) -> Text {
+  stage = @stages[food - 3]
+  var text = "recipe {name(food)}\n"
+  for (part, weight) in @parts(food) {
+    text += " {@weight_text(weight)} {name(part).upper_ascii()}\n"
+  }
+
+  text += " cooked weight: {stage.cooked.map(weight => @weight_text(weight)) else "unchanged"}\n"
+  for nutrient in reverse 0..2 {
+    percent = stage.kept[nutrient] else continue
+    share = if food % 2 == 0 {
+      "{percent}%"
+    } else {
+      "{percent / 100}.{(percent % 100).zero_pad(2)}"
+    }
+
+    text += " keeps {nutrient_names[nutrient].upper_ascii()}: {share}\n"
+  }
+
+  if @serving(food) is some(weight) { text += " serving: {@weight_text(weight)}\n" }
+  text
+}
+
+fn Kitchen.nutrient_section(self, nutrient: Int) -> Text {
+  scale = @scales[nutrient]
+  var text = "nutrient {nutrient_names[nutrient]}\n unit: {nutrient_units[nutrient]}\n", halves = 0
+  for at, band in scale.bands {
+    halves += band.rise
+    text += " {if band.is_included { "up to" } else { "under" }} {halves / 2}.{halves % 2 * 5}: "
+    text += style_text(band.step, nutrient, at)
+  }
+
+  text + " otherwise: " + style_text(scale.otherwise, nutrient, scale.bands.size)
+}
+
+pub fn wording(nutrient: Int, band: Int) -> Text { "band {band} of {nutrient_names[nutrient]}" }
+
+fn style_text(step: Step?, nutrient: Int, band: Int) -> Text {
+  step.map(one => "round to {one.text}\n") else "print \"{wording(nutrient, band)}\"\n"
+}
+
+pub fn Kitchen.files(self) -> List<SourceFile> {
+  var files: List<SourceFile> = ["a", "b"].map(file => SourceFile { name: file, contents: "" })
+  for food in @written_order() {
+    section = if food < 3 { @raw_section(food) } else { @recipe_section(food) }
+    files[if @is_in_first_file(food) { 0 } else { 1 }].contents += section
+  }
+
+  for nutrient, edit file in files { file.contents += @nutrient_section(nutrient) }
+  files
+}

@@ -1,5 +1,5 @@
 // A small set of nutrients, ingredients and recipes that a test can generate, and write as files.
-import ./book { Book, SourceFile }
+import ./book { SourceFile }
 
 // Small numbers often tie, or land on the edge of a band.
 pub type Count = Int where 1 <= it <= 12
@@ -39,6 +39,20 @@ pub data Stage { parts: Parts, cooked: Weight?, kept: [Percent?; 2], serving: We
 pub type Parts = List<(u8, Weight)> where 1 <= it.size <= 3
 pub type Stages = List<Stage> where 1 <= it.size <= 5
 
+// Something that's left out of a food's section, or is wrong in it. Most only suit a raw
+// ingredient, or only a recipe, and do nothing to the other.
+pub type Flaw =
+  | undefined
+  | unknown_nutrient
+  | no_value(is_iron: Bool)
+  | wrong_unit(is_iron: Bool)
+  | no_parts
+  | no_cooked_weight
+  | extra_part(u8)  // This picks any food at all, so it may close a circle.
+
+// Each flaw picks the food that has it.
+pub type Flaws = List<(u8, Flaw)> where it.size <= 4
+
 // Foods are numbered with the three raw ingredients first.
 pub data Kitchen {
   scales: [Scale; 2],
@@ -47,6 +61,7 @@ pub data Kitchen {
   last_serving: Weight,  // for the last stage, if it has none of its own
   mixes_units: Bool,     // If not, every weight is in whole grams, so that more of them tie.
   first_file: u16,       // a bit for each food that's defined in the first of two files
+  flaws: Flaws,
 }
 
 pub const nutrient_names: List<Text> = ["fat", "Iron"]
@@ -62,13 +77,25 @@ pub fn Kitchen.measure(self, weight: Weight) -> Measure {
   if @mixes_units { weight.measure } else { :g }
 }
 
+fn Kitchen.flaws_of(self, food: Int) -> List<Flaw> {
+  @flaws.filter(((pick, _)) => Int(pick) % @food_count() == food).map(((_, flaw)) => flaw)
+}
+
+pub fn Kitchen.has(self, food: Int, flaw: Flaw) -> Bool { @flaws_of(food).has(flaw) }
+
 pub fn Kitchen.parts(self, food: Int) -> List<(Int, Weight)> {
-  if food < 3 { return [] }
-  @stages[food - 3].parts.map(((pick, weight)) => (Int(pick) % food, weight))
+  if food < 3 or @has(food, :undefined) or @has(food, :no_parts) { return [] }
+  var parts = @stages[food - 3].parts.map(((pick, weight)) => (Int(pick) % food, weight))
+  for flaw in @flaws_of(food) {
+    :extra_part(pick) = flaw else continue
+    parts.push((Int(pick) % @food_count(), Weight { count: 1, measure: :g }))
+  }
+
+  parts
 }
 
 pub fn Kitchen.serving(self, food: Int) -> Weight? {
-  if food < 3 { return none }
+  if food < 3 or @has(food, :undefined) { return none }
   @stages[food - 3].serving else if food == @food_count() - 1 { @last_serving } else { none }
 }
 
@@ -87,15 +114,21 @@ pub fn Kitchen.weight_text(self, weight: Weight) -> Text {
   "{weight.count} {measure.name}"
 }
 
+pub fn Kitchen.value_line(self, food: Int, nutrient: Int) -> Text {
+  unit =
+    nutrient_units[if @has(food, :wrong_unit(nutrient == 1)) { 1 - nutrient } else { nutrient }]
+  "{nutrient_names[nutrient].upper_ascii()}: {@raws[food].values[nutrient]} {unit}"
+}
+
 // Names are used in another case than their headings', and nutrients in another order.
 fn Kitchen.raw_section(self, food: Int) -> Text {
   raw = @raws[food]
   var text = "ingredient {name(food)}\n"
   for nutrient in reverse 0..2 {
-    text += " {nutrient_names[nutrient].upper_ascii()}: "
-    text += "{raw.values[nutrient]} {nutrient_units[nutrient]}\n"
+    if not @has(food, :no_value(nutrient == 1)) { text += " {@value_line(food, nutrient)}\n" }
   }
 
+  if @has(food, :unknown_nutrient) { text += " zinc: 1 mg\n" }
   if raw.per is some(weight) { text += " per: {@weight_text(weight)}\n" }
   text
 }
@@ -107,7 +140,9 @@ fn Kitchen.recipe_section(self, food: Int) -> Text {
     text += " {@weight_text(weight)} {name(part).upper_ascii()}\n"
   }
 
-  text += " cooked weight: {stage.cooked.map(weight => @weight_text(weight)) else "unchanged"}\n"
+  cooked = stage.cooked.map(weight => @weight_text(weight)) else "unchanged"
+  if not @has(food, :no_cooked_weight) { text += " cooked weight: {cooked}\n" }
+  if @has(food, :unknown_nutrient) { text += " keeps zinc: 1\n" }
   for nutrient in reverse 0..2 {
     percent = stage.kept[nutrient] else continue
     share = if food % 2 == 0 {
@@ -144,6 +179,7 @@ fn style_text(step: Step?, nutrient: Int, band: Int) -> Text {
 pub fn Kitchen.files(self) -> List<SourceFile> {
   var files: List<SourceFile> = ["a", "b"].map(file => SourceFile { name: file, contents: "" })
   for food in @written_order() {
+    if @has(food, :undefined) { continue }
     section = if food < 3 { @raw_section(food) } else { @recipe_section(food) }
     files[if @is_in_first_file(food) { 0 } else { 1 }].contents += section
   }

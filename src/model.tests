@@ -119,7 +119,8 @@ fn without_layout(drawn: Str) -> List<Text> {
     .map(line => line.words().list().join(" "))
 }
 
-test "every label agrees with the model" (kitchen: Kitchen) {
+test "every label agrees with the model" (generated: Kitchen) {
+  kitchen = Kitchen { ..generated, flaws: [] }  // gaps.tests tries those.
   served = kitchen.written_order().filter(food => kitchen.serving(food) is not none)
   labels = label.labels_for(Book.parse(kitchen.files()), [])
   expect labels.size == served.size

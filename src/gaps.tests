@@ -1,0 +1,120 @@
+// Plants missing data, unknown names and circles in generated recipes. Each one that a label
+// depends on has to be reported at its own line, and the others mustn't change any label.
+import ./book { Book, SourceFile }
+import ./kitchen { Kitchen, name, nutrient_names, nutrient_units }
+import ./label { Missing }
+import ./model { expect_label }
+import ./problems { Problem, Problems }
+
+// The foods that these lead to in one step or more.
+fn used_by(kitchen: Kitchen, foods: [Int]) -> Set<Int> {
+  var used = Set<Int>()
+  for _ in 0..kitchen.food_count() {
+    for food in used.keys() + foods { used.extend(kitchen.parts(food).map(((part, _)) => part)) }
+  }
+
+  used
+}
+
+// What's wrong with a food's own section. Each is the line at fault, and then the message.
+fn gaps_in(kitchen: Kitchen, food: Int) -> List<(Text, Text)> {
+  var gaps = List<(Text, Text)>()
+  if kitchen.has(food, :undefined) { return gaps }
+  heading = "{if food < 3 { "ingredient" } else { "recipe" }} {name(food)}"
+  if kitchen.has(food, :unknown_nutrient) {
+    line = if food < 3 { "zinc: 1 mg" } else { "keeps zinc: 1" }
+    gaps.push((line, "there's no nutrient named 'zinc'"))
+  }
+
+  for (part, weight) in kitchen.parts(food) {
+    if not kitchen.has(part, :undefined) { continue }
+    used = name(part).upper_ascii()
+    line = "{kitchen.weight_text(weight)} {used}"
+    gaps.push((line, "there's no ingredient or recipe named '{used}'"))
+  }
+
+  if food < 3 {
+    for at, nutrient in nutrient_names {
+      if kitchen.has(food, :no_value(at == 1)) {
+        gaps.push((heading, "'{name(food)}' has no value for '{nutrient}'"))
+      } else if kitchen.has(food, :wrong_unit(at == 1)) {
+        message = "'{nutrient}' is measured in {nutrient_units[at]}, not {nutrient_units[1 - at]}"
+        gaps.push((kitchen.value_line(food, at), message))
+      }
+    }
+  } else if kitchen.has(food, :no_parts) {
+    gaps.push((heading, "'{name(food)}' has nothing in it"))
+  } else if kitchen.has(food, :no_cooked_weight) {
+    gaps.push((heading, "'{name(food)}' needs 'cooked weight:', with a weight or 'unchanged'"))
+  }
+
+  gaps
+}
+
+fn line_at_fault(files: [SourceFile], problem: Problem) -> Text {
+  file = files.first_where(one => one.name == problem.place.file) else panic("it names a file")
+  file.contents.lines()[problem.place.line - 1].trim()
+}
+
+// Several circles may be tangled together, and any of them will do, if it's really there.
+fn expect_circle(kitchen: Kitchen, needed: Set<Int>, line: Str, names: Str) {
+  circle =
+    names.split_text(" -> ").filter_map(one => needed.keys().first_where(food => name(food) == one))
+  expect circle.map(food => name(food)).join(" -> ") == names
+  expect circle.size >= 2 and circle[0] == circle[circle.size - 1]
+  expect line == "recipe {name(circle[0])}"
+  for at in 1..circle.size {
+    expect kitchen.parts(circle[at - 1]).any(((part, _)) => part == circle[at])
+  }
+}
+
+// Asks for these foods' labels by these names, and expects all of them, or else just what's wrong.
+fn expect_outcome(kitchen: Kitchen, asked: [Int], names: [Text]) {
+  needed = used_by(kitchen, asked).union(Set.of(asked))
+  gaps = needed.keys().flat_map(food => gaps_in(kitchen, food))
+  is_circular = needed.any(food => used_by(kitchen, [food]).has(food))
+
+  files = kitchen.files()
+  labels = label.labels_for(Book.parse(files), names) catch Problems(found) {
+    var reported = List<(Text, Text)>(), circles = 0
+    for problem in found.all {
+      line = line_at_fault(files, problem)
+      if problem.message.strip_prefix("circular recipe: ") is some(circle) {
+        expect_circle(kitchen, needed, line, circle)
+        circles += 1
+      } else {
+        reported.push((line, problem.message))
+      }
+    }
+
+    expect gaps.size > 0 or is_circular
+    expect reported.sorted() == gaps.sorted()
+    expect (circles > 0) == is_circular
+    expect found.all.map(problem => (problem.place.file[..], problem.place.line)).is_sorted()
+    return
+  }
+
+  expect gaps == [] and not is_circular
+  expect labels.size == asked.size
+  for at, food in asked { expect_label(kitchen, food, labels[at]) }
+}
+
+fn served(kitchen: Kitchen) -> List<Int> {
+  kitchen.written_order().filter(food => kitchen.serving(food) is not none)
+}
+
+test "every label is printed, or else every gap that they depend on is reported" (
+  kitchen: Kitchen,
+) {
+  if served(kitchen).is_empty() {
+    expect label.labels_for(Book.parse(kitchen.files()), []) fails Missing {
+      message: "no recipe has a 'serving:' line",
+    }
+  } else {
+    expect_outcome(kitchen, served(kitchen), [])
+  }
+}
+
+test "a label that's asked for by name only depends on its own parts" (kitchen: Kitchen) {
+  for food in served(kitchen) { expect_outcome(kitchen, [food], [name(food).upper_ascii()]) }
+}

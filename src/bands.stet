@@ -1,5 +1,5 @@
 // Rounding bands, which say how to print each range of a nutrient's amounts.
-import ./numbers { Step, round_to }
+import ./numbers { Numeral, Step, is_nearest_multiple, round_to, spells }
 import ./ratio { Ratio }
 
 // The upper end of a band. "under 5" leaves 5 out, and "up to 5" includes it.
@@ -48,8 +48,33 @@ fn Bands.style_for(self, amount: Ratio) -> Style {
   @limited.first_where(band => band.limit.admits(amount))?.style else @otherwise
 }
 
+// The text is the style's wording, or the nearest multiple of its step, a space and the unit.
+spec fn is_in_style(text: [u8], style: Style, amount: Ratio, unit: [u8]) -> Bool {
+  match style {
+    :wording(wording) => text == wording.bytes
+    :round_to(step) => {
+      end = text.size - unit.size - 1
+      end > 0 and text[end..] == [' '] + unit and any number: Numeral {
+        is_nearest_multiple(number, amount.value(), step) and spells(text[..end], number)
+      }
+    }
+  }
+}
+
+// The text gives the amount in the style of the first band whose limit that amount is within.
+pub spec fn Bands.is_printed_as(self, amount: Ratio, unit: [u8], text: [u8]) -> Bool {
+  style = match @limited.find_where(band => is_within(amount, band.limit)) {
+    some(at) => @limited[at].style
+    none => @otherwise
+  }
+
+  is_in_style(text, style, amount, unit)
+}
+
 // Returns what the panel says for an unrounded amount. The band isn't chosen again after rounding.
 pub fn Bands.describe(self, amount: Ratio, unit: Str) -> Text {
+  claim @is_printed_as(amount, unit, result)
+
   match @style_for(amount) {
     :round_to(step) => "{round_to(amount, step).text()} {unit}"
     :wording(text) => text

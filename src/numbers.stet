@@ -1,4 +1,6 @@
 // Numbers and weights as people write them, and rounding back to such a number.
+part proofs/numbers
+
 import big { Nat }
 import system
 import ./ratio { Fraction, Positive, Ratio }
@@ -6,9 +8,25 @@ import ./ratio { Fraction, Positive, Ratio }
 // A number with a decimal point, such as 2.50, whose digits are 250 and which has 2 places.
 pub data Numeral { digits: Nat, places: Size }
 
+// The text is this number's digits, with a point before the last `places` of them if there are any,
+// and at least one digit before that.
+pub spec fn spells(text: [u8], number: Numeral) -> Bool {
+  if number.places == 0 { return is_digits_of(text, number.digits) }
+  point = text.size - number.places - 1
+  point > 0
+    and text[point] == '.'
+    and is_digits_of(text[..point] + text[point + 1..], number.digits)
+}
+
+spec fn is_digits_of(text: [u8], n: Nat) -> Bool {
+  text.size > 0 and (every c in text { '0' <= c <= '9' }) and value_of_digits(text, 10) == n.value()
+}
+
 // Accepts digits, with at most one point between them. There's no sign, and no comma, since "1,500"
 // means different things in different countries.
 pub fn Numeral.parse(text: Str) -> Numeral? {
+  claim if result is some(number) { spells(text, number) }
+
   (whole, after_point) = text.cut('.')
   if whole.is_empty() or after_point == "" { return none }
   decimals = after_point else ""
@@ -27,8 +45,14 @@ pub fn Numeral.ratio(self) -> Ratio {
 }
 
 pub fn Numeral.text(self) -> Text {
+  claim spells(result, self)
+
   digits = @digits.decimal().pad_start(@places + 1, '0')
   point = digits.size - @places
+  spec unpadded = decimal(@digits.value())
+  proof leading_zeros_add_nothing(@places + 1 - unpadded.char_count(), unpadded)
+  prove is_digits_of(digits, @digits)
+  prove digits.bytes[..point] + digits.bytes[point..] == digits.bytes
   if @places == 0 { digits } else { "{digits[..point]}.{digits[point..]}" }
 }
 

@@ -1,9 +1,7 @@
 // Follows a nutrient through each stage of cooking, to one serving.
 import ./dish { Dish, Food, Part }
 import ./numbers { Share }
-import ./ratio { Fraction, Positive, Ratio, share_is_conserved }
-
-spec fn nothing() -> Fraction { Fraction { top: 0, bottom: 1 } }
+import ./ratio { Fraction, Positive, Ratio, nothing, share_is_conserved }
 
 // The rule for how much of a nutrient is in a gram of a food: for a recipe, it's what its parts
 // bring, times the share that survives this stage, over the cooked weight.

@@ -1,9 +1,40 @@
 // The ingredient list: each raw ingredient once, by its combined weight going in.
+part proofs/ingredients
+
 import unicode
-import ./dish { Dish }
-import ./ratio { Positive, Ratio }
+import ./dish { Batch, Dish, Food, Part }
+import ./ratio { Fraction, Positive, Ratio, nothing }
 
 pub data Listed { name: Text, grams: Ratio }
+
+// The rule for how many grams of the food at `used` go into a gram of the food at `at`: for a
+// recipe, it's what goes into all of its parts, over the cooked weight. This works up from the
+// ingredients, where the code works down from the dish.
+spec fn weight_in(foods: [Food], at: Int, used: Int) -> Fraction {
+  decreases (at, 1, 0)
+  claim result.bottom > 0
+
+  if at == used { return Fraction { top: 1, bottom: 1 } }
+  if at < used { return nothing() }  // A food comes after all of its parts.
+  food = foods.get(at) else return nothing()
+  :made(batch) = food.source else return nothing()
+  weight_in_parts(foods, at, batch.parts, used).over(batch.cooked_grams.value())
+}
+
+// How many grams of the food at `used` go into these parts of the food at `at`, all together.
+spec fn weight_in_parts(foods: [Food], at: Int, parts: [Part], used: Int) -> Fraction {
+  decreases (at, 0, parts.size)
+  claim result.bottom > 0
+
+  last = parts.last() else return nothing()
+  if last.food >= at { return nothing() }  // A Dish has no such part.
+  weight_in_parts(foods, at, parts[..parts.size - 1], used)
+    .plus(weight_in(foods, last.food, used).times(last.grams.value()))
+}
+
+spec fn combined_weight(dish: Dish, dish_grams: Positive, used: Int) -> Fraction {
+  weight_in(dish.foods, dish.foods.size - 1, used).times(dish_grams.value())
+}
 
 // Returns the raw ingredients that went into so many grams of the dish, heaviest first. Those that
 // weigh the same are in order of name, so that rearranging a file can't change a label.
@@ -21,16 +52,53 @@ pub fn ingredient_list(dish: Dish, dish_grams: Positive) -> List<Listed> {
 // Returns how much of each food is needed. Using part of a cooked batch uses the same part of all
 // that went into it.
 fn grams_going_in(dish: Dish, dish_grams: Positive) -> List<Ratio> {
+  claim result.size == dish.foods.size
+  claim every used, weight in result {
+    weight.value().equals(combined_weight(dish, dish_grams, used))
+  }
+
   var grams = List.filled(dish.foods.size, Ratio.whole(0))
   grams[grams.size - 1] = dish_grams
+  proof only_the_dish_is_needed(dish.foods, grams, dish_grams.value())
 
   // Going backward reaches a subrecipe only after every recipe that uses it.
   for at, food in reverse dish.foods {
-    :made(batch) = food.source else continue
-    batches = grams[at].over(batch.cooked_grams)
-    for part in batch.parts {
-      grams[part.food] = grams[part.food].plus(batches.times(part.grams))
+    invariant accounts_for(dish.foods, grams, at, dish_grams.value())
+
+    spec before = grams
+    :made(batch) = food.source else {
+      proof passing_an_ingredient(dish.foods, grams, at, dish_grams.value())
+      continue
     }
+
+    batches = grams[at].over(batch.cooked_grams)
+    for done, part in batch.parts {
+      invariant has_added(dish.foods, before, grams, at, batch.parts[..done], batches.value())
+
+      spec so_far = grams
+      more = batches.times(part.grams)
+      grams[part.food] = grams[part.food].plus(more)
+      proof adding_a_part(
+        dish.foods,
+        before,
+        so_far,
+        grams,
+        at,
+        batch.parts[..done + 1],
+        batches.value(),
+        more.value(),
+      )
+    }
+
+    proof passing_a_recipe(
+      dish.foods,
+      before,
+      grams,
+      at,
+      batch,
+      batches.value(),
+      dish_grams.value(),
+    )
   }
 
   grams

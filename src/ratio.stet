@@ -12,6 +12,8 @@ pub type Positive = Ratio where not it.top.is_zero()
 // A fraction in a claim. It's never reduced, so its arithmetic is the schoolbook's.
 pub spec data Fraction { top: Int, bottom: Int }
 
+pub spec fn nothing() -> Fraction { Fraction { top: 0, bottom: 1 } }
+
 pub spec fn Ratio.value(self) -> Fraction {
   Fraction { top: @top.value(), bottom: @bottom.value() }
 }

@@ -32,6 +32,25 @@ pub proof fn plus_is_exact(
   claim sum.equals(exact_a.plus(exact_b))
 }
 
+pub proof fn equals_is_transitive(a: Fraction, b: Fraction, c: Fraction) {
+  require b.bottom > 0, a.equals(b), b.equals(c)
+  claim a.equals(c)
+}
+
+pub proof fn equal_terms_give_equal_sums(first: Fraction, a: Fraction, b: Fraction) {
+  require a.equals(b)
+  claim first.plus(a).equals(first.plus(b))
+}
+
+pub proof fn plus_is_associative(a: Fraction, b: Fraction, c: Fraction) {
+  claim a.plus(b.plus(c)) == a.plus(b).plus(c)
+}
+
+pub proof fn times_distributes(factor: Fraction, a: Fraction, b: Fraction, sum: Fraction) {
+  require sum.equals(a.plus(b))
+  claim factor.times(sum).equals(factor.times(a).plus(factor.times(b)))
+}
+
 // Dividing a share of a whole by something, and multiplying back, gives that share of the whole.
 pub proof fn share_is_conserved(
   portion: Fraction,

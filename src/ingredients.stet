@@ -36,12 +36,58 @@ spec fn combined_weight(dish: Dish, dish_grams: Positive, used: Int) -> Fraction
   weight_in(dish.foods, dish.foods.size - 1, used).times(dish_grams.value())
 }
 
+spec fn is_item_for(item: Listed, dish: Dish, dish_grams: Positive, at: Int) -> Bool {
+  dish.foods.get(at) is some(food)
+    and food.source is :raw(_)
+    and item.name == food.name
+    and item.grams.value().equals(combined_weight(dish, dish_grams, at))
+}
+
+// The list has every raw ingredient of the dish with its combined weight, and nothing else.
+pub spec fn lists_ingredients(list: [Listed], dish: Dish, dish_grams: Positive) -> Bool {
+  (every at, food in dish.foods {
+    if food.source is :raw(_) {
+      any item in list { is_item_for(item, dish, dish_grams, at) }
+    }
+  })
+    and every item in list {
+      any at in 0..dish.foods.size { is_item_for(item, dish, dish_grams, at) }
+    }
+}
+
+// The condition only rules out weights that are too long to multiply in memory.
+pub spec fn is_heaviest_first(list: [Listed]) -> Bool {
+  if every a in list {
+    every b in list { a.grams.is_below(b.grams) returns _ }
+  } {
+    every i in 0..list.size {
+      every j in 0..i { not list[j].grams.value().is_below(list[i].grams.value()) }
+    }
+  }
+}
+
 // Returns the raw ingredients that went into so many grams of the dish, heaviest first. Those that
 // weigh the same are in order of name, so that rearranging a file can't change a label.
 pub fn ingredient_list(dish: Dish, dish_grams: Positive) -> List<Listed> {
+  claim lists_ingredients(result, dish, dish_grams)
+  claim if dish.foods.all_distinct(food => food.name) { result.all_distinct(item => item.name) }
+  claim is_heaviest_first(result)
+
   grams = grams_going_in(dish, dish_grams)
   var listed = List<Listed>()
   for at, food in dish.foods {
+    invariant every i in 0..at {
+      if dish.foods[i].source is :raw(_) {
+        any item in listed { is_item_for(item, dish, dish_grams, i) }
+      }
+    }
+
+    invariant every item in listed {
+      any i in 0..at { is_item_for(item, dish, dish_grams, i) }
+    }
+
+    invariant if dish.foods.all_distinct(one => one.name) { listed.all_distinct(item => item.name) }
+
     if food.source is :raw(_) { listed.push(Listed { name: food.name, grams: grams[at] }) }
   }
 
@@ -106,17 +152,7 @@ fn grams_going_in(dish: Dish, dish_grams: Positive) -> List<Ratio> {
 
 fn heaviest_first(take listed: List<Listed>) -> List<Listed> {
   claim is_permutation(result, old listed)
-
-  // The condition only rules out weights that are too long to multiply in memory.
-  claim if every a in old listed {
-    every b in old listed { a.grams.is_below(b.grams) returns _ }
-  } {
-    every i in 0..result.size {
-      every j in 0..i {
-        not result[j].grams.value().is_below(result[i].grams.value())
-      }
-    }
-  }
+  claim is_heaviest_first(result)
 
   prove is_strict_weak_order(listed, (a, b) => b.grams.value().is_below(a.grams.value()))
   listed.sort_with((a, b) => b.grams.is_below(a.grams))

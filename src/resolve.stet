@@ -7,6 +7,7 @@ import ./foods { Ingredient, Mention, Recipe }
 import ./numbers { Share }
 import ./problems { Problem, Problems }
 import ./ratio { Ratio }
+import ./written
 
 // Returns the dish for the food with this key.
 pub fn dish_for(book: Book, key: Text) -> Dish {
@@ -14,15 +15,12 @@ pub fn dish_for(book: Book, key: Text) -> Dish {
 
   var found = List<Problem>()
   order = parts_first(book, key, edit found)
-  var positions = Map<Text, Size>()
-  for at, food in order { positions[food] = at }
-
   var foods = List<Food>()
   for food in order {
     entry = book.foods[food]
     source = match entry.definition {
       :ingredient(ingredient) => raw_source(book, entry, ingredient, edit found)
-      :recipe(recipe) => made_source(book, entry, recipe, positions, edit found)
+      :recipe(recipe) => made_source(book, entry, recipe, order, edit found)
     }
 
     if source is some(complete) { foods.push(Food { name: entry.name, source: complete }) }
@@ -34,11 +32,11 @@ pub fn dish_for(book: Book, key: Text) -> Dish {
 
 // Returns the keys of this food and of all that it needs, each after its own parts. If they're
 // circular it reports that, and returns them in any order so that they can still be checked.
-fn parts_first(book: Book, key: Text, edit found: List<Problem>) -> List<Text> {
-  needed = graph.reachable([key], food => known_parts(book, food)).keys()
-  edges = needed.flat_map(food => known_parts(book, food).map(part => (food, part)))
-  match graph.dependency_order(needed, edges) {
-    :sorted(order) => order
+fn parts_first(book: Book, key: Text, edit found: List<Problem>) -> Set<Text> {
+  needed = graph.reachable([key], food => known_parts(book, food))
+  edges = needed.keys().flat_map(food => known_parts(book, food).map(part => (food, part)))
+  match graph.dependency_order(needed.keys(), edges) {
+    :sorted(order) => Set.of(order)
     :cycle(circle) => {
       found.push(circular(book, circle))
       needed
@@ -58,13 +56,17 @@ fn circular(book: Book, circle: [Text]) -> Problem {
   book.foods[circle[start]].place.problem("circular recipe: {names.join(" -> ")}")
 }
 
-// This and `made_source` only return none after they've reported why.
 fn raw_source(
   book: Book,
   entry: Entry<Definition>,
   ingredient: Ingredient,
   edit found: List<Problem>,
 ) -> Source? {
+  claim found.size >= old found.size
+  claim if found.size == old found.size {
+    result is some(:raw(per_gram)) and written.is_ingredient(per_gram, ingredient, book)
+  }
+
   for _, value in ingredient.values { check_nutrient(book, value.nutrient, edit found) }
 
   var per_gram = List<Ratio>()
@@ -88,21 +90,16 @@ fn made_source(
   book: Book,
   entry: Entry<Definition>,
   recipe: Recipe,
-  positions: Map<Text, Size>,
+  order: Set<Text>,
   edit found: List<Problem>,
 ) -> Source? {
-  var parts = List<Part>(), grams_in = Ratio.whole(0)
-  for use in recipe.uses {
-    grams_in = grams_in.plus(use.grams)
-    if positions.get(use.food.key) is some(food) {
-      parts.push(Part { food, grams: use.grams })
-    } else {
-      found.push(use.food.place.problem("there's no ingredient or recipe named '{use.food.name}'"))
-    }
+  claim found.size >= old found.size
+  claim if found.size == old found.size {
+    result is some(:made(batch)) and written.is_recipe(batch, recipe, book, order.keys())
   }
 
-  for _, retention in recipe.retentions { check_nutrient(book, retention.nutrient, edit found) }
-
+  parts = parts_of(recipe, order, edit found)
+  kept = shares_kept(book, recipe, edit found)
   if recipe.uses.is_empty() {
     found.push(entry.place.problem("'{entry.name}' has nothing in it"))
     return none
@@ -110,7 +107,7 @@ fn made_source(
 
   cooked_grams = match recipe.cooked {
     some(:weighed(grams)) => grams
-    some(:unchanged) => grams_in
+    some(:unchanged) => grams_in(recipe)
     none => {
       found.push(
         entry.place.problem("'{entry.name}' needs 'cooked weight:', with a weight or 'unchanged'")
@@ -119,9 +116,57 @@ fn made_source(
     }
   }
 
-  kept: List<Share> =
-    book.nutrients.map((key, _) => recipe.retentions.get(key)?.kept else Ratio.whole(1))
   :made(Batch { parts, cooked_grams, kept })
+}
+
+fn parts_of(recipe: Recipe, order: Set<Text>, edit found: List<Problem>) -> List<Part> {
+  claim found.size >= old found.size
+  claim if found.size == old found.size { written.are_parts(result, recipe.uses, order.keys()) }
+
+  var parts = List<Part>()
+  for done, use in recipe.uses {
+    invariant found.size >= old found.size
+    invariant if found.size == old found.size {
+      written.are_parts(parts, recipe.uses[..done], order.keys())
+    }
+
+    if order.position(use.food.key) is some(food) {
+      parts.push(Part { food, grams: use.grams })
+    } else {
+      found.push(use.food.place.problem("there's no ingredient or recipe named '{use.food.name}'"))
+    }
+  }
+
+  parts
+}
+
+fn grams_in(recipe: Recipe) -> Ratio {
+  claim result.value().equals(written.total_weight(recipe.uses))
+
+  var grams = Ratio.whole(0)
+  for done, use in recipe.uses {
+    invariant grams.value().equals(written.total_weight(recipe.uses[..done]))
+
+    spec so_far = grams.value()
+    grams = grams.plus(use.grams)
+    proof ratio.plus_is_exact(
+      grams.value(),
+      so_far,
+      written.total_weight(recipe.uses[..done]),
+      use.grams.value(),
+      use.grams.value(),
+    )
+  }
+
+  grams
+}
+
+fn shares_kept(book: Book, recipe: Recipe, edit found: List<Problem>) -> List<Share> {
+  claim found.size >= old found.size
+  claim if found.size == old found.size { written.are_shares_kept(result, recipe, book) }
+
+  for _, retention in recipe.retentions { check_nutrient(book, retention.nutrient, edit found) }
+  book.nutrients.map((key, _) => recipe.retentions.get(key)?.kept else Ratio.whole(1))
 }
 
 // If an unknown name were ignored, a misspelled loss would silently be left out.

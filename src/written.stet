@@ -1,0 +1,58 @@
+// What it means for a Dish to be just what the user's recipes say. Only claims use this, and it
+// calls none of the code that it's about.
+import ./book { Book }
+import ./dish { Batch, Part }
+import ./foods { Ingredient, Recipe, Use }
+import ./numbers { Share }
+import ./ratio { Fraction, Ratio, nothing }
+
+// Every nutrient has a value in its own unit, which is divided by the weight that it's for, and
+// there's no value for anything else.
+pub spec fn is_ingredient(per_gram: [Ratio], ingredient: Ingredient, book: Book) -> Bool {
+  per_gram.size == book.nutrients.size
+    and (every at, nutrient in book.nutrients.entry_list() {
+      ingredient.values.get(nutrient.key) is some(value)
+        and value.unit == nutrient.value.definition.unit
+        and per_gram[at].value().equals(value.amount.value().over(ingredient.per_grams.value()))
+    })
+    and every _, value in ingredient.values { book.nutrients.has(value.nutrient.key) }
+}
+
+pub spec fn total_weight(uses: [Use]) -> Fraction {
+  claim result.bottom > 0
+
+  last = uses.last() else return nothing()
+  total_weight(uses[..uses.size - 1]).plus(last.grams.value())
+}
+
+// There's a part for each line, with that line's weight and food. `keys` has the key of the food at
+// each position.
+pub spec fn are_parts(parts: [Part], uses: [Use], keys: [Text]) -> Bool {
+  parts.size == uses.size and every at, part in parts {
+    part.grams == uses[at].grams and part.food < keys.size and keys[part.food] == uses[at].food.key
+  }
+}
+
+// Each nutrient keeps the share on its own line of this recipe, or all of it if there's no such
+// line, and no line is for anything else.
+pub spec fn are_shares_kept(kept: [Share], recipe: Recipe, book: Book) -> Bool {
+  kept.size == book.nutrients.size
+    and (every at, nutrient in book.nutrients.entry_list() {
+      match recipe.retentions.get(nutrient.key) {
+        some(retention) => kept[at] == retention.kept
+        none => kept[at].value() == Fraction { top: 1, bottom: 1 }
+      }
+    })
+    and every _, retention in recipe.retentions { book.nutrients.has(retention.nutrient.key) }
+}
+
+pub spec fn is_recipe(batch: Batch, recipe: Recipe, book: Book, keys: [Text]) -> Bool {
+  recipe.uses.size > 0
+    and are_parts(batch.parts, recipe.uses, keys)
+    and are_shares_kept(batch.kept, recipe, book)
+    and match recipe.cooked {
+      some(:weighed(grams)) => batch.cooked_grams == grams
+      some(:unchanged) => batch.cooked_grams.value().equals(total_weight(recipe.uses))
+      none => false
+    }
+}

@@ -11,7 +11,11 @@ pub data Entry<T> { name: Text, place: Place, definition: T }
 
 // Entries are in the order that they were written, and are found by their name's key. Ingredients
 // and recipes share one Map, so that a name in a recipe can only mean one thing.
-pub data Book { nutrients: Map<Text, Entry<Nutrient>>, foods: Map<Text, Entry<Definition>> }
+pub type Book {
+  pub readonly nutrients: Map<Text, Entry<Nutrient>>,
+  pub readonly foods: Map<Text, Entry<Definition>>,
+}
+  claim every key, entry in @foods { key == unicode.name_key(entry.name) }
 
 pub data SourceFile { name: Text, contents: Text }
 

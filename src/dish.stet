@@ -11,7 +11,8 @@ pub data Batch { parts: List<Part>, cooked_grams: Positive, kept: List<Share> }
 
 pub type Source = raw(per_gram: List<Ratio>) | made(Batch)
 
-pub data Food { name: Text, source: Source }
+// `key` is what the book has it under.
+pub data Food { key: Text, name: Text, source: Source }
 
 // Each food is listed once, after all of its parts, so a Dish can't be circular. The last food is
 // the one that's served.

@@ -1,6 +1,9 @@
 // Looks up all that a recipe needs, and reports whatever is missing or circular. Foods that the
 // recipe doesn't use are left alone, so an unfinished one doesn't hold up other labels.
+part proofs/resolve
+
 import graph
+import unicode
 import ./book { Book, Definition, Entry }
 import ./dish { Batch, Dish, Food, Part, Source }
 import ./foods { Ingredient, Mention, Recipe }
@@ -12,39 +15,79 @@ import ./written
 // Returns the dish for the food with this key.
 pub fn dish_for(book: Book, key: Text) -> Dish {
   require book.foods.has(key)
+  claim if succeeds { written.is_dish(result, book, key) }
 
   var found = List<Problem>()
   order = parts_first(book, key, edit found)
   var foods = List<Food>()
-  for food in order {
+  for at, food in order.keys() {
+    invariant if found.is_empty() {
+      foods.size == at and every i, one in foods {
+        one.key == order.keys()[i] and written.is_food(one, book, order.keys())
+      }
+    }
+
     entry = book.foods[food]
     source = match entry.definition {
       :ingredient(ingredient) => raw_source(book, entry, ingredient, edit found)
       :recipe(recipe) => made_source(book, entry, recipe, order, edit found)
     }
 
-    if source is some(complete) { foods.push(Food { name: entry.name, source: complete }) }
+    if source is some(complete) {
+      foods.push(Food { key: food, name: entry.name, source: complete })
+    }
   }
 
   if not found.is_empty() { fail Problems { all: found } }
-  Dish { foods }
+  dish = Dish { foods }
+  proof foods_make_the_dish(dish, book, key, order.keys())
+  dish
 }
 
 // Returns the keys of this food and of all that it needs, each after its own parts. If they're
 // circular it reports that, and returns them in any order so that they can still be checked.
 fn parts_first(book: Book, key: Text, edit found: List<Problem>) -> Set<Text> {
+  require book.foods.has(key)
+  claim every food in result { book.foods.has(food) }
+  claim every food in result {
+    food == key or any user in result { written.has_line_for(book, user, food) }
+  }
+
   needed = graph.reachable([key], food => known_parts(book, food))
-  edges = needed.keys().flat_map(food => known_parts(book, food).map(part => (food, part)))
-  match graph.dependency_order(needed.keys(), edges) {
-    :sorted(order) => Set.of(order)
-    :cycle(circle) => {
-      found.push(circular(book, circle))
-      needed
+  keys = needed.keys()
+  order = links(book, needed).reverse_toposort() catch circle {
+    found.push(circular(book, circle.nodes.map(at => keys[at])))
+    return needed
+  }
+
+  sorted = order.map(at => keys[at])
+  prove every at in 0..keys.size {
+    any i in 0..order.size { order[i] == u32(at) }
+  }
+
+  prove every at in 0..keys.size { sorted.has(keys[at]) }
+  Set.of(sorted)
+}
+
+// Links each of these foods to its parts, by their positions in the Set.
+fn links(book: Book, foods: Set<Text>) -> graph.Graph {
+  claim result.node_count == foods.size
+
+  var edges = List<(Int, Int)>()
+  for at, food in foods.keys() {
+    for part in known_parts(book, food) {
+      edges.push((at, foods.position(part) else panic("every part was reached")))
     }
   }
+
+  graph.Graph.from_edges(foods.size, edges) else panic("a book has fewer than 2^30 lines")
 }
 
 fn known_parts(book: Book, key: Text) -> List<Text> {
+  claim every part in result {
+    book.foods.has(part) and written.has_line_for(book, key, part)
+  }
+
   :recipe(recipe) = book.foods[key].definition else return []
   recipe.uses.map(use => use.food.key).filter(part => book.foods.has(part))
 }

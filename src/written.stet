@@ -1,7 +1,7 @@
 // What it means for a Dish to be just what the user's recipes say. Only claims use this, and it
 // calls none of the code that it's about.
 import ./book { Book }
-import ./dish { Batch, Part }
+import ./dish { Batch, Dish, Food, Part }
 import ./foods { Ingredient, Recipe, Use }
 import ./numbers { Share }
 import ./ratio { Fraction, Ratio, nothing }
@@ -55,4 +55,32 @@ pub spec fn is_recipe(batch: Batch, recipe: Recipe, book: Book, keys: [Text]) ->
       some(:unchanged) => batch.cooked_grams.value().equals(total_weight(recipe.uses))
       none => false
     }
+}
+
+pub spec fn is_food(food: Food, book: Book, keys: [Text]) -> Bool {
+  entry = book.foods.get(food.key) else return false
+  food.name == entry.name and match entry.definition {
+    :ingredient(ingredient) =>
+      food.source is :raw(per_gram) and is_ingredient(per_gram, ingredient, book)
+    :recipe(recipe) => food.source is :made(batch) and is_recipe(batch, recipe, book, keys)
+  }
+}
+
+// A line of the recipe with the key `user` names the food with the key `used`.
+pub spec fn has_line_for(book: Book, user: Text, used: Text) -> Bool {
+  book.foods.get(user) is some(entry)
+    and entry.definition is :recipe(recipe)
+    and any use in recipe.uses { use.food.key == used }
+}
+
+// The dish serves the food with this key, and has only that and what goes into it. Each of those is
+// there once, as it's written.
+pub spec fn is_dish(dish: Dish, book: Book, key: Text) -> Bool {
+  keys = dish.foods.map(food => food.key)
+  keys.last() == key
+    and (every used in keys {
+      used == key or any user in keys { has_line_for(book, user, used) }
+    })
+    and dish.foods.all_distinct(food => food.name)
+    and every food in dish.foods { is_food(food, book, keys) }
 }

@@ -1,0 +1,34 @@
+part of resolve
+
+// Nothing can use the last food, since parts come first. So it's the one that was asked for.
+proof fn foods_make_the_dish(dish: Dish, book: Book, key: Text, keys: [Text]) {
+  require keys.size == dish.foods.size, keys.all_distinct(one => one)
+  require every at, food in dish.foods {
+    food.key == keys[at] and written.is_food(food, book, keys)
+  }
+
+  require every used in keys {
+    used == key or any user in keys { written.has_line_for(book, user, used) }
+  }
+
+  claim written.is_dish(dish, book, key)
+
+  prove dish.foods.map(food => food.key) == keys
+
+  last = keys.size - 1
+  prove every user in 0..keys.size { not written.has_line_for(book, keys[user], keys[last]) } by {
+    if written.has_line_for(book, keys[user], keys[last]) {
+      parts_come_earlier(dish, book, keys, user, keys[last])
+    }
+  }
+
+  prove keys[last] == key
+  prove every at, food in dish.foods { keys[at] == unicode.name_key(food.name) }
+  prove dish.foods.all_distinct(food => food.name)
+}
+
+proof fn parts_come_earlier(dish: Dish, book: Book, keys: [Text], user: Int, used: Text) {
+  require 0 <= user < dish.foods.size, written.is_food(dish.foods[user], book, keys)
+  require written.has_line_for(book, dish.foods[user].key, used)
+  claim any at in 0..user { keys.get(at) == used }
+}

@@ -30,10 +30,13 @@ spec fn brought(foods: [Food], at: Int, parts: [Part], nutrient: Size) -> Fracti
     .plus(content(foods, last.food, nutrient).times(last.grams.value()))
 }
 
+pub spec fn serving_content(dish: Dish, nutrient: Size, serving_grams: Positive) -> Fraction {
+  content(dish.foods, dish.foods.size - 1, nutrient).times(serving_grams.value())
+}
+
 // Returns the exact amount of a nutrient in a serving of the dish.
 pub fn amount_in_serving(dish: Dish, nutrient: Size, serving_grams: Positive) -> Ratio {
-  claim result.value()
-    .equals(content(dish.foods, dish.foods.size - 1, nutrient).times(serving_grams.value()))
+  claim result.value().equals(serving_content(dish, nutrient, serving_grams))
 
   var per_gram = List<Ratio>()
   for at, food in dish.foods {

@@ -1,11 +1,14 @@
 // Works out what each label says.
 import unicode
-import ./book { Book }
+import ./book { Book, Entry }
 import ./cooking
+import ./dish { Dish }
 import ./ingredients { Listed }
+import ./nutrient { Nutrient }
 import ./problems { Problem, Problems }
-import ./ratio { Ratio }
+import ./ratio { Fraction, Positive, Ratio }
 import ./resolve
+import ./written
 
 // One nutrient on the panel. `amount` is unrounded, and `printed` is what its band makes of it.
 pub data Row { name: Text, unit: Text, amount: Ratio, printed: Text }
@@ -15,13 +18,55 @@ pub data Label { title: Text, serving: Text, rows: List<Row>, ingredients: List<
 // A gap in the data that doesn't belong to any line.
 pub data Missing { message: Text }
 
+// The row has this exact amount, and prints it by this nutrient's own bands and unit.
+spec fn is_row(row: Row, nutrient: Entry<Nutrient>, exact: Fraction) -> Bool {
+  row.name == nutrient.name
+    and row.unit == nutrient.definition.unit
+    and row.amount.value().equals(exact)
+    and nutrient.definition.bands.is_printed_as(row.amount, row.unit, row.printed)
+}
+
+// There's a row for each nutrient, in order, with the unrounded amount in so many grams of the
+// dish.
+spec fn are_rows(rows: [Row], book: Book, dish: Dish, grams: Positive) -> Bool {
+  rows.size == book.nutrients.size and every at, nutrient in book.nutrients.entry_list() {
+    is_row(rows[at], nutrient.value, cooking.serving_content(dish, at, grams))
+  }
+}
+
+// All that the label says is about one serving of the recipe with this key, as it's written.
+spec fn is_label_for(label: Label, book: Book, key: Text) -> Bool {
+  entry = book.foods.get(key) else return false
+  :recipe(recipe) = entry.definition else return false
+  serving = recipe.serving else return false
+  label.title == entry.name
+    and label.serving == serving.text
+    and label.ingredients.all_distinct(item => item.name)
+    and ingredients.is_heaviest_first(label.ingredients)
+    and any dish: Dish {
+      written.is_dish(dish, book, key)
+        and are_rows(label.rows, book, dish, serving.grams)
+        and ingredients.lists_ingredients(label.ingredients, dish, serving.grams)
+    }
+}
+
 // Returns a label for each name, or if there are no names, for each recipe that has a serving size.
 // It returns all of them or fails, so that a missing label can't go unnoticed among the others.
 pub fn labels_for(book: Book, names: [Text]) -> List<Label> {
+  claim if succeeds {
+    keys = chosen_keys(book, names)
+    result.size == keys.size and every at, label in result { is_label_for(label, book, keys[at]) }
+  }
+
   if book.nutrients.is_empty() { fail Missing { message: "the files define no nutrient" } }
 
   var labels = List<Label>(), found = Set<Problem>()
-  for key in chosen_keys(book, names) {
+  keys = chosen_keys(book, names)
+  for done, key in keys {
+    invariant if found.is_empty() {
+      labels.size == done and every at, label in labels { is_label_for(label, book, keys[at]) }
+    }
+
     labels.push(label_for(book, key)) catch problems { found.extend(problems.all) }
   }
 
@@ -35,6 +80,19 @@ pub fn labels_for(book: Book, names: [Text]) -> List<Label> {
 }
 
 fn chosen_keys(book: Book, names: [Text]) -> List<Text> {
+  claim if succeeds and not names.is_empty() {
+    result.size == names.size and every at, name in names { result[at] == key_of(name) }
+  }
+
+  claim if succeeds and names.is_empty() {
+    result.all_distinct(key => key) and every key: Text {
+      result.has(key)
+        == (book.foods.get(key) is some(entry)
+          and entry.definition is :recipe(recipe)
+          and recipe.serving is not none)
+    }
+  }
+
   for name in names {
     if not book.foods.has(key_of(name)) {
       fail Missing { message: "there's no recipe named '{name}'" }
@@ -55,6 +113,9 @@ fn chosen_keys(book: Book, names: [Text]) -> List<Text> {
 fn key_of(name: Str) -> Text { unicode.name_key(unicode.words(name).join(" ")) }
 
 fn label_for(book: Book, key: Text) -> Label {
+  claim if succeeds { is_label_for(result, book, key) }
+  claim if fails problems { not problems.all.is_empty() }
+
   entry = book.foods[key]
   :recipe(recipe) = entry.definition else fail Problems {
     all: [entry.place.problem("'{entry.name}' is an ingredient, not a recipe")],
@@ -65,18 +126,24 @@ fn label_for(book: Book, key: Text) -> Label {
   }
 
   dish = resolve.dish_for(book, key)
+  Label {
+    title: entry.name,
+    serving: serving.text,
+    rows: rows_for(book, dish, serving.grams),
+    ingredients: ingredients.ingredient_list(dish, serving.grams),
+  }
+}
+
+fn rows_for(book: Book, dish: Dish, serving_grams: Positive) -> List<Row> {
+  claim are_rows(result, book, dish, serving_grams)
+
   var rows = List<Row>()
   for _, nutrient in book.nutrients {
     unit = nutrient.definition.unit
-    amount = cooking.amount_in_serving(dish, rows.size, serving.grams)
+    amount = cooking.amount_in_serving(dish, rows.size, serving_grams)
     printed = nutrient.definition.bands.describe(amount, unit)
     rows.push(Row { name: nutrient.name, unit, amount, printed })
   }
 
-  Label {
-    title: entry.name,
-    serving: serving.text,
-    rows,
-    ingredients: ingredients.ingredient_list(dish, serving.grams),
-  }
+  rows
 }

@@ -1,4 +1,6 @@
 // Works out what each label says.
+part proofs/label
+
 import unicode
 import ./book { Book, Entry }
 import ./cooking
@@ -50,12 +52,34 @@ spec fn is_label_for(label: Label, book: Book, key: Text) -> Bool {
     }
 }
 
+// The harm that a label mustn't do. However far one follows a recipe's lines, they never come back
+// to a food, and never reach one that's short of data or an ingredient that the label leaves out.
+spec fn hides_nothing(label: Label, book: Book, key: Text) -> Bool {
+  every chain: List<Text> {
+    if written.is_chain(chain, book, key) {
+      last = chain.size - 1
+      not chain[..last].has(chain[last]) and is_accounted_for(label, book, chain[last])
+    }
+  }
+}
+
+spec fn is_accounted_for(label: Label, book: Book, key: Text) -> Bool {
+  entry = book.foods.get(key) else return false
+  match entry.definition {
+    :ingredient(ingredient) => (any item in label.ingredients { item.name == entry.name })
+      and every nutrient, _ in book.nutrients { ingredient.values.has(nutrient) }
+    :recipe(recipe) => recipe.uses.size > 0 and recipe.cooked is not none
+  }
+}
+
 // Returns a label for each name, or if there are no names, for each recipe that has a serving size.
 // It returns all of them or fails, so that a missing label can't go unnoticed among the others.
 pub fn labels_for(book: Book, names: [Text]) -> List<Label> {
   claim if succeeds {
     keys = chosen_keys(book, names)
-    result.size == keys.size and every at, label in result { is_label_for(label, book, keys[at]) }
+    result.size == keys.size and every at, label in result {
+      is_label_for(label, book, keys[at]) and hides_nothing(label, book, keys[at])
+    }
   }
 
   if book.nutrients.is_empty() { fail Missing { message: "the files define no nutrient" } }
@@ -64,7 +88,9 @@ pub fn labels_for(book: Book, names: [Text]) -> List<Label> {
   keys = chosen_keys(book, names)
   for done, key in keys {
     invariant if found.is_empty() {
-      labels.size == done and every at, label in labels { is_label_for(label, book, keys[at]) }
+      labels.size == done and every at, label in labels {
+        is_label_for(label, book, keys[at]) and hides_nothing(label, book, keys[at])
+      }
     }
 
     labels.push(label_for(book, key)) catch problems { found.extend(problems.all) }
@@ -113,7 +139,10 @@ fn chosen_keys(book: Book, names: [Text]) -> List<Text> {
 fn key_of(name: Str) -> Text { unicode.name_key(unicode.words(name).join(" ")) }
 
 fn label_for(book: Book, key: Text) -> Label {
-  claim if succeeds { is_label_for(result, book, key) }
+  claim if succeeds {
+    is_label_for(result, book, key) and hides_nothing(result, book, key)
+  }
+
   claim if fails problems { not problems.all.is_empty() }
 
   entry = book.foods[key]
@@ -126,12 +155,15 @@ fn label_for(book: Book, key: Text) -> Label {
   }
 
   dish = resolve.dish_for(book, key)
-  Label {
+  label = Label {
     title: entry.name,
     serving: serving.text,
     rows: rows_for(book, dish, serving.grams),
     ingredients: ingredients.ingredient_list(dish, serving.grams),
   }
+
+  proof label_hides_nothing(label, dish, serving.grams, book, key)
+  label
 }
 
 fn rows_for(book: Book, dish: Dish, serving_grams: Positive) -> List<Row> {

@@ -84,3 +84,10 @@ pub spec fn is_dish(dish: Dish, book: Book, key: Text) -> Bool {
     and dish.foods.all_distinct(food => food.name)
     and every food in dish.foods { is_food(food, book, keys) }
 }
+
+// The chain starts at this key, and each recipe in it has a line for the next food.
+pub spec fn is_chain(chain: [Text], book: Book, key: Text) -> Bool {
+  chain.size > 0
+    and chain[0] == key
+    and every at in 1..chain.size { has_line_for(book, chain[at - 1], chain[at]) }
+}

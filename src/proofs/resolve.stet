@@ -27,7 +27,7 @@ proof fn foods_make_the_dish(dish: Dish, book: Book, key: Text, keys: [Text]) {
   prove dish.foods.all_distinct(food => food.name)
 }
 
-proof fn parts_come_earlier(dish: Dish, book: Book, keys: [Text], user: Int, used: Text) {
+pub proof fn parts_come_earlier(dish: Dish, book: Book, keys: [Text], user: Int, used: Text) {
   require 0 <= user < dish.foods.size, written.is_food(dish.foods[user], book, keys)
   require written.has_line_for(book, dish.foods[user].key, used)
   claim any at in 0..user { keys.get(at) == used }

@@ -1,0 +1,57 @@
+part of label
+
+// Each step along a chain leads to an earlier food of the dish, so it can't come back.
+proof fn chain_goes_down(dish: Dish, book: Book, key: Text, chain: [Text]) {
+  require written.is_dish(dish, book, key), written.is_chain(chain, book, key)
+  decreases chain.size
+  claim any at in 0..dish.foods.size {
+    dish.foods[at].key == chain[chain.size - 1] and every i in 0..chain.size - 1 {
+      any later in at + 1..dish.foods.size { dish.foods[later].key == chain[i] }
+    }
+  }
+
+  last = chain.size - 1
+  if last > 0 {
+    chain_goes_down(dish, book, key, chain[..last])
+    prove every user in 0..dish.foods.size {
+      if dish.foods[user].key == chain[last - 1] {
+        any at in 0..user { dish.foods[at].key == chain[last] }
+      }
+    } by {
+      resolve.parts_come_earlier(dish, book, dish.foods.map(food => food.key), user, chain[last])
+    }
+  }
+}
+
+proof fn chain_is_harmless(
+  label: Label,
+  dish: Dish,
+  grams: Positive,
+  book: Book,
+  key: Text,
+  chain: [Text],
+) {
+  require written.is_dish(dish, book, key), written.is_chain(chain, book, key)
+  require ingredients.lists_ingredients(label.ingredients, dish, grams)
+  claim not chain[..chain.size - 1].has(chain[chain.size - 1])
+  claim is_accounted_for(label, book, chain[chain.size - 1])
+
+  chain_goes_down(dish, book, key, chain)
+  prove dish.foods.all_distinct(food => food.key)
+  prove every food in dish.foods { is_accounted_for(label, book, food.key) }
+}
+
+proof fn label_hides_nothing(label: Label, dish: Dish, grams: Positive, book: Book, key: Text) {
+  require written.is_dish(dish, book, key),
+    ingredients.lists_ingredients(label.ingredients, dish, grams)
+  claim hides_nothing(label, book, key)
+
+  prove every chain: List<Text> {
+    if written.is_chain(chain, book, key) {
+      not chain[..chain.size - 1].has(chain[chain.size - 1])
+        and is_accounted_for(label, book, chain[chain.size - 1])
+    }
+  } by {
+    chain_is_harmless(label, dish, grams, book, key, chain)
+  }
+}

@@ -1,7 +1,6 @@
 // A small set of nutrients, ingredients and recipes that a test can generate, and write as files.
 import ./book { SourceFile }
 
-// Small numbers often tie, or land on the edge of a band.
 pub type Count = Int where 1 <= it <= 12
 pub type Percent = Int where 0 <= it <= 100
 
@@ -59,7 +58,7 @@ pub data Kitchen {
   raws: [Raw; 3],
   stages: Stages,
   last_serving: Weight,  // for the last stage, if it has none of its own
-  mixes_units: Bool,     // If not, every weight is in whole grams, so that more of them tie.
+  mixes_units: Bool,     // If not, every weight is in whole grams.
   first_file: u16,       // a bit for each food that's defined in the first of two files
   flaws: Flaws,
 }

@@ -3,7 +3,7 @@
 // the program works a stage at a time.
 import big { Nat }
 import ./book { Book }
-import ./kitchen { Kitchen, Step, Weight, name, nutrient_names, nutrient_units, wording }
+import ./kitchen { Band, Kitchen, Step, Weight, name, nutrient_names, nutrient_units, wording }
 import ./label { Label }
 import ./panel
 import ./ratio { Ratio }
@@ -119,10 +119,44 @@ fn without_layout(drawn: Str) -> List<Text> {
     .map(line => line.words().list().join(" "))
 }
 
-test "every label agrees with the model" (generated: Kitchen) {
+fn expect_every_label(generated: Kitchen) {
   kitchen = Kitchen { ..generated, flaws: [] }  // gaps.tests tries those.
   served = kitchen.written_order().filter(food => kitchen.serving(food) is not none)
   labels = label.labels_for(Book.parse(kitchen.files()), [])
   expect labels.size == served.size
   for at, food in served { expect_label(kitchen, food, labels[at]) }
 }
+
+test "every label agrees with the model" (kitchen: Kitchen) { expect_every_label(kitchen) }
+
+// With only these few numbers, weights often tie, and amounts often land exactly on the edge of a
+// band or halfway between two steps.
+test "so does one whose weights are all 1 g or 2 g" (generated: Kitchen) {
+  var kitchen = Kitchen {
+    ..generated,
+    mixes_units: false,
+    last_serving: coarse(generated.last_serving),
+  }
+
+  for edit raw in kitchen.raws {
+    raw.per = Weight { count: 2, measure: :g }
+    for edit value in raw.values { value %= 6 }
+  }
+
+  for edit stage in kitchen.stages {
+    stage.parts = stage.parts.map(((pick, weight)) => (pick, coarse(weight)))
+    stage.cooked = stage.cooked.map(weight => coarse(weight))
+    stage.serving = stage.serving.map(weight => coarse(weight))
+    for edit kept in stage.kept {
+      if kept is not none { kept = 50 }
+    }
+  }
+
+  for edit scale in kitchen.scales {
+    scale.bands = scale.bands.map(band => Band { ..band, rise: band.rise % 2 + 1 })
+  }
+
+  expect_every_label(kitchen)
+}
+
+fn coarse(weight: Weight) -> Weight { Weight { ..weight, count: weight.count % 2 + 1 } }

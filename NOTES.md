@@ -29,4 +29,5 @@
 - An amount that rounds across its band's limit keeps that band's step.
 - Ingredients of equal weight are in order of name, ignoring case.
 - If any ingredient's name has a comma, the list is separated by semicolons.
-- A line with a control character or a text direction mark is refused, unless it's a comment.
+- A line with a control character other than a tab, or with a text direction mark, is refused,
+  unless it's blank or a comment. So lines have to end in LF or CR LF.

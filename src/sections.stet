@@ -12,7 +12,10 @@ pub fn split(file: Str, contents: Str, edit problems: List<Problem>) -> List<Sec
   for index, written in contents.trim_prefix("\u{feff}").lines() {
     line = Line { place: Place { file, line: index + 1 }, text: unicode.words(written).join(" ") }
     if line.text.is_empty() or line.text.starts_with("#") { continue }
-    if line.text.char_list().any(c => c.is_unsafe_to_print()) {
+
+    // This looks at the line as written, since a stray carriage return counts as whitespace, and
+    // would join what an editor shows as two lines.
+    if written.chars.any(c => c != '\t' and c.is_unsafe_to_print()) {
       problems.push(line.place.problem("this line has a control character"))
     }
 

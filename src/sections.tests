@@ -13,3 +13,9 @@ expect outline("# note\na\n  # note\n# note\n  Red #40") == "a[Red #40]"
 expect outline("\u{feff}a\r\n\u{a0}b\r\n") == "a[b]"
 expect outline("\n  b") == "f:2: this line is indented, but there's no heading above it"
 expect outline("a\n  \u{1b}[2J") == "f:2: this line has a control character"
+
+test "a control character or a direction mark is refused, even if it's whitespace, except in a comment" {
+  mark = each("\r", "\u{b}", "\u{c}", "\u{85}", "\u{2028}", "\u{0}", "\u{202e}")
+  expect outline("recipe toast{mark}  5 g butter") == "f:1: this line has a control character"
+  expect outline("# a{mark}b\nc") == "c[]"
+}

@@ -18,6 +18,12 @@ test "a name can't be defined twice, even in another case or another file" {
     == ["b:2: 'CRE\u{300}ME' is already defined at a:1"]
 }
 
+test "nor can a nutrient, or its second set of bands would replace the first" {
+  bands = "\n unit: g\n otherwise: round to 1"
+  expect problems_in("nutrient Trans fat{bands}", "nutrient  trans \t FAT{bands}")
+    == ["b:1: 'trans FAT' is already defined at a:1"]
+}
+
 test "each faulty section is reported" {
   expect problems_in("recipe\n  1 g salt\nrecipe a\n  serving: 1 g\n1 g salt", "nutrient Fat") == [
     "a:1: {expected_heading}",

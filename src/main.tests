@@ -80,6 +80,29 @@ test "one faulty recipe stops every label, unless it's left out" with scenarios 
   })
 }
 
+test "a line that can't be read stops even a label that doesn't use it" with scenarios {
+  with_examples(() => {
+    write_file("pie", "recipe pie\n  serves: 4\n")
+    expect run_command("nutrients pantry lasagna pie --recipe Lasagna") == CommandResult {
+      exit_code: 1,
+      stderr: "pie:2: expected 'cooked weight:', 'keeps NUTRIENT:' or 'serving:'\n",
+    }
+  })
+}
+
+test "several labels are printed whole and in order, with a blank line between them"
+    with scenarios {
+  with_examples(() => {
+    write_file("pinch", "recipe pinch\n  1 g salt\n  cooked weight: unchanged\n  serving: 1 g\n")
+    pinch_label = run_command("nutrients pantry pinch").stdout
+    expect pinch_label.starts_with("pinch\n") and pinch_label.ends_with("\nIngredients: salt\n")
+    expect run_command("nutrients pantry lasagna pinch")
+      == CommandResult { stdout: "{lasagna_label}\n{pinch_label}" }
+    expect run_command("nutrients pantry lasagna pinch -r pinch -r lasagna")
+      == CommandResult { stdout: "{pinch_label}\n{lasagna_label}" }
+  })
+}
+
 test "each other exit code" with scenarios {
   with_examples(() => {
     expect run_command("pantry lasagna")

@@ -33,6 +33,12 @@ expect_exit 0 "$PROGRAM" toast.txt
 expect_text out 'Energy                          130 kcal'
 expect_text out 'Ingredients: bread'
 
+# A label that can't be written mustn't look like a success.
+if [ -w /dev/full ]; then
+  expect_exit 3 sh -c '"$PROGRAM" toast.txt > /dev/full'
+  expect_text err 'the output is incomplete'
+fi
+
 printf 'recipe loop\n  1 g loop\n  cooked weight: 1 g\n  serving: 1 g\n' > loop.txt
 expect_exit 1 "$PROGRAM" toast.txt loop.txt
 expect_text err 'loop.txt:1: circular recipe: loop -> loop'

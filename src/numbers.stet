@@ -51,8 +51,6 @@ pub fn Numeral.text(self) -> Text {
   point = digits.size - @places
   spec unpadded = decimal(@digits.value())
   proof leading_zeros_add_nothing(@places + 1 - unpadded.char_count(), unpadded)
-  prove is_digits_of(digits, @digits)
-  prove digits.bytes[..point] + digits.bytes[point..] == digits.bytes
   if @places == 0 { digits } else { "{digits[..point]}.{digits[point..]}" }
 }
 

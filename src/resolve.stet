@@ -111,6 +111,18 @@ fn raw_source(
   }
 
   for _, value in ingredient.values { check_nutrient(book, value.nutrient, edit found) }
+  per_gram = values_per_gram(book, entry, ingredient, edit found)
+  if per_gram.size == book.nutrients.size { :raw(per_gram) } else { none }
+}
+
+fn values_per_gram(
+  book: Book,
+  entry: Entry<Definition>,
+  ingredient: Ingredient,
+  edit found: List<Problem>,
+) -> List<Ratio> {
+  claim found.size >= old found.size
+  claim if found.size == old found.size { written.are_values(result, ingredient, book) }
 
   var per_gram = List<Ratio>()
   for key, nutrient in book.nutrients {
@@ -126,7 +138,7 @@ fn raw_source(
     }
   }
 
-  if per_gram.size == book.nutrients.size { :raw(per_gram) } else { none }
+  per_gram
 }
 
 fn made_source(
@@ -167,12 +179,7 @@ fn parts_of(recipe: Recipe, order: Set<Text>, edit found: List<Problem>) -> List
   claim if found.size == old found.size { written.are_parts(result, recipe.uses, order.keys()) }
 
   var parts = List<Part>()
-  for done, use in recipe.uses {
-    invariant found.size >= old found.size
-    invariant if found.size == old found.size {
-      written.are_parts(parts, recipe.uses[..done], order.keys())
-    }
-
+  for use in recipe.uses {
     if order.position(use.food.key) is some(food) {
       parts.push(Part { food, grams: use.grams })
     } else {
@@ -188,6 +195,7 @@ fn grams_in(recipe: Recipe) -> Ratio {
 
   var grams = Ratio.whole(0)
   for done, use in recipe.uses {
+    // The code's sum is reduced, and the claim's isn't.
     invariant grams.value().equals(written.total_weight(recipe.uses[..done]))
 
     spec so_far = grams.value()

@@ -6,15 +6,17 @@ import ./foods { Ingredient, Recipe, Use }
 import ./numbers { Share }
 import ./ratio { Fraction, Ratio, nothing }
 
-// Every nutrient has a value in its own unit, which is divided by the weight that it's for, and
-// there's no value for anything else.
+// Every nutrient has a value in its own unit, which is divided by the weight that it's for.
+pub spec fn are_values(per_gram: [Ratio], ingredient: Ingredient, book: Book) -> Bool {
+  per_gram.size == book.nutrients.size and every at, nutrient in book.nutrients.entry_list() {
+    ingredient.values.get(nutrient.key) is some(value)
+      and value.unit == nutrient.value.definition.unit
+      and per_gram[at].value().equals(value.amount.value().over(ingredient.per_grams.value()))
+  }
+}
+
 pub spec fn is_ingredient(per_gram: [Ratio], ingredient: Ingredient, book: Book) -> Bool {
-  per_gram.size == book.nutrients.size
-    and (every at, nutrient in book.nutrients.entry_list() {
-      ingredient.values.get(nutrient.key) is some(value)
-        and value.unit == nutrient.value.definition.unit
-        and per_gram[at].value().equals(value.amount.value().over(ingredient.per_grams.value()))
-    })
+  are_values(per_gram, ingredient, book)
     and every _, value in ingredient.values { book.nutrients.has(value.nutrient.key) }
 }
 

@@ -111,12 +111,8 @@ proof fn raising_an_entry(
     .equals(called_for(foods, before, end, used).plus(weight_in(foods, raised, used).times(more)))
 
   added = weight_in(foods, raised, used).times(more)
-  if raised < used {
-    later_entries_are_ignored(foods, before, after, end, used)
-    prove added.top == 0
-  } else if end == used + 1 {
-    prove added == more
-  } else if raised == end - 1 {
+  if raised < used or end == used + 1 { return }
+  if raised == end - 1 {
     later_entries_are_ignored(foods, before, after, end - 1, used)
     raising_the_last_term(
       called_for(foods, before, end - 1, used),
@@ -208,11 +204,6 @@ proof fn passing_a_recipe(
     }
 
     prove called_for(foods, after, at, used).equals(called_for(foods, before, at + 1, used))
-    ratio.equals_is_transitive(
-      called_for(foods, after, at, used),
-      called_for(foods, before, at + 1, used),
-      weight_in(foods, foods.size - 1, used).times(dish_grams),
-    )
   }
 }
 
@@ -230,7 +221,6 @@ proof fn raising_the_last_term(
     .equals(rest.plus(factor.times(before)).plus(factor.times(more)))
 
   spread = factor.times(before).plus(factor.times(more))
-  ratio.times_distributes(factor, before, more, after)
   ratio.equal_terms_give_equal_sums(rest, factor.times(after), spread)
   ratio.plus_is_associative(rest, factor.times(before), factor.times(more))
 }
@@ -265,7 +255,6 @@ proof fn one_more_part(
   in_last = in_part.times(part_grams)
   earlier = before.plus(batches.times(in_earlier))
   prove in_part.times(more).equals(batches.times(in_last))
-  ratio.plus_is_exact(after, so_far, earlier, in_part.times(more), batches.times(in_last))
   raising_the_last_term(before, batches, in_earlier, in_earlier.plus(in_last), in_last)
   ratio.equals_is_transitive(
     after,

@@ -37,7 +37,6 @@ proof fn chain_is_harmless(
   claim is_accounted_for(label, book, chain[chain.size - 1])
 
   chain_goes_down(dish, book, key, chain)
-  prove dish.foods.all_distinct(food => food.key)
   prove every food in dish.foods { is_accounted_for(label, book, food.key) }
 }
 

@@ -46,11 +46,6 @@ pub proof fn plus_is_associative(a: Fraction, b: Fraction, c: Fraction) {
   claim a.plus(b.plus(c)) == a.plus(b).plus(c)
 }
 
-pub proof fn times_distributes(factor: Fraction, a: Fraction, b: Fraction, sum: Fraction) {
-  require sum.equals(a.plus(b))
-  claim factor.times(sum).equals(factor.times(a).plus(factor.times(b)))
-}
-
 // Dividing a share of a whole by something, and multiplying back, gives that share of the whole.
 pub proof fn share_is_conserved(
   portion: Fraction,
@@ -68,7 +63,6 @@ pub proof fn share_is_conserved(
   spec back = portion.top * divisor.top * whole.bottom
   spec full = whole.top * portion.bottom * divisor.bottom
   prove back * share.bottom == full * share.top
-  mul_monotonic(share.top, share.bottom, full)
 }
 
 // If a is below c, then any b is above a or below c. Sorting needs this.

@@ -1,6 +1,5 @@
 part of resolve
 
-// Nothing can use the last food, since parts come first. So it's the one that was asked for.
 proof fn foods_make_the_dish(dish: Dish, book: Book, key: Text, keys: [Text]) {
   require keys.size == dish.foods.size, keys.all_distinct(one => one)
   require every at, food in dish.foods {
@@ -16,6 +15,8 @@ proof fn foods_make_the_dish(dish: Dish, book: Book, key: Text, keys: [Text]) {
   prove dish.foods.map(food => food.key) == keys
 
   last = keys.size - 1
+
+  // Nothing can use the last food, since parts come first. So it's the one that was asked for.
   prove every user in 0..keys.size { not written.has_line_for(book, keys[user], keys[last]) } by {
     if written.has_line_for(book, keys[user], keys[last]) {
       parts_come_earlier(dish, book, keys, user, keys[last])
@@ -23,8 +24,9 @@ proof fn foods_make_the_dish(dish: Dish, book: Book, key: Text, keys: [Text]) {
   }
 
   prove keys[last] == key
+
+  // Two foods with one name would have one key.
   prove every at, food in dish.foods { keys[at] == unicode.name_key(food.name) }
-  prove dish.foods.all_distinct(food => food.name)
 }
 
 pub proof fn parts_come_earlier(dish: Dish, book: Book, keys: [Text], user: Int, used: Text) {

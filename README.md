@@ -73,20 +73,46 @@ and the exit code is 1. It's 2 for a wrong option or an unreadable file, and 3 i
 
 ## What's proved, and what's tested
 
-These are proved, for any recipes and numbers that fit in memory:
+The proofs start once the files have been read into nutrients, ingredients and recipes, and end at a
+label's title, serving, rows and list of ingredients. Between those, for any recipes and numbers
+that fit in memory, it's proved that:
 
-- A nutrient's amount in a serving is exact, however deep the nesting. At each stage it's what the
-  parts bring, times the share that survives that stage, over the cooked weight.
+- A run that succeeds has a label for each recipe that was asked for, or if none was, one for each
+  recipe with a serving size.
+- A label is worked out from its own recipe and just the foods that go into it. Each value is
+  divided by its own `per`, each `keeps` share applies to its own nutrient at its own recipe's
+  stage, and `unchanged` is the sum of the parts.
+- Each nutrient has a row, whose unrounded amount is exactly what's in one serving, however deep the
+  nesting. At each stage it's what the parts bring, times the share that survives that stage, over
+  the cooked weight.
 - A cooked batch never holds more of a nutrient than went in. It holds all of it unless the recipe
   declares a loss, however much water it loses.
-- The band that's chosen for an amount is the first whose limit that amount is within.
-- Rounding gives the nearest multiple of the step, with halves going up.
-- Sorting ingredients by weight puts the heaviest first, and drops or repeats none.
+- A row uses the first of its own nutrient's bands that the unrounded amount is within. Its text is
+  that band's wording, or else the digits of the nearest multiple of its step, with halves going
+  up, and then the unit.
+- The list has every raw ingredient that the recipe leads to, once, and nothing else. Each has its
+  exact combined weight, through however many subrecipes, and the heaviest is first.
+- No recipe gets a label if it leads to an unknown name, a missing value, a wrong unit, an empty
+  recipe or a missing cooked weight.
 
-The rest is only tested: reading the files, looking up names, finding missing data and circles,
-adding up each ingredient's weight, ordering ties, passing the serving's amount to its band and on
-to rounding, and printing. Generated recipes are compared with a separate, slow model, from the
-file's text to the printed amounts and the ranking.
+Checked on every run: each food is worked out after all of its parts. The proof that a circular
+recipe never gets a label rests on that check, so if the search for circles missed one, the program
+would crash and print no label. It's also checked that reducing a fraction leaves no remainder. The
+program can only read the files that its command line names, and writes to none.
 
-Checked on every run: each food is worked out after all of its parts, and reducing a fraction leaves
-no remainder. The program can only read the files that its command line names, and writes to none.
+The rest is only tested:
+
+- Reading the files, including units of weight, percentages, the 100 g default and which spellings
+  are the same name. Only the step from a number's digits to its value is proved.
+- That complete recipes with no circle do get their labels, and what's reported for the others.
+- The order of the labels when none is named, and of ingredients that weigh the same.
+- Laying a label out, `--working`, printing and the exit codes.
+
+Generated recipes are compared with a separate, slow model, from the files' text to the drawn
+panels. They have their own bands, mixed units and several labels. Missing data, unknown names and
+circles are planted in them too. If a label depends on those, each gap and at least one real circle
+have to be reported at the right line, and otherwise the label mustn't change.
+
+The whole claim is on `labels_for` in src/label.stet, and src/written.stet says what it means for a
+dish to match its recipes. The proofs take as given the claims of Stet's own libraries, and that
+`unicode.name_key` returns.

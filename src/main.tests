@@ -90,6 +90,15 @@ test "a line that can't be read stops even a label that doesn't use it" with sce
   })
 }
 
+test "a comment that ends in a bare CR doesn't hide the ingredient below it" with scenarios {
+  with_examples(() => {
+    rest = "  cooked weight: unchanged\n  serving: 5 g\n"
+    write_file("roux", "recipe roux\n  5 g butter\n  # sifted\r  5 g flour\n{rest}")
+    expect run_command("nutrients pantry roux")
+      == CommandResult { exit_code: 1, stderr: "roux:3: this line has a control character\n" }
+  })
+}
+
 test "several labels are printed whole and in order, with a blank line between them"
     with scenarios {
   with_examples(() => {

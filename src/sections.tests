@@ -19,3 +19,24 @@ test "a control character or a direction mark is refused, even if it's whitespac
   expect outline("recipe toast{mark}  5 g butter") == "f:1: this line has a control character"
   expect outline("# a{mark}b\nc") == "c[]"
 }
+
+// All that Unicode counts as the end of a line.
+const line_ends: [Str] = ["\n", "\r\n", "\r", "\u{b}", "\u{c}", "\u{85}", "\u{2028}", "\u{2029}"]
+const kinds_of_line: [Str] = ["heading", "  body", "# comment", "  # comment", ""]
+
+test "each line that an editor shows is read by itself, or else the file is refused" {
+  shown = [each(kinds_of_line), each(kinds_of_line), each(kinds_of_line)]
+  ends = [each(line_ends), each(line_ends)]
+  var problems = List<Problem>()
+  sections = split("f", "top\n{shown[0]}{ends[0]}{shown[1]}{ends[1]}{shown[2]}", edit problems)
+
+  if ends.all(end => end.ends_with("\n")) { expect problems == [] }
+  if problems.is_empty() {
+    found = sections.flat_map(section => {
+      [section.heading.text] + section.body.map(line => "  {line.text}")
+    })
+
+    meant = shown.filter(line => line != "" and not line.contains("#"))
+    expect found[1..].join("|") == meant.join("|")
+  }
+}

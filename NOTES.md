@@ -30,4 +30,5 @@
 - Ingredients of equal weight are in order of name, ignoring case.
 - If any ingredient's name has a comma, the list is separated by semicolons.
 - A line with a control character other than a tab, or with a text direction mark, is refused,
-  unless it's blank or a comment. So lines have to end in LF or CR LF.
+  unless it's blank or a comment. A comment is refused too if it has one that could end a line, such
+  as a bare CR. So lines have to end in LF or CR LF.

@@ -11,13 +11,14 @@ pub fn split(file: Str, contents: Str, edit problems: List<Problem>) -> List<Sec
   var sections = List<Section>()
   for index, written in contents.trim_prefix("\u{feff}").lines() {
     line = Line { place: Place { file, line: index + 1 }, text: unicode.words(written).join(" ") }
-    if line.text.is_empty() or line.text.starts_with("#") { continue }
+    if line.text.is_empty() { continue }
 
-    // This looks at the line as written, since a stray carriage return counts as whitespace, and
-    // would join what an editor shows as two lines.
-    if written.chars.any(c => c != '\t' and c.is_unsafe_to_print()) {
+    is_comment = line.text.starts_with("#")
+    if written.chars.any(c => is_line_break(c) or (not is_comment and is_control(c))) {
       problems.push(line.place.problem("this line has a control character"))
     }
+
+    if is_comment { continue }
 
     is_indented = written.chars.first() is some(first) and first.is_space()
     if not is_indented {
@@ -31,3 +32,9 @@ pub fn split(file: Str, contents: Str, edit problems: List<Problem>) -> List<Sec
 
   sections
 }
+
+fn is_control(c: Char) -> Bool { c != '\t' and c.is_unsafe_to_print() }
+
+// An editor may start a new line at one of these, such as a bare CR. Taking it for a space would
+// join two lines, and in a comment that would hide the second.
+fn is_line_break(c: Char) -> Bool { is_control(c) and c.is_space() }

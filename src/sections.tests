@@ -14,10 +14,14 @@ expect outline("\u{feff}a\r\n\u{a0}b\r\n") == "a[b]"
 expect outline("\n  b") == "f:2: this line is indented, but there's no heading above it"
 expect outline("a\n  \u{1b}[2J") == "f:2: this line has a control character"
 
-test "a control character or a direction mark is refused, even if it's whitespace, except in a comment" {
+test "a control character or a direction mark is refused, even if it's whitespace" {
   mark = each("\r", "\u{b}", "\u{c}", "\u{85}", "\u{2028}", "\u{0}", "\u{202e}")
   expect outline("recipe toast{mark}  5 g butter") == "f:1: this line has a control character"
-  expect outline("# a{mark}b\nc") == "c[]"
+}
+
+test "a comment may have one, unless it could end a line" {
+  expect outline("# a{each("\u{0}", "\u{202e}")}b\nc") == "c[]"
+  expect outline("# a{each(line_ends[2..])}b\nc") == "f:1: this line has a control character"
 }
 
 // All that Unicode counts as the end of a line.

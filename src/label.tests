@@ -63,3 +63,16 @@ test "a problem that holds up several labels is reported once" {
   expect problems_in("recipe a\n  1 g b\n{rest}recipe b\n  1 g a\n{rest}")
     == ["f:1: circular recipe: a -> b -> a"]
 }
+
+test "an ingredient isn't listed twice because one copy of its name has a soft hyphen" {
+  recipes = """
+    ingredient sto\u{ad}ck
+      Salt: 0.1 g
+    recipe soup
+      30 g stock
+      30 g sto\u{ad}ck
+      cooked weight: unchanged
+      serving: 60 g
+    """
+  expect problems_in(recipes) == ["f:12: 'stock' is already defined at f:1"]
+}

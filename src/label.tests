@@ -76,3 +76,49 @@ test "an ingredient isn't listed twice because one copy of its name has a soft h
     """
   expect problems_in(recipes) == ["f:12: 'stock' is already defined at f:1"]
 }
+
+// Soft hyphen, zero-width space, joiners, byte-order mark, variation selector and tag.
+const invisibles: [Str] = [
+  "\u{ad}",
+  "\u{200b}",
+  "\u{200c}",
+  "\u{200d}",
+  "\u{2060}",
+  "\u{feff}",
+  "\u{fe0f}",
+  "\u{e0020}",
+]
+
+// The name as it is, with an invisible character anywhere in it.
+fn each_disguise(name: Str) -> Text {
+  at = each(0..=name.size)
+  "{name[..at]}{each(invisibles)}{name[at..]}"
+}
+
+test "names that look the same are the same, wherever they're written" {
+  var names = ["A b", "A b", "A b", "A b", "A b", "A b", "C d", "C d"].map(name => "{name}")
+  changed = each(0..names.size)
+  names[changed] = each_disguise(names[changed])
+  text = """
+    nutrient {names[0]}
+      unit: g
+      otherwise: round to 1
+    ingredient {names[1]}
+      {names[2]}: 8 g
+    recipe {names[6]}
+      30 g {names[3]}
+      70 g {names[4]}
+      keeps {names[5]}: 50%
+      cooked weight: unchanged
+      serving: 100 g
+    """
+  [label] = labels_for(Book.parse([SourceFile { name: "f", contents: text }]), [names[7]])
+    else panic("one was asked for")
+  expect label.rows.map(row => row.printed) == ["4 g"]
+  expect label.ingredients == [Listed { name: names[1], grams: exactly("100") }]
+}
+
+test "so a name can't be defined again in a disguise" {
+  name = each_disguise("stock")
+  expect problems_in("ingredient {name}") == ["f:6: 'stock' is already defined at f:1"]
+}

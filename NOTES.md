@@ -18,7 +18,8 @@
 6. Missing data is never taken for zero, and a circular recipe never gets a label.
 
 ## Other rules
-- Names match whatever their case and spacing. A label spells a name as its heading does.
+- Names match whatever their case and spacing, and whatever invisible characters they have, such as
+  a soft hyphen. A label spells a name as its heading does.
 - A name can be defined only once in all the files, and an ingredient can't share one with a recipe.
 - A line that can't be read stops every label. Missing data or a circle only stops the run if a
   label that was asked for depends on it.

@@ -1,6 +1,6 @@
 // Everything that the user's files define. It makes no difference which file a section is in.
-import unicode
 import ./foods { Ingredient, Recipe }
+import ./names { key_of }
 import ./nutrient { Nutrient }
 import ./problems { Place, Problem, Problems }
 import ./sections { Section }
@@ -15,7 +15,7 @@ pub type Book {
   pub readonly nutrients: Map<Text, Entry<Nutrient>>,
   pub readonly foods: Map<Text, Entry<Definition>>,
 }
-  claim every key, entry in @foods { key == unicode.name_key(entry.name) }
+  claim every key, entry in @foods { key == key_of(entry.name) }
 
 pub data SourceFile { name: Text, contents: Text }
 
@@ -46,7 +46,8 @@ const expected_heading =
   "expected 'nutrient NAME', 'ingredient NAME', 'recipe NAME' or an indented line"
 
 fn define<T>(edit entries: Map<Text, Entry<T>>, name: Str, place: Place, take definition: T) {
-  key = unicode.name_key(name)
+  key = key_of(name)
+  if key.is_empty() { fail place.problem(expected_heading) }
   if entries.get(key) is some(earlier) {
     fail place.problem("'{name}' is already defined at {earlier.place.text()}")
   }

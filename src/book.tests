@@ -24,6 +24,10 @@ test "nor can a nutrient, or its second set of bands would replace the first" {
     == ["b:1: 'trans FAT' is already defined at a:1"]
 }
 
+test "a name that can't be seen is no name" {
+  expect problems_in("ingredient \u{200b} \u{ad}") == ["a:1: {expected_heading}"]
+}
+
 test "each faulty section is reported" {
   expect problems_in("recipe\n  1 g salt\nrecipe a\n  serving: 1 g\n1 g salt", "nutrient Fat") == [
     "a:1: {expected_heading}",

@@ -1,16 +1,16 @@
 // The sections for raw ingredients and recipes, as they're written. The names in them aren't looked
 // up until a label needs them. Each `parse` fails with its section's first Problem.
-import unicode
+import ./names { key_of }
 import ./numbers { Numeral, Share, Weight, leading_number, leading_weight, parse_share }
 import ./problems { Place }
 import ./ratio { Positive, Ratio }
 import ./sections { Line, Section }
 
-// A use of the name of a nutrient or a food. Names are compared by `key`, which ignores case.
+// A use of the name of a nutrient or a food. Names are compared by `key`.
 pub data Mention { name: Text, key: Text, place: Place }
 
 fn mention(name: Str, line: Line) -> Mention {
-  Mention { name, key: unicode.name_key(name), place: line.place }
+  Mention { name, key: key_of(name), place: line.place }
 }
 
 pub data Value { nutrient: Mention, amount: Ratio, unit: Text }

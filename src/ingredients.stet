@@ -1,8 +1,8 @@
 // The ingredient list: each raw ingredient once, by its combined weight going in.
 part proofs/ingredients
 
-import unicode
 import ./dish { Batch, Dish, Food, Part }
+import ./names { key_of }
 import ./ratio { Fraction, Positive, Ratio, nothing }
 
 pub data Listed { name: Text, grams: Ratio }
@@ -91,7 +91,7 @@ pub fn ingredient_list(dish: Dish, dish_grams: Positive) -> List<Listed> {
     if food.source is :raw(_) { listed.push(Listed { name: food.name, grams: grams[at] }) }
   }
 
-  listed.sort_by(item => unicode.name_key(item.name))
+  listed.sort_by(item => key_of(item.name))
   heaviest_first(listed)
 }
 

@@ -1,11 +1,11 @@
 // Works out what each label says.
 part proofs/label
 
-import unicode
 import ./book { Book, Entry }
 import ./cooking
 import ./dish { Dish }
 import ./ingredients { Listed }
+import ./names { key_of }
 import ./nutrient { Nutrient }
 import ./problems { Problem, Problems }
 import ./ratio { Fraction, Positive, Ratio }
@@ -134,9 +134,6 @@ fn chosen_keys(book: Book, names: [Text]) -> List<Text> {
   if served.is_empty() { fail Missing { message: "no recipe has a 'serving:' line" } }
   served
 }
-
-// A file's names have had their whitespace evened out, so one from the command line needs it too.
-fn key_of(name: Str) -> Text { unicode.name_key(unicode.words(name).join(" ")) }
 
 fn label_for(book: Book, key: Text) -> Label {
   claim if succeeds {

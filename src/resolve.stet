@@ -3,10 +3,10 @@
 part proofs/resolve
 
 import graph
-import unicode
 import ./book { Book, Definition, Entry }
 import ./dish { Batch, Dish, Food, Part, Source }
 import ./foods { Ingredient, Mention, Recipe }
+import ./names { key_of }
 import ./numbers { Share }
 import ./problems { Problem, Problems }
 import ./ratio { Ratio }

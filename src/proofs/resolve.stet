@@ -26,7 +26,7 @@ proof fn foods_make_the_dish(dish: Dish, book: Book, key: Text, keys: [Text]) {
   prove keys[last] == key
 
   // Two foods with one name would have one key.
-  prove every at, food in dish.foods { keys[at] == unicode.name_key(food.name) }
+  prove every at, food in dish.foods { keys[at] == key_of(food.name) }
 }
 
 pub proof fn parts_come_earlier(dish: Dish, book: Book, keys: [Text], user: Int, used: Text) {

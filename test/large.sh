@@ -39,3 +39,22 @@ awk 'BEGIN {
 "$PROGRAM" pantry.txt many.txt > out
 test "$(grep -c '^Nutrition Facts$' out)" = 10000
 tail -n 3 out | grep -q '^Salt  *600\.000 g$'
+
+# Ten years of daily batches that each start from some of the last, as a master stock does, with a
+# full panel. Their weights don't cancel, so the exact fractions grow to thousands of digits. It
+# takes a few seconds.
+awk 'BEGIN {
+  for (n = 1; n <= 15; n++) printf "nutrient N%d\n  unit: g\n  otherwise: round to 0.001\n", n
+  print "ingredient b0"
+  for (n = 1; n <= 15; n++) printf "  N%d: %d g\n", n, n
+  amount = 15
+  for (i = 1; i <= 3650; i++) {
+    cooked = 1000 + i % 97 + 0.1
+    printf "recipe b%d\n  401.3 g b%d\n  700 g b0\n  cooked weight: %.1f g\n", i, i - 1, cooked
+    amount = (401.3 * amount + 700 * 15) / cooked
+  }
+  print "  serving: 100 g"
+  printf "^N15  *%.3f g$\n", amount > "expected"
+}' > batches.txt
+(ulimit -t 40; "$PROGRAM" batches.txt > out)
+grep -q -f expected out

@@ -60,22 +60,31 @@ fn divide_exactly(n: Nat, factor: Nat) -> Nat {
   division.quotient
 }
 
+// Finding a common divisor is slow if both numbers are long. So `plus` and `times` don't reduce
+// their whole result, but only the factors that can cancel, given that both sides are in lowest
+// terms.
 pub fn Ratio.plus(self, other: Ratio) -> Ratio {
   claim result.value().equals(@value().plus(other.value()))
 
-  Ratio(@top.mul(other.bottom).add(other.top.mul(@bottom)), @bottom.mul(other.bottom))
+  common = @bottom.gcd(other.bottom)
+  (mine, theirs) = (divide_exactly(@bottom, common), divide_exactly(other.bottom, common))
+
+  // The sum's top can't share a factor with `mine` or `theirs`.
+  sum = Ratio(@top.mul(theirs).add(other.top.mul(mine)), common)
+  Ratio { top: sum.top, bottom: sum.bottom.mul(mine).mul(theirs) }
 }
 
 pub fn Ratio.times(self, other: Ratio) -> Ratio {
   claim result.value().equals(@value().times(other.value()))
 
-  Ratio(@top.mul(other.top), @bottom.mul(other.bottom))
+  (a, b) = (Ratio(@top, other.bottom), Ratio(other.top, @bottom))
+  Ratio { top: a.top.mul(b.top), bottom: a.bottom.mul(b.bottom) }
 }
 
 pub fn Ratio.over(self, divisor: Positive) -> Ratio {
   claim result.value().equals(@value().over(divisor.value()))
 
-  Ratio(@top.mul(divisor.bottom), @bottom.mul(divisor.top))
+  @times(Ratio { top: divisor.bottom, bottom: divisor.top })
 }
 
 pub fn Ratio.is_below(self, other: Ratio) -> Bool {

@@ -7,6 +7,15 @@
 - **Which way does an amount go when it's exactly halfway between two steps?** We round it up.
 - **What if a recipe gives no surviving fraction for a nutrient?** We take it that all of it
   survives. Every other gap in the data stops the label.
+- **Should an unlikely cooked weight be refused?** We take any weight above zero. So `1.4 g` typed
+  for `1.4 kg` can print 26,250 g of fat in a 50 g serving, and `450 kg` for `450 g` prints 0 g. To
+  refuse them, we'd need limits on how much a batch can lose or gain.
+- **Should a recipe that has no serving size, and that nothing uses, be reported?** We take it for
+  an unfinished one. So if `serving:` is forgotten, the other labels print without it.
+- **Should a comment at the margin end a section?** It doesn't. So if only a heading is commented
+  out, its lines join the section above, and change that label unless one of them is given twice.
+- **How should the list show a name that has a semicolon, when another has a comma?** We print it as
+  it is, so `salt; iodized` reads as two ingredients. We could refuse it, or list one on each line.
 
 ## Rules that must always hold
 1. Nothing is rounded until the amounts are scaled to one serving.
@@ -18,8 +27,9 @@
 6. Missing data is never taken for zero, and a circular recipe never gets a label.
 
 ## Other rules
-- Names match whatever their case and spacing, and whatever invisible characters they have, such as
+- Names match whatever their case, the width of their spaces, and any invisible characters such as
   a soft hyphen. A label spells a name as its heading does.
+- A unit has to be typed exactly as its nutrient has it. Even the micro sign and the Greek mu differ.
 - A name can be defined only once in all the files, and an ingredient can't share one with a recipe.
 - A line that can't be read stops every label. Missing data or a circle only stops the run if a
   label that was asked for depends on it.
@@ -28,7 +38,8 @@
 - A cooked weight may be more than went in, as when pasta takes up water. A recipe or a serving may
   use more than one batch.
 - An amount that rounds across its band's limit keeps that band's step.
-- Ingredients of equal weight are in order of name, ignoring case.
+- Ingredients of equal weight are in order of name, ignoring case. An accented letter such as é
+  comes after z.
 - If any ingredient's name has a comma, the list is separated by semicolons.
 - A line with a control character other than a tab, or with a text direction mark, is refused,
   unless it's blank or a comment. A comment is refused too if it has one that could end a line, such

@@ -31,6 +31,7 @@ and each ingredient's weight, to four places, with a `~` where there are more.
 
 Files are UTF-8 text, with three kinds of section. Put them in any order, in one file or several. A
 heading starts at the margin, and its lines are indented. A line that starts with `#` is a comment.
+Any run of spaces, tabs or no-break spaces is read and printed as one plain space.
 
     nutrient Vitamin C
       unit: mg
@@ -55,8 +56,8 @@ heading starts at the margin, and its lines are indented. A line that starts wit
 
 - **A nutrient** is a row of the panel, in the order written. List its bands from lowest to highest,
   ending with `otherwise`. `under 2` leaves 2 out, and `up to 20` includes 20. A band either prints
-  its wording as written, or rounds to its step. Halves round up, and the number gets as many
-  decimal places as the step has.
+  its wording, with no unit added, or rounds to its step. Halves round up, and the number gets as
+  many decimal places as the step has.
 - **An ingredient** needs a value for every nutrient, in that nutrient's unit, even if it's 0. The
   values are for 100 g, unless `per` says otherwise.
 - **A recipe** lists weights of ingredients and of other recipes. A subrecipe is weighed as it is
@@ -107,6 +108,8 @@ The rest is only tested:
 - That complete recipes with no circle do get their labels, and what's reported for the others.
 - The order of the labels when none is named, and of ingredients that weigh the same.
 - Laying a label out, `--working`, printing and the exit codes.
+- Speed. It falls steeply once recipes nest hundreds deep, as when each day's batch starts from the
+  last. One label on 3,650 such batches takes seconds, as does a label for each of 365.
 
 Generated recipes are compared with a separate, slow model, from the files' text to the drawn
 panels. They have their own bands, mixed units and several labels. Missing data, unknown names and
@@ -115,4 +118,4 @@ have to be reported at the right line, and otherwise the label mustn't change.
 
 The whole claim is on `labels_for` in src/label.stet, and src/written.stet says what it means for a
 dish to match its recipes. The proofs take as given the claims of Stet's own libraries, and that
-`unicode.name_key` returns.
+`key_of` in src/names.stet returns.

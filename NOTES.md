@@ -1,17 +1,9 @@
 # Notes
 
 ## Open questions about the spec
-- **Is "weight going in" taken before a subrecipe is cooked?** We take it that way. If 1,000 g of
-  tomatoes cook down to 500 g of sauce, and a dish uses 250 g of that sauce, then 500 g of tomatoes
-  went in. Water that later boils off is ranked by what went in too. Some labeling laws differ.
-- **Which way does an amount go when it's exactly halfway between two steps?** We round it up.
-- **What if a recipe gives no surviving fraction for a nutrient?** We take it that all of it
-  survives. Every other gap in the data stops the label.
 - **Should an unlikely cooked weight be refused?** We take any weight above zero. So `1.4 g` typed
   for `1.4 kg` can print 26,250 g of fat in a 50 g serving, and `450 kg` for `450 g` prints 0 g. To
   refuse them, we'd need limits on how much a batch can lose or gain.
-- **Should a recipe that has no serving size, and that nothing uses, be reported?** We take it for
-  an unfinished one. So if `serving:` is forgotten, the other labels print without it.
 - **Should a comment at the margin end a section?** It doesn't. So if only a heading is commented
   out, its lines join the section above, and change that label unless one of them is given twice.
 - **How should the list show a name that has a semicolon, when another has a comma?** We print it as
@@ -27,6 +19,11 @@
 6. Missing data is never taken for zero, and a circular recipe never gets a label.
 
 ## Other rules
+- Weight going in is raw weight, in proportion to the part of each batch that's used. Water that
+  later boils off is ranked by what went in too.
+- An amount that's exactly halfway between two steps rounds up.
+- With no `keeps` line, all of a nutrient survives. Every other gap in the data stops the label.
+- A recipe that has no serving size, and that nothing uses, gets no label and isn't reported.
 - Names match whatever their case, the width of their spaces, and any invisible characters such as
   a soft hyphen. A label spells a name as its heading does.
 - A unit has to be typed exactly as its nutrient has it. Even the micro sign and the Greek mu differ.

@@ -131,6 +131,51 @@ test "a reader that goes away ends the tool with 141" with scenarios {
   })
 }
 
+const small_pantry = """
+  nutrient Fat
+    unit: g
+    otherwise: round to 1
+  ingredient oil
+    Fat: 100 g
+  ingredient oats
+    Fat: 7 g
+  ingredient peanuts
+    Fat: 50 g
+  ingredient water
+    Fat: 0 g
+  """
+
+// Runs the tool on a pantry, and on a file named r.txt that has these recipes.
+fn run_on(recipes: Str, foods: Str = small_pantry) -> CommandResult {
+  write_file("pantry.txt", foods)
+  write_file("r.txt", recipes)
+  run_command("pantry.txt r.txt")
+}
+
+fn refused(message: Str) -> CommandResult { CommandResult { exit_code: 1, stderr: "{message}\n" } }
+
+test "a cooked weight in the wrong unit is refused" with scenarios {
+  peanuts = """
+    recipe Roast peanuts
+      500 g peanuts
+      cooked weight: 450 kg
+      serving: 50 g
+    """
+  broth = """
+    recipe Broth
+      1490 g water
+      10 g oats
+      cooked weight: 1.4 g
+      serving: 50 g
+    """
+  with_examples(() => {
+    expect run_on(peanuts)
+      == refused("r.txt:3: a cooked weight of 450 kg is more than 50 times the 500 g that went in")
+    expect run_on(broth)
+      == refused("r.txt:4: a cooked weight of 1.4 g is less than 1/50 of the 1500 g that went in")
+  })
+}
+
 // Changes one byte of the examples, or truncates them there.
 test "damaged input gives labels or problems, and never a panic or a hang" (
   position: u16,

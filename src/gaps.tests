@@ -1,4 +1,4 @@
-// Plants missing data, unknown names and circles in generated recipes. Each one that a label
+// Plants missing data, unknown names, circles and slips in generated recipes. Each one that a label
 // depends on has to be reported at its own line, and the others mustn't change any label.
 import ./book { Book, SourceFile }
 import ./kitchen { Kitchen, name, nutrient_names, nutrient_units }
@@ -46,6 +46,21 @@ fn gaps_in(kitchen: Kitchen, food: Int) -> List<(Text, Text)> {
     gaps.push((heading, "'{name(food)}' has nothing in it"))
   } else if kitchen.has(food, :no_cooked_weight) {
     gaps.push((heading, "'{name(food)}' needs 'cooked weight:', with a weight or 'unchanged'"))
+  } else if kitchen.unlikely_weight(food) is some(weight) {
+    (before, cooked) = (kitchen.nanograms_in(food), kitchen.weight_text(weight))
+    grams = "{before / 1_000_000_000}.{(before % 1_000_000_000).zero_pad(9)} g"
+    how = if kitchen.nanograms(weight) > before {
+      "more than 50 times"
+    } else {
+      "less than 1/50 of"
+    }
+
+    gaps.push(
+      (
+        "cooked weight: {cooked}",
+        "a cooked weight of {cooked} is {how} the {grams.without_trailing_zeros()} that went in",
+      )
+    )
   }
 
   gaps
@@ -104,8 +119,9 @@ fn served(kitchen: Kitchen) -> List<Int> {
 }
 
 test "every label is printed, or else every gap that they depend on is reported" (
-  kitchen: Kitchen,
+  generated: Kitchen,
 ) {
+  kitchen = each(generated, generated.without_slips())
   if served(kitchen).is_empty() {
     expect label.labels_for(Book.parse(kitchen.files()), []) fails Missing {
       message: "no recipe has a 'serving:' line",
@@ -115,6 +131,7 @@ test "every label is printed, or else every gap that they depend on is reported"
   }
 }
 
-test "a label that's asked for by name only depends on its own parts" (kitchen: Kitchen) {
+test "a label that's asked for by name only depends on its own parts" (generated: Kitchen) {
+  kitchen = each(generated, generated.without_slips())
   for food in served(kitchen) { expect_outcome(kitchen, [food], [name(food).upper_ascii()]) }
 }

@@ -76,6 +76,11 @@ pub fn Kitchen.measure(self, weight: Weight) -> Measure {
   if @mixes_units { weight.measure } else { :g }
 }
 
+pub fn Kitchen.nanograms(self, weight: Weight) -> Int {
+  measure = @measure(weight)
+  weight.count * (measure.top * 1_000_000_000 / measure.bottom)
+}
+
 fn Kitchen.flaws_of(self, food: Int) -> List<Flaw> {
   @flaws.filter(((pick, _)) => Int(pick) % @food_count() == food).map(((_, flaw)) => flaw)
 }
@@ -91,6 +96,31 @@ pub fn Kitchen.parts(self, food: Int) -> List<(Int, Weight)> {
   }
 
   parts
+}
+
+pub fn Kitchen.nanograms_in(self, food: Int) -> Int {
+  @parts(food).sum(((_, weight)) => @nanograms(weight))
+}
+
+// A recipe's cooked weight, if it's more than 50 times its parts, or less than a fiftieth of them.
+pub fn Kitchen.unlikely_weight(self, food: Int) -> Weight? {
+  if @parts(food).is_empty() or @has(food, :no_cooked_weight) { return none }
+  cooked = try @stages[food - 3].cooked
+  (before, after) = (@nanograms_in(food), @nanograms(cooked))
+  if after > 50 * before or 50 * after < before { cooked } else { none }
+}
+
+// Units that are drawn at random are often slips, which would leave few labels to compare. This
+// puts each unlikely cooked weight in the unit of its recipe's heaviest part.
+pub fn Kitchen.without_slips(self) -> Kitchen {
+  var mended = self
+  for food in 3..@food_count() {
+    cooked = @unlikely_weight(food) else continue
+    (_, heaviest) = @parts(food).max_by(((_, weight)) => @nanograms(weight)) else continue
+    mended.stages[food - 3].cooked = Weight { ..cooked, measure: heaviest.measure }
+  }
+
+  mended
 }
 
 pub fn Kitchen.serving(self, food: Int) -> Weight? {

@@ -120,7 +120,8 @@ fn without_layout(drawn: Str) -> List<Text> {
 }
 
 fn expect_every_label(generated: Kitchen) {
-  kitchen = Kitchen { ..generated, flaws: [] }  // gaps.tests tries those.
+  // gaps.tests tries the flaws and the slips.
+  kitchen = Kitchen { ..generated, flaws: [] }.without_slips()
   served = kitchen.written_order().filter(food => kitchen.serving(food) is not none)
   labels = label.labels_for(Book.parse(kitchen.files()), [])
   expect labels.size == served.size

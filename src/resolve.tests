@@ -75,3 +75,36 @@ test "gaps and circles in foods that aren't used don't matter" {
   expect problems_in(recipe("pie", ["oil"]) + recipe("loop", ["loop", "x"]) + "ingredient lard")
     == []
 }
+
+test "a cooked weight may be just 50 times what went in, or a fiftieth of it, in any unit" {
+  (parts, at_limit, past_limit) = each(
+    (("4 g", "6 g"), "500 g", "500.000000000000000000001 g"),
+    (("4 kg", "1000 g"), "0.1 kg", "99999.999999999999999999 mg"),
+    (("1 oz", "1 lb"), "850 oz", "53.126 lb"),
+    (("3 lb", "2 oz"), "1 oz", "28.349523124 g"),
+    (("0.001 mg", "0.001 mg"), "0.1 mg", "0.11 mg"),
+  )
+  start = """
+    ingredient water
+      Fat: 0 g
+    recipe pie
+      {parts.0} water
+      {parts.1} water
+      cooked weight:
+    """
+  expect problems_in("{start} {at_limit}") == []
+  expect problems_in("{start} {past_limit}") is [problem]
+    and problem.starts_with("f:6: a cooked weight of {past_limit} is ")
+}
+
+test "a greater change can be written as two recipes" {
+  recipes = """
+    recipe pie
+      500 g gruel
+      cooked weight: 25 kg
+    recipe gruel
+      10 g oil
+      cooked weight: 500 g
+    """
+  expect problems_in(recipes) == []
+}

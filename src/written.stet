@@ -48,10 +48,17 @@ pub spec fn are_shares_kept(kept: [Share], recipe: Recipe, book: Book) -> Bool {
     and every _, retention in recipe.retentions { book.nutrients.has(retention.nutrient.key) }
 }
 
+// Neither weight is more than 50 times the other.
+pub spec fn is_within_limit(cooked: Fraction, going_in: Fraction) -> Bool {
+  fifty = Fraction { top: 50, bottom: 1 }
+  not going_in.times(fifty).is_below(cooked) and not cooked.times(fifty).is_below(going_in)
+}
+
 pub spec fn is_recipe(batch: Batch, recipe: Recipe, book: Book, keys: [Text]) -> Bool {
   recipe.uses.size > 0
     and are_parts(batch.parts, recipe.uses, keys)
     and are_shares_kept(batch.kept, recipe, book)
+    and is_within_limit(batch.cooked_grams.value(), total_weight(recipe.uses))
     and match recipe.cooked {
       some(:weighed(grams)) => batch.cooked_grams == grams
       some(:unchanged) => batch.cooked_grams.value().equals(total_weight(recipe.uses))

@@ -1,9 +1,6 @@
 # Notes
 
 ## Open questions about the spec
-- **Should an unlikely cooked weight be refused?** We take any weight above zero. So `1.4 g` typed
-  for `1.4 kg` can print 26,250 g of fat in a 50 g serving, and `450 kg` for `450 g` prints 0 g. To
-  refuse them, we'd need limits on how much a batch can lose or gain.
 - **Should a comment at the margin end a section?** It doesn't. So if only a heading is commented
   out, its lines join the section above, and change that label unless one of them is given twice.
 - **How should the list show a name that has a semicolon, when another has a comma?** We print it as
@@ -17,6 +14,8 @@
 4. Each cooking loss counts once, at the stage where it happens.
 5. Every raw ingredient is listed once, by its combined weight going in, heaviest first.
 6. Missing data is never taken for zero, and a circular recipe never gets a label.
+7. No label comes from a cooked weight that's more than 50 times the sum of its recipe's listed
+   weights, or less than a fiftieth of it.
 
 ## Other rules
 - Weight going in is raw weight, in proportion to the part of each batch that's used. Water that
@@ -28,8 +27,8 @@
   a soft hyphen. A label spells a name as its heading does.
 - A unit has to be typed exactly as its nutrient has it. Even the micro sign and the Greek mu differ.
 - A name can be defined only once in all the files, and an ingredient can't share one with a recipe.
-- A line that can't be read stops every label. Missing data or a circle only stops the run if a
-  label that was asked for depends on it.
+- A line that can't be read stops every label. Missing data, a circle or a cooked weight outside the
+  limit only stops the run if a label that was asked for depends on it.
 - A value or a `keeps` line for a nutrient that isn't defined is a mistake, since it may be a typo.
 - Every weight has to be above zero, and every band has to cover at least one amount.
 - A cooked weight may be more than went in, as when pasta takes up water. A recipe or a serving may

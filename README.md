@@ -66,6 +66,10 @@ Any run of spaces, tabs or no-break spaces is read and printed as one plain spac
   it's left out, all of it survives. Only a recipe that gets a label needs a `serving`.
 - **Weights** are in mg, g, kg, oz or lb. Write numbers with a decimal point and no commas.
 
+To catch a weight in the wrong unit, a cooked weight is refused if it's more than 50 times the sum
+of its recipe's listed weights, or less than a fiftieth of it. A greater change can be written as
+two recipes, one of which uses the other.
+
 The list names raw ingredients only, by their raw weights. The soup uses half of the sauce, so it
 has 500 g of tomatoes from there and 250 g of its own, which are ranked together as 750 g.
 
@@ -94,7 +98,7 @@ that fit in memory, it's proved that:
 - The list has every raw ingredient that the recipe leads to, once, and nothing else. Each has its
   exact combined weight, through however many subrecipes, and the heaviest is first.
 - No recipe gets a label if it leads to an unknown name, a missing value, a wrong unit, an empty
-  recipe or a missing cooked weight.
+  recipe or a missing cooked weight, or to a cooked weight outside the limit of 50 times.
 
 Checked on every run: each food is worked out after all of its parts. The proof that a circular
 recipe never gets a label rests on that check, so if the search for circles missed one, the program

@@ -41,12 +41,13 @@ const expected_value = "expected a nutrient, an amount and a unit, as in 'Fat: 0
 
 pub data Use { food: Mention, grams: Positive }
 pub data Retention { nutrient: Mention, kept: Share }
-pub type CookedWeight = weighed(Positive) | unchanged
+pub type CookedWeight = weighed(Weight) | unchanged
+pub data Cooked { weight: CookedWeight, place: Place }
 
 // `retentions` are found by their nutrient's key.
 pub data Recipe {
   uses: List<Use>,
-  cooked: CookedWeight?,
+  cooked: Cooked?,
   retentions: Map<Text, Retention>,
   serving: Weight?,
 }
@@ -61,13 +62,13 @@ pub fn Recipe.parse(section: Section) -> Recipe {
 
     (label, value) = labeled(line) else fail line.place.problem(expected_use)
     if label == "cooked weight" {
-      cooked: CookedWeight = if value == "unchanged" {
+      weight: CookedWeight = if value == "unchanged" {
         :unchanged
       } else {
-        :weighed(weight_in(value, line).grams)
+        :weighed(weight_in(value, line))
       }
 
-      set_once(edit recipe.cooked, cooked, label, line)
+      set_once(edit recipe.cooked, Cooked { weight, place: line.place }, label, line)
     } else if label == "serving" {
       set_once(edit recipe.serving, weight_in(value, line), label, line)
     } else if label.strip_prefix("keeps ") is some(name) {

@@ -32,10 +32,10 @@ test "a recipe has parts, a cooked weight, losses and a serving" {
   ]))
   expect sauce.uses.map(use => use.food.key) == ["plum tomatoes", "mix: herbs"]
   expect sauce.uses[0].grams == exactly("1200")
-  expect sauce.cooked == :weighed(exactly("900"))
+  expect sauce.cooked?.weight == :weighed(Weight { grams: exactly("900"), text: "900 g" })
   expect sauce.retentions["vitamin c"].kept == exactly("0.7")
   expect sauce.serving?.text == "4 oz"
-  expect Recipe.parse(section_of(["cooked weight: unchanged"])).cooked == :unchanged
+  expect Recipe.parse(section_of(["cooked weight: unchanged"])).cooked?.weight == :unchanged
 }
 
 fn recipe_problem(lines: [Str]) -> Text {

@@ -120,6 +120,13 @@ pub fn Weight.parse(text: Str) -> Weight? {
   if rest.is_empty() { weight } else { none }
 }
 
+// Writes out a sum of weights in full. Its decimals end, since each weight's do, and there are no
+// more of them than its bottom has bits.
+pub fn grams_text(grams: Ratio) -> Text {
+  step = Numeral { digits: Nat.from_u64(1), places: grams.bottom.bit_length() }
+  "{round_to(grams, step).text().without_trailing_zeros()} g"
+}
+
 pub type Share = Ratio where not Ratio.whole(1).is_below(it)
 
 // Reads a share of a whole, written either as "70%" or as "0.7".

@@ -1,15 +1,15 @@
-// Looks up all that a recipe needs, and reports whatever is missing or circular. Foods that the
-// recipe doesn't use are left alone, so an unfinished one doesn't hold up other labels.
+// Looks up all that a recipe needs, and reports whatever is missing, circular or out of bounds.
+// Foods that the recipe doesn't use are left alone, so an unfinished one doesn't hold up others.
 part proofs/resolve
 
 import graph
 import ./book { Book, Definition, Entry }
 import ./dish { Batch, Dish, Food, Part, Source }
-import ./foods { Ingredient, Mention, Recipe }
+import ./foods { Cooked, Ingredient, Mention, Recipe }
 import ./names { key_of }
-import ./numbers { Share }
+import ./numbers { Share, grams_text }
 import ./problems { Problem, Problems }
-import ./ratio { Ratio }
+import ./ratio { Fraction, Positive, Ratio }
 import ./written
 
 // Returns the dish for the food with this key.
@@ -160,18 +160,44 @@ fn made_source(
     return none
   }
 
-  cooked_grams = match recipe.cooked {
-    some(:weighed(grams)) => grams
-    some(:unchanged) => grams_in(recipe)
-    none => {
-      found.push(
-        entry.place.problem("'{entry.name}' needs 'cooked weight:', with a weight or 'unchanged'")
-      )
-      return none
-    }
+  cooked = recipe.cooked else {
+    found.push(
+      entry.place.problem("'{entry.name}' needs 'cooked weight:', with a weight or 'unchanged'")
+    )
+    return none
   }
 
-  :made(Batch { parts, cooked_grams, kept })
+  :made(Batch { parts, cooked_grams: grams_out(recipe, cooked, edit found), kept })
+}
+
+// A cooked weight that's further than this factor from what went in is taken for a typo.
+const max_change = 50
+
+fn grams_out(recipe: Recipe, cooked: Cooked, edit found: List<Problem>) -> Positive {
+  claim found.size >= old found.size
+  claim if found.size == old found.size {
+    written.is_cooked_weight(result.value(), cooked, recipe.uses)
+  }
+
+  going_in = grams_in(recipe)
+  proof limit_is_exact(going_in.value(), going_in.value(), written.total_weight(recipe.uses))
+  :weighed(weight) = cooked.weight else return going_in
+  factor = Ratio.whole(max_change)
+  how = if going_in.times(factor).is_below(weight.grams) {
+    "more than {max_change} times"
+  } else if weight.grams.times(factor).is_below(going_in) {
+    "less than 1/{max_change} of"
+  } else {
+    proof limit_is_exact(weight.grams.value(), going_in.value(), written.total_weight(recipe.uses))
+    return weight.grams
+  }
+
+  found.push(
+    cooked.place.problem(
+      "a cooked weight of {weight.text} is {how} the {grams_text(going_in)} that went in"
+    )
+  )
+  weight.grams
 }
 
 fn parts_of(recipe: Recipe, order: Set<Text>, edit found: List<Problem>) -> List<Part> {

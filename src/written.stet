@@ -2,7 +2,7 @@
 // calls none of the code that it's about.
 import ./book { Book }
 import ./dish { Batch, Dish, Food, Part }
-import ./foods { Ingredient, Recipe, Use }
+import ./foods { Cooked, Ingredient, Recipe, Use }
 import ./numbers { Share }
 import ./ratio { Fraction, Ratio, nothing }
 
@@ -54,16 +54,19 @@ pub spec fn is_within_limit(cooked: Fraction, going_in: Fraction) -> Bool {
   not going_in.times(fifty).is_below(cooked) and not cooked.times(fifty).is_below(going_in)
 }
 
+pub spec fn is_cooked_weight(grams: Fraction, cooked: Cooked, uses: [Use]) -> Bool {
+  is_within_limit(grams, total_weight(uses)) and match cooked.weight {
+    :weighed(weight) => grams == weight.grams.value()
+    :unchanged => grams.equals(total_weight(uses))
+  }
+}
+
 pub spec fn is_recipe(batch: Batch, recipe: Recipe, book: Book, keys: [Text]) -> Bool {
   recipe.uses.size > 0
     and are_parts(batch.parts, recipe.uses, keys)
     and are_shares_kept(batch.kept, recipe, book)
-    and is_within_limit(batch.cooked_grams.value(), total_weight(recipe.uses))
-    and match recipe.cooked {
-      some(:weighed(grams)) => batch.cooked_grams == grams
-      some(:unchanged) => batch.cooked_grams.value().equals(total_weight(recipe.uses))
-      none => false
-    }
+    and recipe.cooked is some(cooked)
+    and is_cooked_weight(batch.cooked_grams.value(), cooked, recipe.uses)
 }
 
 pub spec fn is_food(food: Food, book: Book, keys: [Text]) -> Bool {

@@ -34,3 +34,8 @@ pub proof fn parts_come_earlier(dish: Dish, book: Book, keys: [Text], user: Int,
   require written.has_line_for(book, dish.foods[user].key, used)
   claim any at in 0..user { keys.get(at) == used }
 }
+
+proof fn limit_is_exact(cooked: Fraction, sum: Fraction, exact_sum: Fraction) {
+  require cooked.bottom > 0, sum.bottom > 0, exact_sum.bottom > 0, sum.equals(exact_sum)
+  claim written.is_within_limit(cooked, sum) == written.is_within_limit(cooked, exact_sum)
+}

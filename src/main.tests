@@ -176,6 +176,91 @@ test "a cooked weight in the wrong unit is refused" with scenarios {
   })
 }
 
+test "a batch with more fat than it weighs is refused, even if it's diluted later" with scenarios {
+  recipes = """
+    recipe Porridge
+      900 g oats
+      10 g hot oil
+      cooked weight: unchanged
+      serving: 50 g
+    recipe hot oil
+      1000 g oil
+      cooked weight: 100 g
+    """
+  with_examples(() => {
+    expect run_on(recipes) == refused("r.txt:8: 'hot oil' would hold more 'Fat' than it weighs")
+  })
+}
+
+test "so is an ingredient with more sodium than it weighs" with scenarios {
+  text = """
+    nutrient Sodium
+      unit: mg
+      otherwise: round to 10
+    ingredient oats
+      Sodium: 2 mg
+    ingredient salt
+      per: 1 oz
+      Sodium: 38758 mg
+    recipe Porridge
+      99 g oats
+      1 g salt
+      cooked weight: unchanged
+      serving: 50 g
+    """
+  with_examples(() => {
+    expect run_on(text, foods: "")
+      == refused("r.txt:8: 'salt' would hold more 'Sodium' than it weighs")
+  })
+}
+
+// A label with one row, which has to be as wide as the panel.
+fn label_text(title: Str, serving: Str, row: Str, ingredients: Str) -> Text {
+  """
+    {title}
+    ========================================
+    Nutrition Facts
+    Serving size{serving.pad_start(28)}
+    ----------------------------------------
+    Amount per serving
+    {row}
+    ========================================
+    Ingredients: {ingredients}
+
+    """
+}
+
+test "a batch that's just at a limit has a label, and one that's unused isn't judged"
+    with scenarios {
+  recipes = """
+    recipe Essence
+      4990 g water
+      10 g oats
+      cooked weight: 100 g
+      serving: 1 kg
+    recipe Gruel
+      10 g oats
+      cooked weight: 500 g
+      serving: 1 kg
+    recipe Fried oil
+      1 kg oil
+      cooked weight: 900 g
+      keeps Fat: 90%
+      serving: 14 g
+    recipe unfinished
+      1 kg oil
+      cooked weight: 1 g
+    """
+  labels = [
+    label_text("Essence", "1 kg", "Fat                                  7 g", "water, oats"),
+    label_text("Gruel", "1 kg", "Fat                                  1 g", "oats"),
+    label_text("Fried oil", "14 g", "Fat                                 14 g", "oil"),
+  ]
+  with_examples(() => {
+    expect run_on(recipes) == CommandResult { stdout: labels.join("\n") }
+  })
+}
+
 // Changes one byte of the examples, or truncates them there.
 test "damaged input gives labels or problems, and never a panic or a hang" (
   position: u16,

@@ -1,6 +1,6 @@
 // Follows a nutrient through each stage of cooking, to one serving.
 import ./dish { Dish, Food, Part }
-import ./numbers { Share }
+import ./numbers { Share, fits_in_a_gram }
 import ./ratio { Fraction, Positive, Ratio, nothing, share_is_conserved }
 
 // The rule for how much of a nutrient is in a gram of a food: for a recipe, it's what its parts
@@ -32,6 +32,13 @@ spec fn brought(foods: [Food], at: Int, parts: [Part], nutrient: Size) -> Fracti
 
 pub spec fn serving_content(dish: Dish, nutrient: Size, serving_grams: Positive) -> Fraction {
   content(dish.foods, dish.foods.size - 1, nutrient).times(serving_grams.value())
+}
+
+// No batch in the dish holds more of this nutrient than it weighs, once it's cooked.
+pub spec fn fits_every_batch(dish: Dish, nutrient: Size, unit: Str) -> Bool {
+  every at, food in dish.foods {
+    if food.source is :made(_) { fits_in_a_gram(content(dish.foods, at, nutrient), unit) }
+  }
 }
 
 // Returns the exact amount of a nutrient in a serving of the dish.

@@ -1,9 +1,9 @@
 // Plants missing data, unknown names, circles and slips in generated recipes. Each one that a label
 // depends on has to be reported at its own line, and the others mustn't change any label.
 import ./book { Book, SourceFile }
-import ./kitchen { Kitchen, name, nutrient_names, nutrient_units }
+import ./kitchen { Kitchen, Measure, Weight, name, nutrient_names }
 import ./label { Missing }
-import ./model { expect_label }
+import ./model { expect_label, is_overfull }
 import ./problems { Problem, Problems }
 
 // The foods that these lead to in one step or more.
@@ -38,8 +38,10 @@ fn gaps_in(kitchen: Kitchen, food: Int) -> List<(Text, Text)> {
       if kitchen.has(food, :no_value(at == 1)) {
         gaps.push((heading, "'{name(food)}' has no value for '{nutrient}'"))
       } else if kitchen.has(food, :wrong_unit(at == 1)) {
-        message = "'{nutrient}' is measured in {nutrient_units[at]}, not {nutrient_units[1 - at]}"
+        message = "'{nutrient}' is measured in {kitchen.unit(at)}, not {kitchen.wrong_unit(at)}"
         gaps.push((kitchen.value_line(food, at), message))
+      } else if is_overfull(kitchen, food, at) {
+        gaps.push((kitchen.value_line(food, at), overfull_message(food, at)))
       }
     }
   } else if kitchen.has(food, :no_parts) {
@@ -57,13 +59,42 @@ fn gaps_in(kitchen: Kitchen, food: Int) -> List<(Text, Text)> {
 
     gaps.push(
       (
-        "cooked weight: {cooked}",
+        kitchen.cooked_line(food),
         "a cooked weight of {cooked} is {how} the {grams.without_trailing_zeros()} that went in",
       )
     )
   }
 
   gaps
+}
+
+fn overfull_message(food: Int, nutrient: Int) -> Text {
+  "'{name(food)}' would hold more '{nutrient_names[nutrient]}' than it weighs"
+}
+
+fn needed_for(kitchen: Kitchen, foods: [Int]) -> Set<Int> {
+  used_by(kitchen, foods).union(Set.of(foods))
+}
+
+fn is_in_circle(kitchen: Kitchen, food: Int) -> Bool { used_by(kitchen, [food]).has(food) }
+
+// A label's batches are only worked out if nothing else is wrong with it.
+fn overfull_batches(kitchen: Kitchen, asked: [Int]) -> List<(Text, Text)> {
+  sound = asked.filter(label => {
+    needed_for(kitchen, [label])
+      .all(food => gaps_in(kitchen, food).is_empty() and not is_in_circle(kitchen, food))
+  })
+
+  var slips = List<(Text, Text)>()
+  for food in needed_for(kitchen, sound) {
+    for nutrient in 0..2 {
+      if food >= 3 and is_overfull(kitchen, food, nutrient) {
+        slips.push((kitchen.cooked_line(food), overfull_message(food, nutrient)))
+      }
+    }
+  }
+
+  slips
 }
 
 fn line_at_fault(files: [SourceFile], problem: Problem) -> Text {
@@ -85,9 +116,9 @@ fn expect_circle(kitchen: Kitchen, needed: Set<Int>, line: Str, names: Str) {
 
 // Asks for these foods' labels by these names, and expects all of them, or else just what's wrong.
 fn expect_outcome(kitchen: Kitchen, asked: [Int], names: [Text]) {
-  needed = used_by(kitchen, asked).union(Set.of(asked))
-  gaps = needed.keys().flat_map(food => gaps_in(kitchen, food))
-  is_circular = needed.any(food => used_by(kitchen, [food]).has(food))
+  needed = needed_for(kitchen, asked)
+  gaps = needed.keys().flat_map(food => gaps_in(kitchen, food)) + overfull_batches(kitchen, asked)
+  is_circular = needed.any(food => is_in_circle(kitchen, food))
 
   files = kitchen.files()
   labels = label.labels_for(Book.parse(files), names) catch Problems(found) {
@@ -134,4 +165,22 @@ test "every label is printed, or else every gap that they depend on is reported"
 test "a label that's asked for by name only depends on its own parts" (generated: Kitchen) {
   kitchen = each(generated, generated.without_slips())
   for food in served(kitchen) { expect_outcome(kitchen, [food], [name(food).upper_ascii()]) }
+}
+
+// Each ingredient is none, half or all nutrient, so batches fall on both sides of the limit and
+// exactly on it.
+test "a batch is refused just when it holds more of a nutrient than it weighs" (
+  generated: Kitchen,
+  measure: Measure,
+) {
+  var kitchen = Kitchen { ..generated, flaws: [] }.without_slips()
+  per = Weight { count: 2, measure }
+  unit = kitchen.measure(per)
+  for edit scale in kitchen.scales { scale.unit = unit }
+  for edit raw in kitchen.raws {
+    raw.per = per
+    for edit value in raw.values { value %= 3 }
+  }
+
+  expect_outcome(kitchen, served(kitchen), [])
 }

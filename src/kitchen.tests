@@ -28,7 +28,9 @@ pub table Step | text: Str | hundredths: Int | places: Size {
 }
 
 pub type Bands = List<Band> where it.size <= 3
-pub data Scale { bands: Bands, otherwise: Step? }
+
+// A nutrient's unit is a measure, or else one that the program doesn't take for a weight.
+pub data Scale { unit: Measure?, bands: Bands, otherwise: Step? }
 
 // A raw ingredient, with a value for each nutrient.
 pub data Raw { per: Weight?, values: [u8; 2] }
@@ -64,7 +66,6 @@ pub data Kitchen {
 }
 
 pub const nutrient_names: List<Text> = ["fat", "Iron"]
-pub const nutrient_units: List<Text> = ["g", "mg"]
 
 pub fn name(food: Int) -> Text {
   if food < 3 { ["Oil", "beans", "rice"][food] } else { "stage {food}" }
@@ -74,6 +75,18 @@ pub fn Kitchen.food_count(self) -> Int { @stages.size + 3 }
 
 pub fn Kitchen.measure(self, weight: Weight) -> Measure {
   if @mixes_units { weight.measure } else { :g }
+}
+
+pub fn Kitchen.unit(self, nutrient: Int) -> Text {
+  match @scales[nutrient].unit {
+    some(:tenths) => "dg"
+    some(measure) => measure.name
+    none => ["kcal", "\u{b5}g"][nutrient]
+  }
+}
+
+pub fn Kitchen.wrong_unit(self, nutrient: Int) -> Text {
+  if @unit(nutrient) == "g" { "mg" } else { "g" }
 }
 
 pub fn Kitchen.nanograms(self, weight: Weight) -> Int {
@@ -111,9 +124,11 @@ pub fn Kitchen.unlikely_weight(self, food: Int) -> Weight? {
 }
 
 // Units that are drawn at random are often slips, which would leave few labels to compare. This
-// puts each unlikely cooked weight in the unit of its recipe's heaviest part.
+// puts each unlikely cooked weight in the unit of its recipe's heaviest part, and measures the
+// nutrients in units that have no limit.
 pub fn Kitchen.without_slips(self) -> Kitchen {
   var mended = self
+  for edit scale in mended.scales { scale.unit = none }
   for food in 3..@food_count() {
     cooked = @unlikely_weight(food) else continue
     (_, heaviest) = @parts(food).max_by(((_, weight)) => @nanograms(weight)) else continue
@@ -144,8 +159,8 @@ pub fn Kitchen.weight_text(self, weight: Weight) -> Text {
 }
 
 pub fn Kitchen.value_line(self, food: Int, nutrient: Int) -> Text {
-  unit =
-    nutrient_units[if @has(food, :wrong_unit(nutrient == 1)) { 1 - nutrient } else { nutrient }]
+  is_wrong = @has(food, :wrong_unit(nutrient == 1))
+  unit = if is_wrong { @wrong_unit(nutrient) } else { @unit(nutrient) }
   "{nutrient_names[nutrient].upper_ascii()}: {@raws[food].values[nutrient]} {unit}"
 }
 
@@ -162,6 +177,10 @@ fn Kitchen.raw_section(self, food: Int) -> Text {
   text
 }
 
+pub fn Kitchen.cooked_line(self, food: Int) -> Text {
+  "cooked weight: {@stages[food - 3].cooked.map(weight => @weight_text(weight)) else "unchanged"}"
+}
+
 fn Kitchen.recipe_section(self, food: Int) -> Text {
   stage = @stages[food - 3]
   var text = "recipe {name(food)}\n"
@@ -169,8 +188,7 @@ fn Kitchen.recipe_section(self, food: Int) -> Text {
     text += " {@weight_text(weight)} {name(part).upper_ascii()}\n"
   }
 
-  cooked = stage.cooked.map(weight => @weight_text(weight)) else "unchanged"
-  if not @has(food, :no_cooked_weight) { text += " cooked weight: {cooked}\n" }
+  if not @has(food, :no_cooked_weight) { text += " {@cooked_line(food)}\n" }
   if @has(food, :unknown_nutrient) { text += " keeps zinc: 1\n" }
   for nutrient in reverse 0..2 {
     percent = stage.kept[nutrient] else continue
@@ -189,7 +207,7 @@ fn Kitchen.recipe_section(self, food: Int) -> Text {
 
 fn Kitchen.nutrient_section(self, nutrient: Int) -> Text {
   scale = @scales[nutrient]
-  var text = "nutrient {nutrient_names[nutrient]}\n unit: {nutrient_units[nutrient]}\n", halves = 0
+  var text = "nutrient {nutrient_names[nutrient]}\n unit: {@unit(nutrient)}\n", halves = 0
   for at, band in scale.bands {
     halves += band.rise
     text += " {if band.is_included { "up to" } else { "under" }} {halves / 2}.{halves % 2 * 5}: "

@@ -6,6 +6,7 @@ import ./cooking
 import ./dish { Dish }
 import ./ingredients { Listed }
 import ./names { key_of }
+import ./numbers { fits_in }
 import ./nutrient { Nutrient }
 import ./problems { Problem, Problems }
 import ./ratio { Fraction, Positive, Ratio }
@@ -29,10 +30,11 @@ spec fn is_row(row: Row, nutrient: Entry<Nutrient>, exact: Fraction) -> Bool {
 }
 
 // There's a row for each nutrient, in order, with the unrounded amount in so many grams of the
-// dish.
+// dish. None of the dish's batches holds more of that nutrient than it weighs.
 spec fn are_rows(rows: [Row], book: Book, dish: Dish, grams: Positive) -> Bool {
   rows.size == book.nutrients.size and every at, nutrient in book.nutrients.entry_list() {
     is_row(rows[at], nutrient.value, cooking.serving_content(dish, at, grams))
+      and cooking.fits_every_batch(dish, at, nutrient.value.definition.unit)
   }
 }
 
@@ -43,6 +45,7 @@ spec fn is_label_for(label: Label, book: Book, key: Text) -> Bool {
   serving = recipe.serving else return false
   label.title == entry.name
     and label.serving == serving.text
+    and (every row in label.rows { fits_in(row.amount.value(), row.unit, serving.grams.value()) })
     and label.ingredients.all_distinct(item => item.name)
     and ingredients.is_heaviest_first(label.ingredients)
     and any dish: Dish {

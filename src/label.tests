@@ -122,3 +122,45 @@ test "so a name can't be defined again in a disguise" {
   name = each_disguise("stock")
   expect problems_in("ingredient {name}") == ["f:6: 'stock' is already defined at f:1"]
 }
+
+// Returns what's wrong with a label for 2 lb of a stock that has so much ash in each pound.
+fn ash_problems(amount: Str, unit: Str, cooked: Str) -> List<Text> {
+  text = """
+    nutrient Ash
+      unit: {unit}
+      otherwise: round to 1
+    ingredient stock
+      per: 1 lb
+      Ash: {amount} {unit}
+    recipe soup
+      2 lb stock
+      cooked weight: {cooked}
+      keeps Ash: 50%
+      serving: 1 g
+    """
+  _ = labels_for(Book.parse([SourceFile { name: "f", contents: text }]), []) catch Problems(found) {
+    return found.all.map(problem => problem.text())
+  }
+
+  []
+}
+
+test "a food may be all one nutrient and no more, in each unit of weight" {
+  (pound, unit) = each(
+    ("453592.37", "mg"),
+    ("453.59237", "g"),
+    ("0.45359237", "kg"),
+    ("16.0", "oz"),
+    ("1.0", "lb"),
+  )
+  expect ash_problems(pound, unit, "1 lb") == []
+  expect ash_problems("{pound}00000000000000000001", unit, "2 lb")
+    == ["f:6: 'stock' would hold more 'Ash' than it weighs"]
+  expect ash_problems(pound, unit, "0.99999999999999999999 lb")
+    == ["f:9: 'soup' would hold more 'Ash' than it weighs"]
+}
+
+test "no other unit has that limit" {
+  unit = each("kcal", "IU", "\u{b5}g", "mcg", "G", "grams", "mg NE")
+  expect ash_problems("999999999999", unit, "1 oz") == []
+}

@@ -3,7 +3,7 @@
 // the program works a stage at a time.
 import big { Nat }
 import ./book { Book }
-import ./kitchen { Band, Kitchen, Step, Weight, name, nutrient_names, nutrient_units, wording }
+import ./kitchen { Band, Kitchen, Step, Weight, name, nutrient_names, wording }
 import ./label { Label }
 import ./panel
 import ./ratio { Ratio }
@@ -62,6 +62,20 @@ fn follow(kitchen: Kitchen, food: Int, grams: Exact, kept: [Exact], edit totals:
   }
 }
 
+fn totals_in(kitchen: Kitchen, food: Int, grams: Exact) -> Totals {
+  var totals = Totals { grams: List.filled(3, exact(0)), amounts: List.filled(2, exact(0)) }
+  follow(kitchen, food, grams, List.filled(2, exact(1)), edit totals)
+  totals
+}
+
+// Whether a gram of this food holds more than a gram of the nutrient.
+pub fn is_overfull(kitchen: Kitchen, food: Int, nutrient: Int) -> Bool {
+  unit = kitchen.scales[nutrient].unit else return false
+  if unit is :tenths { return false }  // The rule names five units, and dg isn't one.
+  amount = totals_in(kitchen, food, exact(1)).amounts[nutrient]
+  amount.scaled(exact(unit.top, unit.bottom)).compare(exact(1)) > 0
+}
+
 fn printed(kitchen: Kitchen, nutrient: Int, amount: Exact) -> Text {
   scale = kitchen.scales[nutrient]
   var band = 0, halves = 0
@@ -71,7 +85,7 @@ fn printed(kitchen: Kitchen, nutrient: Int, amount: Exact) -> Text {
   }
 
   step = if band < scale.bands.size { scale.bands[band].step } else { scale.otherwise }
-  step.map(one => "{rounded(amount, one)} {nutrient_units[nutrient]}") else wording(nutrient, band)
+  step.map(one => "{rounded(amount, one)} {kitchen.unit(nutrient)}") else wording(nutrient, band)
 }
 
 fn divide(top: Nat, bottom: Nat) -> big.NatDivision {
@@ -91,8 +105,7 @@ fn rounded(amount: Exact, step: Step) -> Text {
 
 pub fn expect_label(kitchen: Kitchen, food: Int, actual: Label) {
   serving = kitchen.serving(food) else panic("only a recipe with a serving has a label")
-  var totals = Totals { grams: List.filled(3, exact(0)), amounts: List.filled(2, exact(0)) }
-  follow(kitchen, food, grams_of(kitchen, serving), List.filled(2, exact(1)), edit totals)
+  totals = totals_in(kitchen, food, grams_of(kitchen, serving))
 
   var ranked = [1, 0, 2].filter(raw => not totals.grams[raw].top.is_zero())  // in order of name
   ranked.sort_with((a, b) => totals.grams[a].compare(totals.grams[b]) > 0)

@@ -103,6 +103,25 @@ table WeightUnit | nanograms: u64 {
   lb             | 453_592_370_000
 }
 
+// So much of a nutrient weighs no more than so many grams of food, or else it's in a unit that this
+// rule doesn't cover.
+pub spec fn fits_in(amount: Fraction, unit: Str, grams: Fraction) -> Bool {
+  unit_grams = match unit {
+    "mg" => Fraction { top: 1, bottom: 1000 }
+    "g" => Fraction { top: 1, bottom: 1 }
+    "kg" => Fraction { top: 1000, bottom: 1 }
+    "oz" => Fraction { top: 45_359_237, bottom: 16 * 100_000 }
+    "lb" => Fraction { top: 45_359_237, bottom: 100_000 }
+    else => return true
+  }
+
+  not grams.is_below(amount.times(unit_grams))
+}
+
+pub spec fn fits_in_a_gram(amount: Fraction, unit: Str) -> Bool {
+  fits_in(amount, unit, Fraction { top: 1, bottom: 1 })
+}
+
 pub data Weight { grams: Positive, text: Text }
 
 // Splits text such as "2.5 kg flour" into a weight, which is above zero, and the rest.

@@ -3,15 +3,17 @@
 import ./book { Book }
 import ./dish { Batch, Dish, Food, Part }
 import ./foods { Cooked, Ingredient, Recipe, Use }
-import ./numbers { Share }
+import ./numbers { Share, fits_in_a_gram }
 import ./ratio { Fraction, Ratio, nothing }
 
-// Every nutrient has a value in its own unit, which is divided by the weight that it's for.
+// Every nutrient has a value in its own unit, which is divided by the weight that it's for. None
+// weighs more than the ingredient.
 pub spec fn are_values(per_gram: [Ratio], ingredient: Ingredient, book: Book) -> Bool {
   per_gram.size == book.nutrients.size and every at, nutrient in book.nutrients.entry_list() {
     ingredient.values.get(nutrient.key) is some(value)
       and value.unit == nutrient.value.definition.unit
       and per_gram[at].value().equals(value.amount.value().over(ingredient.per_grams.value()))
+      and fits_in_a_gram(per_gram[at].value(), nutrient.value.definition.unit)
   }
 }
 

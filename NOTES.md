@@ -16,6 +16,7 @@
 6. Missing data is never taken for zero, and a circular recipe never gets a label.
 7. No label comes from a cooked weight that's more than 50 times the sum of its recipe's listed
    weights, or less than a fiftieth of it.
+8. No label comes from an ingredient or a batch that holds more of a nutrient than it weighs.
 
 ## Other rules
 - Weight going in is raw weight, in proportion to the part of each batch that's used. Water that
@@ -27,8 +28,10 @@
   a soft hyphen. A label spells a name as its heading does.
 - A unit has to be typed exactly as its nutrient has it. Even the micro sign and the Greek mu differ.
 - A name can be defined only once in all the files, and an ingredient can't share one with a recipe.
-- A line that can't be read stops every label. Missing data, a circle or a cooked weight outside the
-  limit only stops the run if a label that was asked for depends on it.
+- A line that can't be read stops every label. Missing data, a circle or a breach of rule 7 or 8
+  only stops the run if a label that was asked for depends on it.
+- A batch with too much of a nutrient is reported once nothing else is wrong with its label. So is
+  each recipe that uses it and still has too much.
 - A value or a `keeps` line for a nutrient that isn't defined is a mistake, since it may be a typo.
 - Every weight has to be above zero, and every band has to cover at least one amount.
 - A cooked weight may be more than went in, as when pasta takes up water. A recipe or a serving may

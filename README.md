@@ -70,6 +70,10 @@ To catch a weight in the wrong unit, a cooked weight is refused if it's more tha
 of its recipe's listed weights, or less than a fiftieth of it. A greater change can be written as
 two recipes, one of which uses the other.
 
+An ingredient or a cooked batch is also refused if it holds more of one nutrient than it weighs,
+going by the unrounded amount after `keeps`. An equal weight is fine, as with oil. This covers only
+nutrients whose unit is mg, g, kg, oz or lb.
+
 The list names raw ingredients only, by their raw weights. The soup uses half of the sauce, so it
 has 500 g of tomatoes from there and 250 g of its own, which are ranked together as 750 g.
 
@@ -99,6 +103,8 @@ that fit in memory, it's proved that:
   exact combined weight, through however many subrecipes, and the heaviest is first.
 - No recipe gets a label if it leads to an unknown name, a missing value, a wrong unit, an empty
   recipe or a missing cooked weight, or to a cooked weight outside the limit of 50 times.
+- No ingredient or batch behind a label holds more of any one nutrient than it weighs, and neither
+  does the serving before it's rounded, if that nutrient is in mg, g, kg, oz or lb.
 
 Checked on every run: each food is worked out after all of its parts. The proof that a circular
 recipe never gets a label rests on that check, so if the search for circles missed one, the program

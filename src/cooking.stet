@@ -5,7 +5,7 @@ import ./ratio { Fraction, Positive, Ratio, nothing, share_is_conserved }
 
 // The rule for how much of a nutrient is in a gram of a food: for a recipe, it's what its parts
 // bring, times the share that survives this stage, over the cooked weight.
-spec fn content(foods: [Food], at: Int, nutrient: Size) -> Fraction {
+pub spec fn content(foods: [Food], at: Int, nutrient: Size) -> Fraction {
   decreases (at, 1, 0)
   claim result.bottom > 0
 
@@ -41,9 +41,10 @@ pub spec fn fits_every_batch(dish: Dish, nutrient: Size, unit: Str) -> Bool {
   }
 }
 
-// Returns the exact amount of a nutrient in a serving of the dish.
-pub fn amount_in_serving(dish: Dish, nutrient: Size, serving_grams: Positive) -> Ratio {
-  claim result.value().equals(serving_content(dish, nutrient, serving_grams))
+// Returns the exact amount of a nutrient in a gram of each of the dish's foods.
+pub fn amounts_per_gram(dish: Dish, nutrient: Size) -> List<Ratio> {
+  claim result.size == dish.foods.size
+  claim every at, amount in result { amount.value().equals(content(dish.foods, at, nutrient)) }
 
   var per_gram = List<Ratio>()
   for at, food in dish.foods {
@@ -65,7 +66,7 @@ pub fn amount_in_serving(dish: Dish, nutrient: Size, serving_grams: Positive) ->
     }
   }
 
-  per_gram[per_gram.size - 1].times(serving_grams)
+  per_gram
 }
 
 // Returns the amount in each gram of a cooked batch. A recipe that uses the batch starts from this

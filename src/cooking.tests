@@ -1,6 +1,8 @@
 import ./helpers { exactly, fraction, made, raw }
 
-fn in_100_grams(foods: List<Food>) -> Ratio { amount_in_serving(Dish { foods }, 0, exactly("100")) }
+fn in_100_grams(foods: List<Food>) -> Ratio {
+  amounts_per_gram(Dish { foods }, 0)[foods.size - 1].times(exactly("100"))
+}
 
 test "losing water concentrates a nutrient, and taking it up dilutes it" {
   expect in_100_grams([raw("tomatoes", "0.1"), made([(0, 1000)], 500)]) == exactly("20")

@@ -1,13 +1,14 @@
 // A dish with everything that goes into it, once names have been looked up and no data is missing.
 // Nutrients are numbered in the panel's order.
 import ./numbers { Share }
+import ./problems { Place }
 import ./ratio { Positive, Ratio }
 
 // So many grams of another food, given by its position in the dish's list.
 pub data Part { food: Size, grams: Positive }
 
 // One batch of a recipe. `kept` has the share of each nutrient that survives this stage.
-pub data Batch { parts: List<Part>, cooked_grams: Positive, kept: List<Share> }
+pub data Batch { parts: List<Part>, cooked_grams: Positive, cooked_at: Place, kept: List<Share> }
 
 pub type Source = raw(per_gram: List<Ratio>) | made(Batch)
 

@@ -21,6 +21,7 @@ pub fn made(parts: [(Size, u64)], cooked_grams: u64, kept: Str = "1") -> Food {
   batch = Batch {
     parts: parts.map(((food, grams)) => Part { food, grams: Ratio.whole(grams) }),
     cooked_grams: Ratio.whole(cooked_grams),
+    cooked_at: Place { file: "f", line: 1 },
     kept: [exactly(kept)],
   }
 

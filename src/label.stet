@@ -6,9 +6,9 @@ import ./cooking
 import ./dish { Dish }
 import ./ingredients { Listed }
 import ./names { key_of }
-import ./numbers { fits_in }
+import ./numbers { fits_in, fits_in_a_gram, outweighs_a_gram }
 import ./nutrient { Nutrient }
-import ./problems { Problem, Problems }
+import ./problems { Problem, Problems, overfull }
 import ./ratio { Fraction, Positive, Ratio }
 import ./resolve
 import ./written
@@ -162,20 +162,65 @@ fn label_for(book: Book, key: Text) -> Label {
     ingredients: ingredients.ingredient_list(dish, serving.grams),
   }
 
+  proof rows_fit_in_the_serving(label.rows, dish, serving.grams, book, key)
   proof label_hides_nothing(label, dish, serving.grams, book, key)
   label
 }
 
+// Fails if any batch holds more of a nutrient than it weighs.
 fn rows_for(book: Book, dish: Dish, serving_grams: Positive) -> List<Row> {
-  claim are_rows(result, book, dish, serving_grams)
+  claim if succeeds { are_rows(result, book, dish, serving_grams) }
+  claim if fails problems { not problems.all.is_empty() }
 
-  var rows = List<Row>()
+  var rows = List<Row>(), found = List<Problem>()
   for _, nutrient in book.nutrients {
-    unit = nutrient.definition.unit
-    amount = cooking.amount_in_serving(dish, rows.size, serving_grams)
-    printed = nutrient.definition.bands.describe(amount, unit)
-    rows.push(Row { name: nutrient.name, unit, amount, printed })
+    rows.push(row_for(dish, rows.size, nutrient, serving_grams, edit found))
   }
 
+  if not found.is_empty() { fail Problems { all: found } }
   rows
+}
+
+fn row_for(
+  dish: Dish,
+  position: Size,
+  nutrient: Entry<Nutrient>,
+  serving_grams: Positive,
+  edit found: List<Problem>,
+) -> Row {
+  claim is_row(result, nutrient, cooking.serving_content(dish, position, serving_grams))
+  claim found.size >= old found.size
+  claim if found.size == old found.size {
+    cooking.fits_every_batch(dish, position, nutrient.definition.unit)
+  }
+
+  unit = nutrient.definition.unit
+  per_gram = cooking.amounts_per_gram(dish, position)
+  for at, food in dish.foods {
+    invariant found.size >= old found.size
+    invariant if found.size == old found.size {
+      every i in 0..at {
+        if dish.foods[i].source is :made(_) {
+          fits_in_a_gram(cooking.content(dish.foods, i, position), unit)
+        }
+      }
+    }
+
+    proof numbers.fit_is_exact(
+      per_gram[at].value(),
+      cooking.content(dish.foods, at, position),
+      unit,
+    )
+    if food.source is :made(batch) and outweighs_a_gram(per_gram[at], unit) {
+      found.push(batch.cooked_at.problem(overfull(food.name, nutrient.name)))
+    }
+  }
+
+  amount = per_gram[per_gram.size - 1].times(serving_grams)
+  Row {
+    name: nutrient.name,
+    unit,
+    amount,
+    printed: nutrient.definition.bands.describe(amount, unit),
+  }
 }

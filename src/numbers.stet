@@ -103,23 +103,37 @@ table WeightUnit | nanograms: u64 {
   lb             | 453_592_370_000
 }
 
-// So much of a nutrient weighs no more than so many grams of food, or else it's in a unit that this
-// rule doesn't cover.
-pub spec fn fits_in(amount: Fraction, unit: Str, grams: Fraction) -> Bool {
-  unit_grams = match unit {
+spec fn grams_in_one(unit: Str) -> Fraction? {
+  match unit {
     "mg" => Fraction { top: 1, bottom: 1000 }
     "g" => Fraction { top: 1, bottom: 1 }
     "kg" => Fraction { top: 1000, bottom: 1 }
     "oz" => Fraction { top: 45_359_237, bottom: 16 * 100_000 }
     "lb" => Fraction { top: 45_359_237, bottom: 100_000 }
-    else => return true
+    else => none
   }
+}
 
+// So much of a nutrient weighs no more than so many grams of food, or else it's in a unit that this
+// rule doesn't cover.
+pub spec fn fits_in(amount: Fraction, unit: Str, grams: Fraction) -> Bool {
+  unit_grams = grams_in_one(unit) else return true
   not grams.is_below(amount.times(unit_grams))
 }
 
 pub spec fn fits_in_a_gram(amount: Fraction, unit: Str) -> Bool {
   fits_in(amount, unit, Fraction { top: 1, bottom: 1 })
+}
+
+// Returns whether so much of a nutrient, in this unit, weighs more than a gram.
+pub fn outweighs_a_gram(amount: Ratio, unit: Str) -> Bool {
+  claim result == not fits_in_a_gram(amount.value(), unit)
+
+  weight_unit = WeightUnit.from_name(unit) else return false
+
+  // This runs for each nutrient of each food, so it multiplies out and reduces no fraction.
+  nanograms = amount.top.mul(Nat.from_u64(weight_unit.nanograms))
+  nanograms.compare(amount.bottom.mul(Nat.from_u64(WeightUnit.g.nanograms))) > 0
 }
 
 pub data Weight { grams: Positive, text: Text }

@@ -12,3 +12,8 @@ pub fn Place.problem(self, message: Str) -> Problem { Problem { place: self, mes
 
 // A failure that has all the problems that were found, so that they can be mended in one go.
 pub data Problems { all: List<Problem> }
+
+// The same mistake can be in an ingredient's value or in a recipe's cooked weight.
+pub fn overfull(food: Str, nutrient: Str) -> Text {
+  "'{food}' would hold more '{nutrient}' than it weighs"
+}

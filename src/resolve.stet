@@ -7,8 +7,8 @@ import ./book { Book, Definition, Entry }
 import ./dish { Batch, Dish, Food, Part, Source }
 import ./foods { Cooked, Ingredient, Mention, Recipe }
 import ./names { key_of }
-import ./numbers { Share, grams_text }
-import ./problems { Problem, Problems }
+import ./numbers { Share, grams_text, outweighs_a_gram }
+import ./problems { Problem, Problems, overfull }
 import ./ratio { Fraction, Positive, Ratio }
 import ./written
 
@@ -134,7 +134,14 @@ fn values_per_gram(
           value.nutrient.place.problem("'{nutrient.name}' is measured in {unit}, not {value.unit}")
         )
       }
-      some(value) => per_gram.push(value.amount.over(ingredient.per_grams))
+      some(value) => {
+        amount = value.amount.over(ingredient.per_grams)
+        if outweighs_a_gram(amount, unit) {
+          found.push(value.nutrient.place.problem(overfull(entry.name, nutrient.name)))
+        }
+
+        per_gram.push(amount)
+      }
     }
   }
 
@@ -167,7 +174,8 @@ fn made_source(
     return none
   }
 
-  :made(Batch { parts, cooked_grams: grams_out(recipe, cooked, edit found), kept })
+  cooked_grams = grams_out(recipe, cooked, edit found)
+  :made(Batch { parts, cooked_grams, cooked_at: cooked.place, kept })
 }
 
 // A cooked weight that's further than this factor from what went in is taken for a typo.

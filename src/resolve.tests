@@ -108,3 +108,19 @@ test "a greater change can be written as two recipes" {
     """
   expect problems_in(recipes) == []
 }
+
+test "a slip is reported along with missing data" {
+  recipes = """
+    recipe pie
+      1 lb lard
+      1 mg suet
+      cooked weight: 1 mg
+    ingredient lard
+      Fat: 810 g
+    """
+  expect problems_in(recipes).sorted() == [
+    "f:3: there's no ingredient or recipe named 'suet'",
+    "f:4: a cooked weight of 1 mg is less than 1/50 of the 453.59337 g that went in",
+    "f:6: 'lard' would hold more 'Fat' than it weighs",
+  ]
+}

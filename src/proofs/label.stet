@@ -54,3 +54,17 @@ proof fn label_hides_nothing(label: Label, dish: Dish, grams: Positive, book: Bo
     chain_is_harmless(label, dish, grams, book, key, chain)
   }
 }
+
+// What's served is the dish's last batch.
+proof fn rows_fit_in_the_serving(rows: [Row], dish: Dish, grams: Positive, book: Book, key: Text) {
+  require written.is_dish(dish, book, key), are_rows(rows, book, dish, grams)
+  require book.foods.get(key) is some(entry) and entry.definition is :recipe(_)
+  claim every row in rows { fits_in(row.amount.value(), row.unit, grams.value()) }
+
+  last = dish.foods.size - 1
+  prove dish.foods[last].source is :made(_)
+  prove every at, row in rows { fits_in(row.amount.value(), row.unit, grams.value()) } by {
+    per_gram = cooking.content(dish.foods, last, at)
+    numbers.fit_scales(row.amount.value(), per_gram, row.unit, grams.value())
+  }
+}

@@ -65,6 +65,12 @@ pub proof fn share_is_conserved(
   prove back * share.bottom == full * share.top
 }
 
+pub proof fn share_is_no_more(portion: Fraction, share: Fraction, whole: Fraction) {
+  require portion.bottom > 0, share.bottom > 0, whole.top > 0, whole.bottom > 0
+  require share.top <= share.bottom, portion.equals(share.times(whole))
+  claim not whole.is_below(portion)
+}
+
 // If a is below c, then any b is above a or below c. Sorting needs this.
 pub proof fn order_is_consistent(a: Fraction, b: Fraction, c: Fraction) {
   about a.is_below(c), a.is_below(b)

@@ -261,6 +261,22 @@ test "a batch that's just at a limit has a label, and one that's unused isn't ju
   })
 }
 
+test "the lines under a commented-out heading don't join the recipe above" with scenarios {
+  recipes = """
+    recipe Porridge
+      50 g oats
+      cooked weight: unchanged
+      serving: 50 g
+
+    # recipe Topping
+      50 g peanuts
+    """
+  with_examples(() => {
+    expect run_on(recipes)
+      == refused("r.txt:7: this line is indented, but there's no heading above it")
+  })
+}
+
 // Changes one byte of the examples, or truncates them there.
 test "damaged input gives labels or problems, and never a panic or a hang" (
   position: u16,

@@ -44,3 +44,58 @@ test "each line that an editor shows is read by itself, or else the file is refu
     expect found[1..].join("|") == meant.join("|")
   }
 }
+
+type Kind = nutrient | ingredient | recipe
+
+table Hashes | text: Str {
+  one        | "#"
+  spaced     | "# "
+  several    | "###"
+  wide       | "##\t\u{a0} "
+  twice      | "# # "
+}
+
+// Lines that neither end a section nor belong to one.
+table Aside | text: Str {
+  blank     | ""
+  note      | "# my recipe"
+  bare      | "#"
+  part      | "#  10 g oil"
+  longer    | "# recipes"
+  labeled   | "# recipe: Ann's"
+  capital   | "# Recipe X"
+  indented  | "  # recipe X"
+}
+
+type Drawn = heading(Kind) | commented_out(Hashes, Kind, is_named: Bool) | body | aside(Aside)
+
+test "an indented line is read under its own heading, or refused if that's commented out" (
+  drawn: List<Drawn>,
+) {
+  var text = "", own_heading: Int? = none, meant = List<(Int?, Int)>()
+  for index, line in drawn {
+    match line {
+      :heading(kind) => {
+        text += "{kind.name} X\n"
+        own_heading = index + 1
+      }
+      :commented_out(hashes, kind, is_named) => {
+        text += "{hashes.text}{kind.name}{if is_named { "\tX" } else { "" }}\n"
+        own_heading = none
+      }
+      :body => {
+        text += "  1 g oil\n"
+        meant.push((own_heading, index + 1))
+      }
+      :aside(aside) => text += "{aside.text}\n"
+    }
+  }
+
+  var problems = List<Problem>(), found = List<(Int?, Int)>()
+  for section in split("f", text, edit problems) {
+    for line in section.body { found.push((section.heading.place.line, line.place.line)) }
+  }
+
+  for problem in problems { found.push((none, problem.place.line)) }
+  expect found.sorted_by(((_, line)) => line) == meant
+}

@@ -1,8 +1,6 @@
 # Notes
 
 ## Open questions about the spec
-- **Should a comment at the margin end a section?** It doesn't. So if only a heading is commented
-  out, its lines join the section above, and change that label unless one of them is given twice.
 - **How should the list show a name that has a semicolon, when another has a comma?** We print it as
   it is, so `salt; iodized` reads as two ingredients. We could refuse it, or list one on each line.
 
@@ -17,6 +15,7 @@
 7. No label comes from a cooked weight that's more than 50 times the sum of its recipe's listed
    weights, or less than a fiftieth of it.
 8. No label comes from an ingredient or a batch that holds more of a nutrient than it weighs.
+9. A `#` typed at the start of a heading never hands its lines to another section.
 
 ## Other rules
 - Weight going in is raw weight, in proportion to the part of each batch that's used. Water that
@@ -26,6 +25,8 @@
 - A recipe that has no serving size, and that nothing uses, gets no label and isn't reported.
 - Names match whatever their case, the width of their spaces, and any invisible characters such as
   a soft hyphen. A label spells a name as its heading does.
+- A heading that's commented out twice, as in `# # recipe`, ends a section too. `# Recipe` and
+  `# recipe:` don't, since no heading starts that way.
 - A unit has to be typed exactly as its nutrient has it. Even the micro sign and the Greek mu differ.
 - A name can be defined only once in all the files, and an ingredient can't share one with a recipe.
 - A line that can't be read stops every label. Missing data, a circle or a breach of rule 7 or 8

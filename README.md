@@ -33,6 +33,11 @@ Files are UTF-8 text, with three kinds of section. Put them in any order, in one
 heading starts at the margin, and its lines are indented. A line that starts with `#` is a comment.
 Any run of spaces, tabs or no-break spaces is read and printed as one plain space.
 
+A comment at the margin ends the section above if its first word, after the `#` signs and any
+spaces, is `nutrient`, `ingredient` or `recipe`. An indented line after it is refused as having no
+heading, unless it's blank or a comment, so to set a section aside, comment out all of it. Other
+comments end nothing, so `#  10 g oil` takes one line out of a recipe.
+
     nutrient Vitamin C
       unit: mg
       under 2: print "less than 2 mg"

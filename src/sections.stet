@@ -8,7 +8,7 @@ pub data Line { place: Place, text: Text }
 pub data Section { heading: Line, body: List<Line> }
 
 pub fn split(file: Str, contents: Str, edit problems: List<Problem>) -> List<Section> {
-  var sections = List<Section>()
+  var sections = List<Section>(), is_in_section = false
   for index, written in contents.trim_prefix("\u{feff}").lines() {
     line = Line { place: Place { file, line: index + 1 }, text: unicode.words(written).join(" ") }
     if line.text.is_empty() { continue }
@@ -18,12 +18,13 @@ pub fn split(file: Str, contents: Str, edit problems: List<Problem>) -> List<Sec
       problems.push(line.place.problem("this line has a control character"))
     }
 
-    if is_comment { continue }
-
     is_indented = written.chars.first() is some(first) and first.is_space()
-    if not is_indented {
+    if is_comment {
+      if not is_indented and is_former_heading(line.text) { is_in_section = false }
+    } else if not is_indented {
       sections.push(Section { heading: line, body: [] })
-    } else if edit sections.last() is some(section) {
+      is_in_section = true
+    } else if is_in_section and edit sections.last() is some(section) {
       section.body.push(line)
     } else {
       problems.push(line.place.problem("this line is indented, but there's no heading above it"))
@@ -31,6 +32,12 @@ pub fn split(file: Str, contents: Str, edit problems: List<Problem>) -> List<Sec
   }
 
   sections
+}
+
+// A heading that's commented out still ends the section above, which would otherwise get its lines.
+fn is_former_heading(comment: Str) -> Bool {
+  (first_word, _) = comment.trim_start_chars(ascii_set("# ")).cut(' ')
+  first_word is "nutrient" | "ingredient" | "recipe"
 }
 
 fn is_control(c: Char) -> Bool { c != '\t' and c.is_unsafe_to_print() }

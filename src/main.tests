@@ -277,6 +277,24 @@ test "the lines under a commented-out heading don't join the recipe above" with 
   })
 }
 
+test "an ingredient's name can't have a semicolon" with scenarios {
+  recipes = """
+    ingredient milk, whole
+      Fat: 3 g
+    ingredient salt; iodized
+      Fat: 0 g
+    recipe Salted milk
+      99 g milk, whole
+      1 g salt; iodized
+      cooked weight: unchanged
+      serving: 100 g
+    """
+  with_examples(() => {
+    expect run_on(recipes)
+      == refused("r.txt:3: an ingredient's name can't have a semicolon, which would split the list")
+  })
+}
+
 // Changes one byte of the examples, or truncates them there.
 test "damaged input gives labels or problems, and never a panic or a hang" (
   position: u16,

@@ -1,6 +1,8 @@
+import ./book { Book, SourceFile }
 import ./helpers { exactly }
 import ./ingredients { Listed }
-import ./label { Row }
+import ./label { Row, labels_for }
+import ./problems { Problems }
 
 test "the panel widens for a long row, lines up wide characters and wraps the ingredients" {
   amount = exactly("1")
@@ -37,4 +39,36 @@ test "semicolons separate the ingredients if a name has a comma" {
   ingredients = ["flour, wheat", "salt"].map(name => Listed { name, grams: exactly("1") })
   label = Label { title: "Dough", serving: "2 g", rows: [], ingredients }
   expect draw(label).ends_with("\nIngredients: flour, wheat; salt\n")
+}
+
+// The Greek question mark is Unicode's other spelling of a semicolon.
+const semicolons: [Str] = [";", "\u{37e}"]
+
+test "a list reads as just the ingredients that went in, or else a name is refused" {
+  marks = List.filled_by(94, i => "{Char(u8(33 + i))}") + ["\u{37e}"]
+  mark = each(marks)
+  names: List<Text> = [each("milk", "milk, whole"), "salt{mark} iodized"]
+  text = """
+    ingredient {names[1]}
+      Fat: 0 g
+    ingredient {names[0]}
+      Fat: 3 g
+    nutrient Fat
+      unit: g
+      otherwise: round to 1
+    recipe salted
+      2 g {names[0]}
+      1 g {names[1]}
+      cooked weight: unchanged
+      serving: 1 g
+    """
+  book = Book.parse([SourceFile { name: "f", contents: text }]) catch Problems(found) {
+    expect semicolons.has(mark) and found.all.map(problem => problem.place.line) == [1]
+    return
+  }
+
+  (_, some(list)) = draw(labels_for(book, [])[0]).cut_text("Ingredients: ") else panic("no list")
+  seen = list.replace("\n", " ").replace(semicolons[1], ";")
+  separator: u8 = if seen.contains(";") { ';' } else { ',' }
+  expect seen.split(separator).map(name => name.trim()).join("\n") == names.join("\n")
 }

@@ -1,8 +1,7 @@
 # Notes
 
 ## Open questions about the spec
-- **How should the list show a name that has a semicolon, when another has a comma?** We print it as
-  it is, so `salt; iodized` reads as two ingredients. We could refuse it, or list one on each line.
+None.
 
 ## Rules that must always hold
 1. Nothing is rounded until the amounts are scaled to one serving.
@@ -40,7 +39,8 @@
 - An amount that rounds across its band's limit keeps that band's step.
 - Ingredients of equal weight are in order of name, ignoring case. An accented letter such as é
   comes after z.
-- If any ingredient's name has a comma, the list is separated by semicolons.
+- If any ingredient's name has a comma, the list is separated by semicolons. So an ingredient's
+  name can't have a semicolon, or the Greek question mark, which is the same character in a name.
 - A line with a control character other than a tab, or with a text direction mark, is refused,
   unless it's blank or a comment. A comment is refused too if it has one that could end a line, such
   as a bare CR. So lines have to end in LF or CR LF.

@@ -64,7 +64,7 @@ comments end nothing, so `#  10 g oil` takes one line out of a recipe.
   its wording, with no unit added, or rounds to its step. Halves round up, and the number gets as
   many decimal places as the step has.
 - **An ingredient** needs a value for every nutrient, in that nutrient's unit, even if it's 0. The
-  values are for 100 g, unless `per` says otherwise.
+  values are for 100 g, unless `per` says otherwise. Its name can't have a semicolon.
 - **A recipe** lists weights of ingredients and of other recipes. A subrecipe is weighed as it is
   after its own cooking. `cooked weight` is what the whole batch weighs afterward, or `unchanged`.
   `keeps` is the share of a nutrient that survives this recipe's own cooking, as `70%` or `0.7`. If

@@ -35,6 +35,8 @@ fn Book.add(edit self, section: Section) {
   place = section.heading.place
   match section.heading.text.cut(' ') {
     ("nutrient", some(name)) => define(edit @nutrients, name, place, Nutrient.parse(section))
+    ("ingredient", some(name)) if key_of(name).contains(";") =>
+      fail place.problem("an ingredient's name can't have a semicolon, which would split the list")
     ("ingredient", some(name)) =>
       define(edit @foods, name, place, :ingredient(Ingredient.parse(section)))
     ("recipe", some(name)) => define(edit @foods, name, place, :recipe(Recipe.parse(section)))

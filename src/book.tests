@@ -28,6 +28,11 @@ test "a name that can't be seen is no name" {
   expect problems_in("ingredient \u{200b} \u{ad}") == ["a:1: {expected_heading}"]
 }
 
+test "only an ingredient's name can't have a semicolon, whether or not it's used" {
+  expect problems_in("recipe a; b\nnutrient c; d\n unit: g\n otherwise: round to 1") == []
+  expect problems_in("ingredient a; b").size == 1
+}
+
 test "each faulty section is reported" {
   expect problems_in("recipe\n  1 g salt\nrecipe a\n  serving: 1 g\n1 g salt", "nutrient Fat") == [
     "a:1: {expected_heading}",

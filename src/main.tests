@@ -295,6 +295,33 @@ test "an ingredient's name can't have a semicolon" with scenarios {
   })
 }
 
+test "a value with a Greek mu suits a nutrient with a micro sign" with scenarios {
+  text = """
+    nutrient Vitamin D
+      unit: \u{b5}g
+      otherwise: round to 0.1
+    ingredient milk
+      Vitamin D: 1.2 \u{3bc}g
+    ingredient oats
+      Vitamin D: 0 \u{b5}g
+    recipe Porridge
+      # recipe from the old card
+      150 g milk
+    #  10 g oil
+      50 g oats
+      cooked weight: unchanged
+      serving: 100 g
+    # recipe Topping
+    #   50 g peanuts
+      # cooked weight: unchanged
+    """
+  row = "Vitamin D                         0.9 \u{b5}g"
+  with_examples(() => {
+    expect run_on(text, foods: "")
+      == CommandResult { stdout: label_text("Porridge", "100 g", row, "milk, oats") }
+  })
+}
+
 // Changes one byte of the examples, or truncates them there.
 test "damaged input gives labels or problems, and never a panic or a hang" (
   position: u16,

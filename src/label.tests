@@ -164,3 +164,39 @@ test "no other unit has that limit" {
   unit = each("kcal", "IU", "\u{b5}g", "mcg", "G", "grams", "mg NE")
   expect ash_problems("999999999999", unit, "1 oz") == []
 }
+
+test "two units match just when they differ only in how mu is spelled" {
+  // Each has the same number as the units that it matches. The last is a capital mu.
+  units: [(Str, Int)] = [
+    ("\u{b5}g", 0),
+    ("\u{3bc}g", 0),
+    ("\u{b5}g/\u{b5}l", 1),
+    ("\u{3bc}g/\u{b5}l", 1),
+    ("\u{3bc}g/\u{3bc}l", 1),
+    ("ug", 2),
+    ("mg", 3),
+    ("Mg", 4),
+    ("\u{b5}G", 5),
+    ("\u{39c}g", 6),
+  ]
+  ((own, own_kind), (typed, typed_kind)) = (each(units), each(units))
+  text = """
+    nutrient D
+      unit: {own}
+      otherwise: round to 1
+    ingredient milk
+      D: 2 {typed}
+    recipe cup
+      1 g milk
+      cooked weight: unchanged
+      serving: 100 g
+    """
+  book = Book.parse([SourceFile { name: "f", contents: text }])
+  if own_kind == typed_kind {
+    expect labels_for(book, [])[0].rows
+      == [Row { name: "D", unit: own, amount: exactly("2"), printed: "2 {own}" }]
+  } else {
+    expect labels_for(book, []) fails Problems { all: [problem] }
+      and problem.text() == "f:5: 'D' is measured in {own}, not {typed}"
+  }
+}

@@ -26,7 +26,8 @@ None.
   a soft hyphen. A label spells a name as its heading does.
 - A heading that's commented out twice, as in `# # recipe`, ends a section too. `# Recipe` and
   `# recipe:` don't, since no heading starts that way.
-- A unit has to be typed exactly as its nutrient has it. Even the micro sign and the Greek mu differ.
+- A unit has to be typed exactly as its nutrient has it, except that the micro sign and the Greek mu
+  are the same letter. The panel spells a unit as its nutrient does.
 - A name can be defined only once in all the files, and an ingredient can't share one with a recipe.
 - A line that can't be read stops every label. Missing data, a circle or a breach of rule 7 or 8
   only stops the run if a label that was asked for depends on it.

@@ -119,7 +119,7 @@ program can only read the files that its command line names, and writes to none.
 The rest is only tested:
 
 - Reading the files, including units of weight, percentages, the 100 g default and which spellings
-  are the same name. Only the step from a number's digits to its value is proved.
+  are the same name or the same unit. Only the step from a number's digits to its value is proved.
 - That complete recipes with no circle do get their labels, and what's reported for the others.
 - The order of the labels when none is named, and of ingredients that weigh the same.
 - Laying a label out, `--working`, printing and the exit codes.

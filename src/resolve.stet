@@ -6,7 +6,7 @@ import graph
 import ./book { Book, Definition, Entry }
 import ./dish { Batch, Dish, Food, Part, Source }
 import ./foods { Cooked, Ingredient, Mention, Recipe }
-import ./names { key_of }
+import ./names { key_of, unit_key }
 import ./numbers { Share, grams_text, outweighs_a_gram }
 import ./problems { Problem, Problems, overfull }
 import ./ratio { Fraction, Positive, Ratio }
@@ -129,7 +129,7 @@ fn values_per_gram(
     unit = nutrient.definition.unit
     match ingredient.values.get(key) {
       none => found.push(entry.place.problem("'{entry.name}' has no value for '{nutrient.name}'"))
-      some(value) if value.unit != unit => {
+      some(value) if unit_key(value.unit) != unit_key(unit) => {
         found.push(
           value.nutrient.place.problem("'{nutrient.name}' is measured in {unit}, not {value.unit}")
         )

@@ -1,8 +1,9 @@
-// What it means for a Dish to be just what the user's recipes say. Only claims use this, and it
-// calls none of the code that it's about.
+// What it means for a Dish to be just what the user's recipes say. Only claims use this, and the
+// only code that it shares with what it's about is `unit_key`.
 import ./book { Book }
 import ./dish { Batch, Dish, Food, Part }
 import ./foods { Cooked, Ingredient, Recipe, Use }
+import ./names { unit_key }
 import ./numbers { Share, fits_in_a_gram }
 import ./ratio { Fraction, Ratio, nothing }
 
@@ -11,7 +12,7 @@ import ./ratio { Fraction, Ratio, nothing }
 pub spec fn are_values(per_gram: [Ratio], ingredient: Ingredient, book: Book) -> Bool {
   per_gram.size == book.nutrients.size and every at, nutrient in book.nutrients.entry_list() {
     ingredient.values.get(nutrient.key) is some(value)
-      and value.unit == nutrient.value.definition.unit
+      and unit_key(value.unit) == unit_key(nutrient.value.definition.unit)
       and per_gram[at].value().equals(value.amount.value().over(ingredient.per_grams.value()))
       and fits_in_a_gram(per_gram[at].value(), nutrient.value.definition.unit)
   }

@@ -197,7 +197,6 @@ fn row_for(
   unit = nutrient.definition.unit
   per_gram = cooking.amounts_per_gram(dish, position)
   for at, food in dish.foods {
-    invariant found.size >= old found.size
     invariant if found.size == old found.size {
       every i in 0..at {
         if dish.foods[i].source is :made(_) {

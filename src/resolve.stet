@@ -188,7 +188,6 @@ fn grams_out(recipe: Recipe, cooked: Cooked, edit found: List<Problem>) -> Posit
   }
 
   going_in = grams_in(recipe)
-  proof limit_is_exact(going_in.value(), going_in.value(), written.total_weight(recipe.uses))
   :weighed(weight) = cooked.weight else return going_in
   factor = Ratio.whole(max_change)
   how = if going_in.times(factor).is_below(weight.grams) {

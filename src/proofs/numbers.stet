@@ -24,7 +24,6 @@ pub proof fn fit_scales(amount: Fraction, per_gram: Fraction, unit: Str, grams: 
   if grams_in_one(unit) is some(unit_grams) {
     weight = amount.times(unit_grams)
     share = per_gram.times(unit_grams)
-    prove weight.equals(share.times(grams))
     ratio.share_is_no_more(weight, share, grams)
   }
 }

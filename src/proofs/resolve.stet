@@ -16,13 +16,14 @@ proof fn foods_make_the_dish(dish: Dish, book: Book, key: Text, keys: [Text]) {
 
   last = keys.size - 1
 
-  // Nothing can use the last food, since parts come first. So it's the one that was asked for.
+  // Nothing can use the last food, since parts come first.
   prove every user in 0..keys.size { not written.has_line_for(book, keys[user], keys[last]) } by {
     if written.has_line_for(book, keys[user], keys[last]) {
       parts_come_earlier(dish, book, keys, user, keys[last])
     }
   }
 
+  // So it's the one that was asked for.
   prove keys[last] == key
 
   // Two foods with one name would have one key.

@@ -31,6 +31,14 @@ code=0
 test "$code" = 1
 grep -q 'circular recipe: r0 -> r50000 -> r49999 -> ' err
 
+# The same recipes, on a first batch that's 120% salt.
+sed 's/unchanged/0.025 g/' pantry.txt > salty.txt
+code=0
+"$PROGRAM" salty.txt deep.txt > out 2> err || code=$?
+test "$code" = 1
+test ! -s out
+grep -q "^salty.txt:8: 'r0' would hold more 'Salt' than it weighs$" err
+
 # 10,000 labels in one run.
 awk 'BEGIN {
   for (i = 1; i <= 10000; i++)

@@ -13,7 +13,8 @@ None.
 6. Missing data is never taken for zero, and a circular recipe never gets a label.
 7. No label comes from a cooked weight that's more than 50 times the sum of its recipe's listed
    weights, or less than a fiftieth of it.
-8. No label comes from an ingredient or a batch that holds more of a nutrient than it weighs.
+8. No label comes from an ingredient or a batch that holds more of a nutrient than it weighs. This
+   covers nutrients in mg, g, kg, oz or lb, and no others.
 9. A `#` typed at the start of a heading never hands its lines to another section.
 
 ## Other rules

@@ -64,7 +64,8 @@ comments end nothing, so `#  10 g oil` takes one line out of a recipe.
   its wording, with no unit added, or rounds to its step. Halves round up, and the number gets as
   many decimal places as the step has.
 - **An ingredient** needs a value for every nutrient, in that nutrient's unit, even if it's 0. The
-  values are for 100 g, unless `per` says otherwise. Its name can't have a semicolon.
+  values are for 100 g, unless `per` says otherwise. Its name can't have a semicolon. In a unit, the
+  micro sign and the Greek mu are the same letter.
 - **A recipe** lists weights of ingredients and of other recipes. A subrecipe is weighed as it is
   after its own cooking. `cooked weight` is what the whole batch weighs afterward, or `unchanged`.
   `keeps` is the share of a nutrient that survives this recipe's own cooking, as `70%` or `0.7`. If
@@ -107,7 +108,8 @@ that fit in memory, it's proved that:
 - The list has every raw ingredient that the recipe leads to, once, and nothing else. Each has its
   exact combined weight, through however many subrecipes, and the heaviest is first.
 - No recipe gets a label if it leads to an unknown name, a missing value, a wrong unit, an empty
-  recipe or a missing cooked weight, or to a cooked weight outside the limit of 50 times.
+  recipe or a missing cooked weight, or to a cooked weight that's more than 50 times the sum of its
+  recipe's listed weights or less than a fiftieth of it.
 - No ingredient or batch behind a label holds more of any one nutrient than it weighs, and neither
   does the serving before it's rounded, if that nutrient is in mg, g, kg, oz or lb.
 
@@ -118,19 +120,23 @@ program can only read the files that its command line names, and writes to none.
 
 The rest is only tested:
 
-- Reading the files, including units of weight, percentages, the 100 g default and which spellings
-  are the same name or the same unit. Only the step from a number's digits to its value is proved.
-- That complete recipes with no circle do get their labels, and what's reported for the others.
+- Reading the files, including units of weight, percentages, the 100 g default, where a section
+  ends, refusing a semicolon, and which spellings are the same name or the same unit. Only the step
+  from a number's digits to its value is proved.
+- That complete recipes with no circle do get their labels, even when they're exactly at a limit,
+  and what's reported for the others.
 - The order of the labels when none is named, and of ingredients that weigh the same.
 - Laying a label out, `--working`, printing and the exit codes.
 - Speed. It falls steeply once recipes nest hundreds deep, as when each day's batch starts from the
   last. One label on 3,650 such batches takes seconds, as does a label for each of 365.
 
 Generated recipes are compared with a separate, slow model, from the files' text to the drawn
-panels. They have their own bands, mixed units and several labels. Missing data, unknown names and
-circles are planted in them too. If a label depends on those, each gap and at least one real circle
-have to be reported at the right line, and otherwise the label mustn't change.
+panels. They have their own bands, mixed units and several labels. Missing data, unknown names,
+circles, cooked weights outside the limit and foods with too much of a nutrient are planted in them
+too. If a label depends on those, each mistake and at least one real circle have to be reported at
+the right line, and otherwise the label mustn't change. A batch with too much of a nutrient is only
+reported once nothing else is wrong with its label.
 
 The whole claim is on `labels_for` in src/label.stet, and src/written.stet says what it means for a
 dish to match its recipes. The proofs take as given the claims of Stet's own libraries, and that
-`key_of` in src/names.stet returns.
+`key_of` and `unit_key` in src/names.stet return.

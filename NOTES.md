@@ -1,7 +1,8 @@
 # Notes
 
 ## Open questions about the spec
-None.
+- **How should a list show its only ingredient, if that name has a comma?** We print it as it is.
+  With no semicolon in sight, `milk, whole` can read as two ingredients.
 
 ## Rules that must always hold
 1. Nothing is rounded until the amounts are scaled to one serving.

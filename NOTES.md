@@ -1,15 +1,16 @@
 # Notes
 
 ## Open questions about the spec
-- **How should a list show its only ingredient, if that name has a comma?** We print it as it is.
-  With no semicolon in sight, `milk, whole` can read as two ingredients.
+- **Is a `pack` or a `measure` a mistake in a recipe that has no `serving`?** We accept it, and it
+  has no effect, since that recipe gets no label.
 
 ## Rules that must always hold
-1. Nothing is rounded until the amounts are scaled to one serving.
-2. The unrounded amount decides the band, and a printed number is the nearest multiple of that
-   band's step.
+1. Nothing is rounded until it's printed. Every figure comes from the exact amount in the food, never
+   from another printed figure, so it's the same whichever other columns are shown.
+2. Each amount's own unrounded figure decides its band, and a printed amount is the nearest multiple
+   of that band's step.
 3. Losing water concentrates a nutrient, but never makes or destroys any of it.
-4. Each cooking loss counts once, at the stage where it happens.
+4. Each cooking loss counts once, at the stage where it happens, for a part as for its whole.
 5. Every raw ingredient is listed once, by its combined weight going in, heaviest first.
 6. Missing data is never taken for zero, and a circular recipe never gets a label.
 7. No label comes from a cooked weight that's more than 50 times the sum of its recipe's listed
@@ -17,24 +18,34 @@
 8. No label comes from an ingredient or a batch that holds more of a nutrient than it weighs. This
    covers nutrients in mg, g, kg, oz or lb, and no others.
 9. A `#` typed at the start of a heading never hands its lines to another section.
+10. No label comes from an ingredient or a batch that holds more of a part than of its whole.
 
 ## Other rules
 - Weight going in is raw weight, in proportion to the part of each batch that's used. Water that
   later boils off is ranked by what went in too.
 - An amount that's exactly halfway between two steps rounds up.
-- With no `keeps` line, all of a nutrient survives. Every other gap in the data stops the label.
+- With no `keeps` line, a part keeps the share that its whole keeps in that recipe, and all of any
+  other nutrient survives. A missing daily value is a blank. Every other gap in the data that a
+  label needs stops it.
 - A recipe that has no serving size, and that nothing uses, gets no label and isn't reported.
 - Names match whatever their case, the width of their spaces, and any invisible characters such as
   a soft hyphen. A label spells a name as its heading does.
 - A heading that's commented out twice, as in `# # recipe`, ends a section too. `# Recipe` and
   `# recipe:` don't, since no heading starts that way.
 - A unit has to be typed exactly as its nutrient has it, except that the micro sign and the Greek mu
-  are the same letter. The panel spells a unit as its nutrient does.
+  are the same letter. That goes for a daily value and a part's unit too. The panel spells a unit
+  as its nutrient does.
 - A name can be defined only once in all the files, and an ingredient can't share one with a recipe.
-- A line that can't be read stops every label. Missing data, a circle or a breach of rule 7 or 8
-  only stops the run if a label that was asked for depends on it.
-- A batch with too much of a nutrient is reported once nothing else is wrong with its label. So is
-  each recipe that uses it and still has too much.
+- A line that can't be read stops every label, and so does any mistake in a `daily value`, `part of`,
+  `measure` or `pack` line. Missing data, a circle or a breach of rule 7, 8 or 10 only stops the run
+  if a label that was asked for depends on it.
+- A batch with too much of a nutrient, for its weight or for that nutrient's whole, is reported once
+  nothing else is wrong with its label. So is each recipe that uses it and still has too much.
+- A whole may be in an earlier file than its part, going by their order on the command line. If the
+  whole's own section has a mistake, its parts aren't checked against it until that's mended.
+- A `measure` may have colons in it, but needs something that can be seen.
+- Column names are in lower case, with no spaces around the commas. If `--columns` is given twice,
+  the last one counts.
 - A value or a `keeps` line for a nutrient that isn't defined is a mistake, since it may be a typo.
 - Every weight has to be above zero, and every band has to cover at least one amount.
 - A cooked weight may be more than went in, as when pasta takes up water. A recipe or a serving may
@@ -44,6 +55,7 @@
   comes after z.
 - If any ingredient's name has a comma, the list is separated by semicolons. So an ingredient's
   name can't have a semicolon, or the Greek question mark, which is the same character in a name.
+  A lone ingredient whose name has a comma is printed as it is.
 - A line with a control character other than a tab, or with a text direction mark, is refused,
   unless it's blank or a comment. A comment is refused too if it has one that could end a line, such
   as a bare CR. So lines have to end in LF or CR LF.

@@ -50,6 +50,7 @@ pub data Recipe {
   cooked: Cooked?,
   retentions: Map<Text, Retention>,
   serving: Weight?,
+  measure: Text? = none,
 }
 
 pub fn Recipe.parse(section: Section) -> Recipe {
@@ -57,6 +58,13 @@ pub fn Recipe.parse(section: Section) -> Recipe {
   for line in section.body {
     if leading_weight(line.text) is some((weight, name)) and not name.is_empty() {
       recipe.uses.push(Use { food: mention(name, line), grams: weight.grams })
+      continue
+    }
+
+    // A measure's words may have colons of their own.
+    if line.text.cut(':') is (start, some(words)) and start.trim() == "measure" {
+      if key_of(words).is_empty() { fail line.place.problem(expected_measure) }
+      set_once(edit recipe.measure, words.trim(), "measure", line)
       continue
     }
 
@@ -77,7 +85,7 @@ pub fn Recipe.parse(section: Section) -> Recipe {
       kept = parse_share(value) else fail line.place.problem(expected_share)
       recipe.retentions[nutrient.key] = Retention { nutrient, kept }
     } else {
-      fail line.place.problem("expected 'cooked weight:', 'keeps NUTRIENT:' or 'serving:'")
+      fail line.place.problem(expected_label)
     }
   }
 
@@ -86,6 +94,8 @@ pub fn Recipe.parse(section: Section) -> Recipe {
 
 const expected_weight = "expected a weight above zero in mg, g, kg, oz or lb"
 const expected_use = "{expected_weight} and then a food, as in '250 g flour'"
+const expected_label = "expected 'cooked weight:', 'keeps NUTRIENT:', 'serving:' or 'measure:'"
+const expected_measure = "expected some words, as in 'measure: 1 slice'"
 const expected_share = "expected a share from 0% to 100%, or from 0 to 1"
 
 // Splits at the last colon, since a nutrient such as "18:3 fatty acids" has one in its name.

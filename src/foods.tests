@@ -48,7 +48,8 @@ test "a part needs a weight and a name" {
 }
 
 test "nothing but a part can be given twice" {
-  (label, value) = each(("cooked weight", "1 g"), ("serving", "1 g"), ("keeps Fat", "1"))
+  (label, value) =
+    each(("cooked weight", "1 g"), ("serving", "1 g"), ("keeps Fat", "1"), ("measure", "1 cup"))
   line = "{label}: {value}"
   expect recipe_problem([line, line]) == "f:3: '{label}' is given twice"
 }
@@ -57,4 +58,10 @@ expect recipe_problem(["cooked weight: 0 g"]) == "f:2: {expected_weight}"
 expect recipe_problem(["keeps Fat: 70"]) == "f:2: {expected_share}"
 
 expect recipe_problem(["serves: 4"])
-  == "f:2: expected 'cooked weight:', 'keeps NUTRIENT:' or 'serving:'"
+  == "f:2: expected 'cooked weight:', 'keeps NUTRIENT:', 'serving:' or 'measure:'"
+
+test "a measure is any words, but not none" {
+  words = each("1 slice", "250 g", "2 scoops: level", "½ cup (heaped):")
+  expect Recipe.parse(section_of(["measure{each("", " ")}: {words}"])).measure == words
+  expect recipe_problem([each("measure:", "measure: \u{200b}")]) == "f:2: {expected_measure}"
+}

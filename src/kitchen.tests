@@ -36,7 +36,14 @@ pub data Scale { unit: Measure?, bands: Bands, otherwise: Step? }
 pub data Raw { per: Weight?, values: [u8; 2] }
 
 // A part picks any raw ingredient or earlier stage. With no cooked weight, it's unchanged.
-pub data Stage { parts: Parts, cooked: Weight?, kept: [Percent?; 2], serving: Weight? }
+pub data Stage {
+  parts: Parts,
+  cooked: Weight?,
+  kept: [Percent?; 2],
+  serving: Weight?,
+  has_measure: Bool,
+}
+
 pub type Parts = List<(u8, Weight)> where 1 <= it.size <= 3
 pub type Stages = List<Stage> where 1 <= it.size <= 5
 
@@ -184,6 +191,7 @@ pub fn Kitchen.cooked_line(self, food: Int) -> Text {
 fn Kitchen.recipe_section(self, food: Int) -> Text {
   stage = @stages[food - 3]
   var text = "recipe {name(food)}\n"
+  if stage.has_measure { text += " measure: {food} cups\n" }
   for (part, weight) in @parts(food) {
     text += " {@weight_text(weight)} {name(part).upper_ascii()}\n"
   }

@@ -16,7 +16,13 @@ import ./written
 // One nutrient on the panel. `amount` is unrounded, and `printed` is what its band makes of it.
 pub data Row { name: Text, unit: Text, amount: Ratio, printed: Text }
 
-pub data Label { title: Text, serving: Text, rows: List<Row>, ingredients: List<Listed> }
+pub data Label {
+  title: Text,
+  serving: Text,
+  measure: Text? = none,
+  rows: List<Row>,
+  ingredients: List<Listed>,
+}
 
 // A gap in the data that doesn't belong to any line.
 pub data Missing { message: Text }
@@ -45,6 +51,7 @@ spec fn is_label_for(label: Label, book: Book, key: Text) -> Bool {
   serving = recipe.serving else return false
   label.title == entry.name
     and label.serving == serving.text
+    and label.measure == recipe.measure
     and (every row in label.rows { fits_in(row.amount.value(), row.unit, serving.grams.value()) })
     and label.ingredients.all_distinct(item => item.name)
     and ingredients.is_heaviest_first(label.ingredients)
@@ -158,6 +165,7 @@ fn label_for(book: Book, key: Text) -> Label {
   label = Label {
     title: entry.name,
     serving: serving.text,
+    measure: recipe.measure,
     rows: rows_for(book, dish, serving.grams),
     ingredients: ingredients.ingredient_list(dish, serving.grams),
   }

@@ -114,8 +114,10 @@ pub fn expect_label(kitchen: Kitchen, food: Int, actual: Label) {
     expect totals.grams[raw].is_same_as(actual.ingredients[rank].grams)
   }
 
-  var lines: List<Text> = [name(food), "Nutrition Facts"]
-  lines.append(["Serving size {kitchen.weight_text(serving)}", "Amount per serving"])
+  var size = kitchen.weight_text(serving)
+  if kitchen.stages[food - 3].has_measure { size = "{food} cups ({size})" }
+  var lines: List<Text> = [name(food), "Nutrition Facts", "Serving size {size}"]
+  lines.push("Amount per serving")
   for nutrient, amount in totals.amounts {
     expect amount.is_same_as(actual.rows[nutrient].amount)
     expect actual.rows[nutrient].printed == printed(kitchen, nutrient, amount)

@@ -10,7 +10,8 @@ const min_width = 40
 
 // The panel widens to fit its longest row, so no name or amount is ever cut short.
 pub fn draw(label: Label) -> Text {
-  serving = ("Serving size", label.serving[..])
+  size = label.measure.map(measure => "{measure} ({label.serving})") else label.serving
+  serving = ("Serving size", size[..])
   rows = label.rows.map(row => (row.name[..], row.printed[..]))
   var width = max(min_width, least_width(serving))
   for row in rows { width = max(width, least_width(row)) }

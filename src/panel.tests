@@ -72,3 +72,12 @@ test "a list reads as just the ingredients that went in, or else a name is refus
   separator: u8 = if seen.contains(";") { ';' } else { ',' }
   expect seen.split(separator).map(name => name.trim()).join("\n") == names.join("\n")
 }
+
+test "a measure comes before the serving's weight, and widens the panel" {
+  measure = "2 level scoops, with syrup"
+  label = Label { title: "Sundae", serving: "4 oz", measure, rows: [], ingredients: [] }
+  expect draw(label).lines()[3..5].join("\n") == """
+    Serving size  2 level scoops, with syrup (4 oz)
+    -----------------------------------------------
+    """
+}

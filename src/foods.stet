@@ -43,6 +43,7 @@ pub data Use { food: Mention, grams: Positive }
 pub data Retention { nutrient: Mention, kept: Share }
 pub type CookedWeight = weighed(Weight) | unchanged
 pub data Cooked { weight: CookedWeight, place: Place }
+pub data Pack { grams: Positive, place: Place }
 
 // `retentions` are found by their nutrient's key.
 pub data Recipe {
@@ -51,6 +52,7 @@ pub data Recipe {
   retentions: Map<Text, Retention>,
   serving: Weight?,
   measure: Text? = none,
+  pack: Pack? = none,
 }
 
 pub fn Recipe.parse(section: Section) -> Recipe {
@@ -79,6 +81,9 @@ pub fn Recipe.parse(section: Section) -> Recipe {
       set_once(edit recipe.cooked, Cooked { weight, place: line.place }, label, line)
     } else if label == "serving" {
       set_once(edit recipe.serving, weight_in(value, line), label, line)
+    } else if label == "pack" {
+      pack = Pack { grams: weight_in(value, line).grams, place: line.place }
+      set_once(edit recipe.pack, pack, label, line)
     } else if label.strip_prefix("keeps ") is some(name) {
       nutrient = mention(name, line)
       if recipe.retentions.has(nutrient.key) { fail line.place.problem("'{label}' is given twice") }
@@ -89,12 +94,21 @@ pub fn Recipe.parse(section: Section) -> Recipe {
     }
   }
 
+  if recipe.pack is some(pack)
+      and recipe.serving is some(serving)
+      and pack.grams.is_below(serving.grams) {
+    fail pack.place.problem("a pack has to hold at least one serving of {serving.text}")
+  }
+
   recipe
 }
 
 const expected_weight = "expected a weight above zero in mg, g, kg, oz or lb"
 const expected_use = "{expected_weight} and then a food, as in '250 g flour'"
-const expected_label = "expected 'cooked weight:', 'keeps NUTRIENT:', 'serving:' or 'measure:'"
+
+const expected_label =
+  "expected 'cooked weight:', 'keeps NUTRIENT:', 'serving:', 'measure:' or 'pack:'"
+
 const expected_measure = "expected some words, as in 'measure: 1 slice'"
 const expected_share = "expected a share from 0% to 100%, or from 0 to 1"
 

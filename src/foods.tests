@@ -48,8 +48,13 @@ test "a part needs a weight and a name" {
 }
 
 test "nothing but a part can be given twice" {
-  (label, value) =
-    each(("cooked weight", "1 g"), ("serving", "1 g"), ("keeps Fat", "1"), ("measure", "1 cup"))
+  (label, value) = each(
+    ("cooked weight", "1 g"),
+    ("serving", "1 g"),
+    ("keeps Fat", "1"),
+    ("measure", "1 cup"),
+    ("pack", "1 g"),
+  )
   line = "{label}: {value}"
   expect recipe_problem([line, line]) == "f:3: '{label}' is given twice"
 }
@@ -58,10 +63,25 @@ expect recipe_problem(["cooked weight: 0 g"]) == "f:2: {expected_weight}"
 expect recipe_problem(["keeps Fat: 70"]) == "f:2: {expected_share}"
 
 expect recipe_problem(["serves: 4"])
-  == "f:2: expected 'cooked weight:', 'keeps NUTRIENT:', 'serving:' or 'measure:'"
+  == "f:2: expected 'cooked weight:', 'keeps NUTRIENT:', 'serving:', 'measure:' or 'pack:'"
 
 test "a measure is any words, but not none" {
   words = each("1 slice", "250 g", "2 scoops: level", "½ cup (heaped):")
   expect Recipe.parse(section_of(["measure{each("", " ")}: {words}"])).measure == words
   expect recipe_problem([each("measure:", "measure: \u{200b}")]) == "f:2: {expected_measure}"
+}
+
+test "a pack holds at least one serving, whichever line comes first" {
+  (just_enough, too_little) = ("pack: 453.59237 g", "pack: 453.59236999999999999999 g")
+  expect recipe_problem([just_enough, "serving: 1 lb"]) == "no problem"
+  message = "a pack has to hold at least one serving of 1 lb"
+  expect recipe_problem([too_little, "serving: 1 lb"]) == "f:2: {message}"
+  expect recipe_problem(["serving: 1 lb", too_little]) == "f:3: {message}"
+}
+
+expect recipe_problem(["pack: 1 g"]) == "no problem"
+
+test "a pack is a weight above zero" {
+  expect recipe_problem([each("pack:", "pack: 0 g", "pack: 6", "pack: 6 buns", "pack: 1 kg net")])
+    == "f:2: {expected_weight}"
 }

@@ -42,6 +42,7 @@ pub data Stage {
   kept: [Percent?; 2],
   serving: Weight?,
   has_measure: Bool,
+  pack: Weight?,
 }
 
 pub type Parts = List<(u8, Weight)> where 1 <= it.size <= 3
@@ -150,6 +151,16 @@ pub fn Kitchen.serving(self, food: Int) -> Weight? {
   @stages[food - 3].serving else if food == @food_count() - 1 { @last_serving } else { none }
 }
 
+// A pack that's drawn lighter than its serving is just one serving, as the program refuses less.
+pub fn Kitchen.pack(self, food: Int) -> Weight? {
+  drawn = try @stages[food - 3].pack
+  if @serving(food) is some(serving) and @nanograms(drawn) < @nanograms(serving) {
+    serving
+  } else {
+    drawn
+  }
+}
+
 // The foods in the order that they're written. A recipe comes before its parts in each file.
 pub fn Kitchen.written_order(self) -> List<Int> {
   List
@@ -192,6 +203,7 @@ fn Kitchen.recipe_section(self, food: Int) -> Text {
   stage = @stages[food - 3]
   var text = "recipe {name(food)}\n"
   if stage.has_measure { text += " measure: {food} cups\n" }
+  if @pack(food) is some(weight) { text += " pack: {@weight_text(weight)}\n" }
   for (part, weight) in @parts(food) {
     text += " {@weight_text(weight)} {name(part).upper_ascii()}\n"
   }

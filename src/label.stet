@@ -11,6 +11,7 @@ import ./nutrient { Nutrient }
 import ./problems { Problem, Problems, overfull }
 import ./ratio { Fraction, Positive, Ratio }
 import ./resolve
+import ./servings
 import ./written
 
 // One nutrient on the panel. `amount` is unrounded, and `printed` is what its band makes of it.
@@ -20,6 +21,7 @@ pub data Label {
   title: Text,
   serving: Text,
   measure: Text? = none,
+  servings_per_pack: Text? = none,
   rows: List<Row>,
   ingredients: List<Listed>,
 }
@@ -166,6 +168,7 @@ fn label_for(book: Book, key: Text) -> Label {
     title: entry.name,
     serving: serving.text,
     measure: recipe.measure,
+    servings_per_pack: recipe.pack.map(pack => servings.per_pack(pack.grams, serving.grams)),
     rows: rows_for(book, dish, serving.grams),
     ingredients: ingredients.ingredient_list(dish, serving.grams),
   }

@@ -85,7 +85,7 @@ test "a line that can't be read stops even a label that doesn't use it" with sce
     write_file("pie", "recipe pie\n  serves: 4\n")
     expect run_command("nutrients pantry lasagna pie --recipe Lasagna") == CommandResult {
       exit_code: 1,
-      stderr: "pie:2: expected 'cooked weight:', 'keeps NUTRIENT:', 'serving:' or 'measure:'\n",
+      stderr: "pie:2: expected 'cooked weight:', 'keeps NUTRIENT:', 'serving:', 'measure:' or 'pack:'\n",
     }
   })
 }

@@ -103,6 +103,13 @@ fn rounded(amount: Exact, step: Step) -> Text {
   if decimals.is_empty() { "{units.quotient}" } else { "{units.quotient}.{decimals}" }
 }
 
+fn count_of(pack: Int, serving: Int) -> Text {
+  left_over = 2 * pack % serving
+  halves = 2 * pack / serving + if 2 * left_over >= serving { 1 } else { 0 }
+  count = if halves % 2 == 0 { "{halves / 2}" } else { "{halves / 2}.5" }
+  if left_over == 0 { count } else { "about {count}" }
+}
+
 pub fn expect_label(kitchen: Kitchen, food: Int, actual: Label) {
   serving = kitchen.serving(food) else panic("only a recipe with a serving has a label")
   totals = totals_in(kitchen, food, grams_of(kitchen, serving))
@@ -117,6 +124,10 @@ pub fn expect_label(kitchen: Kitchen, food: Int, actual: Label) {
   var size = kitchen.weight_text(serving)
   if kitchen.stages[food - 3].has_measure { size = "{food} cups ({size})" }
   var lines: List<Text> = [name(food), "Nutrition Facts", "Serving size {size}"]
+  if kitchen.pack(food) is some(pack) {
+    lines.push("Servings per pack {count_of(kitchen.nanograms(pack), kitchen.nanograms(serving))}")
+  }
+
   lines.push("Amount per serving")
   for nutrient, amount in totals.amounts {
     expect amount.is_same_as(actual.rows[nutrient].amount)

@@ -10,29 +10,40 @@ const min_width = 40
 
 // The panel widens to fit its longest row, so no name or amount is ever cut short.
 pub fn draw(label: Label) -> Text {
-  size = label.measure.map(measure => "{measure} ({label.serving})") else label.serving
-  serving = ("Serving size", size[..])
-  rows = label.rows.map(row => (row.name[..], row.printed[..]))
-  var width = max(min_width, least_width(serving))
+  servings = serving_lines(label)
+  rows = label.rows.map(row => (row.name, row.printed))
+  var width = min_width
+  for line in servings { width = max(width, least_width(line)) }
   for row in rows { width = max(width, least_width(row)) }
 
   // With commas between them, a name such as "flour, wheat" would read as two ingredients.
   separator = if label.ingredients.any(item => item.name.contains(",")) { "; " } else { ", " }
   names = label.ingredients.map(item => item.name).join(separator)
   var lines = wrap(label.title, width)
-  lines.append(["=".repeat(width), "Nutrition Facts", spread(serving, width), "-".repeat(width)])
-  lines.push("Amount per serving")
+  lines.append(["=".repeat(width), "Nutrition Facts"])
+  lines.append(servings.map(line => spread(line, width)))
+  lines.append(["-".repeat(width), "Amount per serving"])
   lines.append(rows.map(row => spread(row, width)))
   lines.push("=".repeat(width))
   lines.append(wrap("Ingredients: {names}", width))
   lines.join("\n") + "\n"
 }
 
-fn least_width(row: (Str, Str)) -> Int {
+// What goes at the left of a line, and what goes at the panel's right edge.
+type Sides = (Text, Text)
+
+fn serving_lines(label: Label) -> List<Sides> {
+  size = label.measure.map(measure => "{measure} ({label.serving})") else label.serving
+  var lines: List<Sides> = [("Serving size", size)]
+  if label.servings_per_pack is some(count) { lines.push(("Servings per pack", count)) }
+  lines
+}
+
+fn least_width(row: Sides) -> Int {
   unicode.display_width(row.0) + 2 + unicode.display_width(row.1)
 }
 
-fn spread(row: (Str, Str), width: Int) -> Text {
+fn spread(row: Sides, width: Int) -> Text {
   unicode.pad_end(row.0, width - unicode.display_width(row.1)) + row.1
 }
 

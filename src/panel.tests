@@ -81,3 +81,13 @@ test "a measure comes before the serving's weight, and widens the panel" {
     -----------------------------------------------
     """
 }
+
+test "the servings per pack are laid out like the serving size, and widen the panel too" {
+  servings_per_pack = "about 1000000000000000000.5"
+  label = Label { title: "Salt", serving: "1 mg", servings_per_pack, rows: [], ingredients: [] }
+  expect draw(label).lines()[3..6].join("\n") == """
+    Serving size                              1 mg
+    Servings per pack  about 1000000000000000000.5
+    ----------------------------------------------
+    """
+}

@@ -1,6 +1,6 @@
-// Everything that the user's files define. It makes no difference which file a section is in.
-import ./foods { Ingredient, Recipe }
-import ./names { key_of }
+// Everything that the user's files define. The files are read in order, as if they were one.
+import ./foods { Ingredient, Mention, Recipe }
+import ./names { key_of, unit_key }
 import ./nutrient { Nutrient }
 import ./problems { Place, Problem, Problems }
 import ./sections { Section }
@@ -21,9 +21,10 @@ pub data SourceFile { name: Text, contents: Text }
 
 pub fn Book.parse(files: [SourceFile]) -> Book {
   var book = Book { nutrients: Map(), foods: Map() }, found = List<Problem>()
+  var headings = Set<Text>()
   for file in files {
     for section in sections.split(file.name, file.contents, edit found) {
-      book.add(section) catch problem { found.push(problem) }
+      book.add(section, edit headings) catch problem { found.push(problem) }
     }
   }
 
@@ -31,10 +32,11 @@ pub fn Book.parse(files: [SourceFile]) -> Book {
   book
 }
 
-fn Book.add(edit self, section: Section) {
+// `headings` has the key of each nutrient so far, including those left out for a mistake.
+fn Book.add(edit self, section: Section, edit headings: Set<Text>) {
   place = section.heading.place
   match section.heading.text.cut(' ') {
-    ("nutrient", some(name)) => define(edit @nutrients, name, place, Nutrient.parse(section))
+    ("nutrient", some(name)) => @add_nutrient(name, section, edit headings)
     ("ingredient", some(name)) if key_of(name).contains(";") =>
       fail place.problem("an ingredient's name can't have a semicolon, which would split the list")
     ("ingredient", some(name)) =>
@@ -42,6 +44,47 @@ fn Book.add(edit self, section: Section) {
     ("recipe", some(name)) => define(edit @foods, name, place, :recipe(Recipe.parse(section)))
     else => fail place.problem(expected_heading)
   }
+}
+
+fn Book.add_nutrient(edit self, name: Str, section: Section, edit headings: Set<Text>) {
+  key = key_of(name)
+  headings.add(key)
+  nutrient = Nutrient.parse(section)
+  if nutrient.whole is some(whole) {
+    if whole.key == key {
+      fail whole.place.problem("a nutrient can't be a part of itself")
+    }
+
+    // A mistake in the whole has been reported already, and mustn't be blamed on its parts.
+    if headings.has(whole.key) and not @nutrients.has(whole.key) { return }
+    @check_whole(whole, nutrient.unit)
+  }
+
+  define(edit @nutrients, name, section.heading.place, nutrient)
+}
+
+// Fails unless the next nutrient, which has this unit, can be a part of this whole.
+fn Book.check_whole(self, whole: Mention, unit: Str) {
+  entry = @nutrients.get(whole.key)
+    else fail whole.place.problem("there's no nutrient named '{whole.name}' before this one")
+  if unit_key(entry.definition.unit) != unit_key(unit) {
+    fail whole.place.problem("'{entry.name}' is measured in {entry.definition.unit}, not {unit}")
+  }
+
+  // Every part so far is in its place. So if the last nutrient is inside the whole, so are all that
+  // come between them.
+  var at = @nutrients.size - 1
+  while @nutrients.key_at(at) != whole.key {
+    at = @whole_of(at) else fail whole.place.problem(
+      "only the parts of '{entry.name}' can come between it and this nutrient"
+    )
+  }
+}
+
+// Returns the position of the whole, if the nutrient at this position is a part.
+pub fn Book.whole_of(self, at: Size) -> Size? {
+  whole = try @nutrients.value_at(at).definition.whole
+  @nutrients.position(whole.key) else panic("a part is only added after its whole")
 }
 
 const expected_heading =

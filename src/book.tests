@@ -40,3 +40,56 @@ test "each faulty section is reported" {
     "b:1: this nutrient needs a unit, as in 'unit: mg'",
   ]
 }
+
+// A section of four lines, whose last says what it's a part of.
+fn nutrient(name: Str, whole: Text? = none, unit: Str = "g") -> Text {
+  last = whole.map(one => "part of: {one}") else ""
+  "nutrient {name}\n unit: {unit}\n otherwise: round to 1\n {last}\n"
+}
+
+test "a whole is written before its part, in the same file or an earlier one" {
+  (fat, trans) = (nutrient("Fat"), nutrient("Trans", "FAT"))
+  expect problems_in("{fat}recipe pie\n{trans}") == [] and problems_in(fat, trans) == []
+  missing: List<Text> = ["a:4: there's no nutrient named 'FAT' before this one"]
+  expect problems_in(trans + fat) == missing and problems_in(trans, fat) == missing
+  expect problems_in(trans) == missing
+  expect problems_in(nutrient("Fat", "fat")) == ["a:4: a nutrient can't be a part of itself"]
+}
+
+test "a part has its whole's unit, however mu is spelled" {
+  expect problems_in(nutrient("D", unit: "\u{b5}g") + nutrient("D3", "D", "\u{3bc}g")) == []
+  expect problems_in(nutrient("Fat") + nutrient("Trans", "Fat", "mg"))
+    == ["a:8: 'Fat' is measured in g, not mg"]
+}
+
+test "a mistake in a whole isn't blamed on its parts" {
+  sugars =
+    nutrient("Sugars", "Carbs", "mg") + nutrient("Added", "Sugars") + nutrient("Honey", "Added")
+  expect problems_in(nutrient("Carbs") + sugars + nutrient("Fiber", "Carbs"))
+    == ["a:8: 'Carbs' is measured in g, not mg"]
+}
+
+fn is_inside(wholes: [Int?], part: Int, whole: Int) -> Bool {
+  wholes[part] is some(above) and (above == whole or is_inside(wholes, above, whole))
+}
+
+test "a part is refused just when something that's outside its whole comes between them" {
+  // Each nutrient is a part of any earlier one, or of none.
+  var wholes = List<Int?>(), text = ""
+  for at in 0..6 {
+    pick = each(0..=at)
+    wholes.push(if pick < at { pick } else { none })
+    text += nutrient("N{at}", wholes[at].map(whole => "N{whole}"))
+  }
+
+  for at, whole in wholes {
+    if whole is some(above)
+        and any between in above + 1..at { not is_inside(wholes, between, above) } {
+      expect problems_in(text)[0]
+        == "a:{4 * at + 4}: only the parts of 'N{above}' can come between it and this nutrient"
+      return
+    }
+  }
+
+  expect problems_in(text) == []
+}

@@ -9,7 +9,7 @@ import ./sections { Line, Section }
 // A use of the name of a nutrient or a food. Names are compared by `key`.
 pub data Mention { name: Text, key: Text, place: Place }
 
-fn mention(name: Str, line: Line) -> Mention {
+pub fn mention(name: Str, line: Line) -> Mention {
   Mention { name, key: key_of(name), place: line.place }
 }
 
@@ -122,7 +122,7 @@ fn weight_in(text: Str, line: Line) -> Weight {
   Weight.parse(text) else fail line.place.problem(expected_weight)
 }
 
-fn set_once<T>(edit slot: T?, take value: T, label: Str, line: Line) {
+pub fn set_once<T>(edit slot: T?, take value: T, label: Str, line: Line) {
   if slot is not none { fail line.place.problem("'{label}' is given twice") }
   slot = value
 }

@@ -15,7 +15,8 @@ import ./servings
 import ./written
 
 // One nutrient on the panel. `amount` is unrounded, and `printed` is what its band makes of it.
-pub data Row { name: Text, unit: Text, amount: Ratio, printed: Text }
+// `depth` is how many wholes it's inside.
+pub data Row { name: Text, depth: Size = 0, unit: Text, amount: Ratio, printed: Text }
 
 pub data Label {
   title: Text,
@@ -185,7 +186,8 @@ fn rows_for(book: Book, dish: Dish, serving_grams: Positive) -> List<Row> {
 
   var rows = List<Row>(), found = List<Problem>()
   for _, nutrient in book.nutrients {
-    rows.push(row_for(dish, rows.size, nutrient, serving_grams, edit found))
+    depth = book.whole_of(rows.size).map(whole => rows[whole].depth + 1) else 0
+    rows.push(row_for(dish, rows.size, nutrient, depth, serving_grams, edit found))
   }
 
   if not found.is_empty() { fail Problems { all: found } }
@@ -196,6 +198,7 @@ fn row_for(
   dish: Dish,
   position: Size,
   nutrient: Entry<Nutrient>,
+  depth: Size,
   serving_grams: Positive,
   edit found: List<Problem>,
 ) -> Row {
@@ -229,6 +232,7 @@ fn row_for(
   amount = per_gram[per_gram.size - 1].times(serving_grams)
   Row {
     name: nutrient.name,
+    depth,
     unit,
     amount,
     printed: nutrient.definition.bands.describe(amount, unit),

@@ -342,3 +342,35 @@ test "damaged input gives labels or problems, and never a panic or a hang" (
 
   expect answers > 0
 }
+
+fn run_on_book(book: Str, options: Str = "") -> CommandResult {
+  write_file("book.txt", book)
+  run_command("{options} book.txt".trim())
+}
+
+test "a part that's apart from its whole is refused" with scenarios {
+  book = """
+    nutrient Fat
+      unit: g
+      otherwise: round to 0.1
+    nutrient Protein
+      unit: g
+      otherwise: round to 0.1
+    nutrient Saturated fat
+      unit: g
+      part of: Fat
+      otherwise: round to 0.1
+    recipe Mince
+      1 kg beef
+      cooked weight: 800 g
+      serving: 100 g
+    ingredient beef
+      Fat: 20 g
+      Protein: 17 g
+      Saturated fat: 8 g
+    """
+  with_examples(() => {
+    expect run_on_book(book)
+      == refused("book.txt:9: only the parts of 'Fat' can come between it and this nutrient")
+  })
+}

@@ -1,14 +1,16 @@
-// A nutrient's section, which has its unit and its rounding bands.
+// A nutrient's section, which has its unit, its rounding bands and what it's a part of.
 import ./bands { Band, Bands, Limit, Style }
+import ./foods { Mention, mention, set_once }
 import ./numbers { Numeral, Step }
 import ./problems { Place }
 import ./sections { Line, Section }
 
-pub data Nutrient { unit: Text, bands: Bands }
+pub data Nutrient { unit: Text, bands: Bands, whole: Mention? }
 
 // Fails with the section's first Problem.
 pub fn Nutrient.parse(section: Section) -> Nutrient {
   var unit: Text? = none, limited = List<Band>(), otherwise: Style? = none
+  var whole: Mention? = none
   for line in section.body {
     (label, some(rest)) = line.text.cut(':') else fail line.place.problem(expected_line)
     value = rest.trim()
@@ -16,6 +18,12 @@ pub fn Nutrient.parse(section: Section) -> Nutrient {
       if unit is not none { fail line.place.problem("the unit is given twice") }
       if value.is_empty() { fail line.place.problem("expected a unit, as in 'unit: mg'") }
       unit = value
+    } else if label.trim() == "part of" {
+      if value.is_empty() {
+        fail line.place.problem("expected a nutrient, as in 'part of: Fat'")
+      }
+
+      set_once(edit whole, mention(value, line), "part of", line)
     } else if otherwise is not none {
       fail line.place.problem("no band can come after 'otherwise'")
     } else if label.trim() == "otherwise" {
@@ -37,10 +45,11 @@ pub fn Nutrient.parse(section: Section) -> Nutrient {
   last_style = otherwise
     else fail place.problem("this nutrient needs a last band, as in 'otherwise: round to 1'")
 
-  Nutrient { unit: found_unit, bands: Bands { limited, otherwise: last_style } }
+  Nutrient { unit: found_unit, bands: Bands { limited, otherwise: last_style }, whole }
 }
 
-const expected_line = "expected 'unit:', 'under NUMBER:', 'up to NUMBER:' or 'otherwise:'"
+const expected_line =
+  "expected 'unit:', 'part of:', 'under NUMBER:', 'up to NUMBER:' or 'otherwise:'"
 
 fn parse_limit(label: Str) -> Limit? {
   number = try (label.strip_prefix("under ") else label.strip_prefix("up to "))

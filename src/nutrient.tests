@@ -38,3 +38,12 @@ expect problem_in(["under 5: round to 1", "under 2: round to 1"])
 
 expect problem_in(["otherwise: round to 1", "under 2: round to 1"])
   == "f:3: no band can come after 'otherwise'"
+
+test "what a nutrient is a part of can be anywhere in its section, but only once" {
+  var lines: List<Str> = ["unit: g", "under 1: round to 0.1", "otherwise: round to 1"]
+  lines.insert(each(0..=3), "part of: 18:3 Acids")
+  expect Nutrient.parse(section_of(lines)).whole?.key == "18:3 acids"
+  expect problem_in(lines + ["part of: 18:3 Acids"]) == "f:6: 'part of' is given twice"
+}
+
+expect problem_in(["part of:"]) == "f:2: expected a nutrient, as in 'part of: Fat'"

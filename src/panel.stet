@@ -2,7 +2,7 @@
 import big { Nat }
 import unicode
 import unicode/wrapping
-import ./label { Label }
+import ./label { Label, Row }
 import ./numbers { Numeral, round_to }
 import ./ratio { Ratio }
 
@@ -11,7 +11,7 @@ const min_width = 40
 // The panel widens to fit its longest row, so no name or amount is ever cut short.
 pub fn draw(label: Label) -> Text {
   servings = serving_lines(label)
-  rows = label.rows.map(row => (row.name, row.printed))
+  rows = label.rows.map(row => (indented_name(row), row.printed))
   var width = min_width
   for line in servings { width = max(width, least_width(line)) }
   for row in rows { width = max(width, least_width(row)) }
@@ -38,6 +38,8 @@ fn serving_lines(label: Label) -> List<Sides> {
   if label.servings_per_pack is some(count) { lines.push(("Servings per pack", count)) }
   lines
 }
+
+fn indented_name(row: Row) -> Text { "  ".repeat(row.depth) + row.name }
 
 fn least_width(row: Sides) -> Int {
   unicode.display_width(row.0) + 2 + unicode.display_width(row.1)

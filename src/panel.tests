@@ -1,7 +1,7 @@
 import ./book { Book, SourceFile }
 import ./helpers { exactly }
 import ./ingredients { Listed }
-import ./label { Row, labels_for }
+import ./label { labels_for }
 import ./problems { Problems }
 
 test "the panel widens for a long row, lines up wide characters and wraps the ingredients" {
@@ -90,4 +90,26 @@ test "the servings per pack are laid out like the serving size, and widen the pa
     Servings per pack  about 1000000000000000000.5
     ----------------------------------------------
     """
+}
+
+test "a part is indented, which can widen the panel, but not in the working" {
+  amount = exactly("1")
+  rows: List<Row> = [
+    Row { name: "Fat", unit: "g", amount, printed: "1 g" },
+    Row { name: "Unsaturated", depth: 1, unit: "g", amount, printed: "1 g" },
+    Row {
+      name: "Omega-3",
+      depth: 2,
+      unit: "g",
+      amount,
+      printed: "too little to be worth a mention",
+    },
+  ]
+  label = Label { title: "Oil", serving: "1 g", rows, ingredients: [] }
+  expect draw(label).lines()[6..9].join("\n") == """
+    Fat                                       1 g
+      Unsaturated                             1 g
+        Omega-3  too little to be worth a mention
+    """
+  expect draw_working(label).contains("\n  Omega-3      1.0000  g\n")
 }

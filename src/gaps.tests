@@ -35,9 +35,9 @@ fn gaps_in(kitchen: Kitchen, food: Int) -> List<(Text, Text)> {
 
   if food < 3 {
     for at, nutrient in nutrient_names {
-      if kitchen.has(food, :no_value(at == 1)) {
+      if kitchen.has(food, :no_value(at)) {
         gaps.push((heading, "'{name(food)}' has no value for '{nutrient}'"))
-      } else if kitchen.has(food, :wrong_unit(at == 1)) {
+      } else if kitchen.has(food, :wrong_unit(at)) {
         message = "'{nutrient}' is measured in {kitchen.unit(at)}, not {kitchen.wrong_unit(at)}"
         gaps.push((kitchen.value_line(food, at), message))
       } else if is_overfull(kitchen, food, at) {
@@ -87,7 +87,7 @@ fn overfull_batches(kitchen: Kitchen, asked: [Int]) -> List<(Text, Text)> {
 
   var slips = List<(Text, Text)>()
   for food in needed_for(kitchen, sound) {
-    for nutrient in 0..2 {
+    for nutrient in 0..3 {
       if food >= 3 and is_overfull(kitchen, food, nutrient) {
         slips.push((kitchen.cooked_line(food), overfull_message(food, nutrient)))
       }

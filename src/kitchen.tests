@@ -2,6 +2,7 @@
 import ./book { SourceFile }
 
 pub type Count = Int where 1 <= it <= 12
+pub type NutrientNumber = Int where 0 <= it <= 2
 pub type Percent = Int where 0 <= it <= 100
 
 // One of these weighs `top` / `bottom` grams.
@@ -29,17 +30,18 @@ pub table Step | text: Str | hundredths: Int | places: Size {
 
 pub type Bands = List<Band> where it.size <= 3
 
-// A nutrient's unit is a measure, or else one that the program doesn't take for a weight.
-pub data Scale { unit: Measure?, bands: Bands, otherwise: Step? }
+// A nutrient's unit is a measure, or else one that the program doesn't take for a weight. A
+// part has its whole's unit instead. The last nutrient is a part of the first if it `is_outer`.
+pub data Scale { unit: Measure?, bands: Bands, otherwise: Step?, is_part: Bool, is_outer: Bool }
 
 // A raw ingredient, with a value for each nutrient.
-pub data Raw { per: Weight?, values: [u8; 2] }
+pub data Raw { per: Weight?, values: [u8; 3] }
 
 // A part picks any raw ingredient or earlier stage. With no cooked weight, it's unchanged.
 pub data Stage {
   parts: Parts,
   cooked: Weight?,
-  kept: [Percent?; 2],
+  kept: [Percent?; 3],
   serving: Weight?,
   has_measure: Bool,
   pack: Weight?,
@@ -53,8 +55,8 @@ pub type Stages = List<Stage> where 1 <= it.size <= 5
 pub type Flaw =
   | undefined
   | unknown_nutrient
-  | no_value(is_iron: Bool)
-  | wrong_unit(is_iron: Bool)
+  | no_value(NutrientNumber)
+  | wrong_unit(NutrientNumber)
   | no_parts
   | no_cooked_weight
   | extra_part(u8)  // This picks any food at all, so it may close a circle.
@@ -64,7 +66,7 @@ pub type Flaws = List<(u8, Flaw)> where it.size <= 4
 
 // Foods are numbered with the three raw ingredients first.
 pub data Kitchen {
-  scales: [Scale; 2],
+  scales: [Scale; 3],
   raws: [Raw; 3],
   stages: Stages,
   last_serving: Weight,  // for the last stage, if it has none of its own
@@ -73,7 +75,7 @@ pub data Kitchen {
   flaws: Flaws,
 }
 
-pub const nutrient_names: List<Text> = ["fat", "Iron"]
+pub const nutrient_names: List<Text> = ["fat", "Iron", "trace oils"]
 
 pub fn name(food: Int) -> Text {
   if food < 3 { ["Oil", "beans", "rice"][food] } else { "stage {food}" }
@@ -85,11 +87,31 @@ pub fn Kitchen.measure(self, weight: Weight) -> Measure {
   if @mixes_units { weight.measure } else { :g }
 }
 
+pub fn Kitchen.whole(self, nutrient: Int) -> Int? {
+  scale = @scales[nutrient]
+  if nutrient == 0 or not scale.is_part { return none }
+  if scale.is_outer and @scales[1].is_part { 0 } else { nutrient - 1 }
+}
+
+// The nutrient, then its whole, and then that one's whole.
+pub fn Kitchen.lineage(self, nutrient: Int) -> List<Int> {
+  [nutrient] + (@whole(nutrient).map(whole => @lineage(whole)) else [])
+}
+
+pub fn Kitchen.outermost(self, nutrient: Int) -> Int {
+  @whole(nutrient).map(whole => @outermost(whole)) else nutrient
+}
+
+// The nearest `keeps` line counts, going outward from the nutrient.
+pub fn Kitchen.percent_kept(self, food: Int, nutrient: Int) -> Percent {
+  @lineage(nutrient).filter_map(one => @stages[food - 3].kept[one]).first() else 100
+}
+
 pub fn Kitchen.unit(self, nutrient: Int) -> Text {
-  match @scales[nutrient].unit {
+  match @scales[@outermost(nutrient)].unit {
     some(:tenths) => "dg"
     some(measure) => measure.name
-    none => ["kcal", "\u{b5}g"][nutrient]
+    none => ["kcal", "\u{b5}g", "IU"][@outermost(nutrient)]
   }
 }
 
@@ -177,7 +199,7 @@ pub fn Kitchen.weight_text(self, weight: Weight) -> Text {
 }
 
 pub fn Kitchen.value_line(self, food: Int, nutrient: Int) -> Text {
-  is_wrong = @has(food, :wrong_unit(nutrient == 1))
+  is_wrong = @has(food, :wrong_unit(nutrient))
   unit = if is_wrong { @wrong_unit(nutrient) } else { @unit(nutrient) }
   "{nutrient_names[nutrient].upper_ascii()}: {@raws[food].values[nutrient]} {unit}"
 }
@@ -186,8 +208,8 @@ pub fn Kitchen.value_line(self, food: Int, nutrient: Int) -> Text {
 fn Kitchen.raw_section(self, food: Int) -> Text {
   raw = @raws[food]
   var text = "ingredient {name(food)}\n"
-  for nutrient in reverse 0..2 {
-    if not @has(food, :no_value(nutrient == 1)) { text += " {@value_line(food, nutrient)}\n" }
+  for nutrient in reverse 0..3 {
+    if not @has(food, :no_value(nutrient)) { text += " {@value_line(food, nutrient)}\n" }
   }
 
   if @has(food, :unknown_nutrient) { text += " zinc: 1 mg\n" }
@@ -210,7 +232,7 @@ fn Kitchen.recipe_section(self, food: Int) -> Text {
 
   if not @has(food, :no_cooked_weight) { text += " {@cooked_line(food)}\n" }
   if @has(food, :unknown_nutrient) { text += " keeps zinc: 1\n" }
-  for nutrient in reverse 0..2 {
+  for nutrient in reverse 0..3 {
     percent = stage.kept[nutrient] else continue
     share = if food % 2 == 0 {
       "{percent}%"
@@ -234,7 +256,9 @@ fn Kitchen.nutrient_section(self, nutrient: Int) -> Text {
     text += style_text(band.step, nutrient, at)
   }
 
-  text + " otherwise: " + style_text(scale.otherwise, nutrient, scale.bands.size)
+  text += " otherwise: " + style_text(scale.otherwise, nutrient, scale.bands.size)
+  if @whole(nutrient) is some(whole) { text += " part of: {nutrient_names[whole].upper_ascii()}\n" }
+  text
 }
 
 pub fn wording(nutrient: Int, band: Int) -> Text { "band {band} of {nutrient_names[nutrient]}" }
@@ -251,6 +275,9 @@ pub fn Kitchen.files(self) -> List<SourceFile> {
     files[if @is_in_first_file(food) { 0 } else { 1 }].contents += section
   }
 
-  for nutrient, edit file in files { file.contents += @nutrient_section(nutrient) }
+  for nutrient in 0..3 {
+    files[min(nutrient, 1)].contents += @nutrient_section(nutrient)
+  }
+
   files
 }

@@ -200,3 +200,55 @@ test "two units match just when they differ only in how mu is spelled" {
       and problem.text() == "f:5: 'D' is measured in {own}, not {typed}"
   }
 }
+
+const fats = """
+  nutrient Fat
+    unit: g
+    otherwise: round to 1
+  nutrient Saturated
+    unit: g
+    part of: Fat
+    otherwise: round to 1
+  nutrient Stearic
+    unit: g
+    part of: Saturated
+    otherwise: round to 1
+  nutrient Trans
+    unit: g
+    part of: Fat
+    otherwise: round to 1
+  """
+
+// A pie of mince, which is made of beef. Each recipe ends with the line that's given for it.
+fn pie(in_mince: Str, in_pie: Str, beef: [Str] = ["40", "20", "8", "4"]) -> Label {
+  text = """
+    ingredient beef
+      Fat: {beef[0]} g
+      Saturated: {beef[1]} g
+      Stearic: {beef[2]} g
+      Trans: {beef[3]} g
+    recipe mince
+      100 g beef
+      cooked weight: unchanged
+      {in_mince}
+    recipe pie
+      100 g mince
+      cooked weight: unchanged
+      serving: 100 g
+      {in_pie}
+    {fats}
+    """
+  labels_for(Book.parse([SourceFile { name: "f", contents: text }]), [])[0]
+}
+
+test "a part's loss counts once at each stage, and never reaches its whole or the other parts" {
+  (in_mince, in_pie, amounts) = each(
+    ("keeps Fat: 50%", "", "20 g, 10 g, 4 g, 2 g"),
+    ("keeps Fat: 50%", "keeps Fat: 50%", "10 g, 5 g, 2 g, 1 g"),
+    ("keeps Saturated: 50%", "", "40 g, 10 g, 4 g, 4 g"),
+    ("keeps Stearic: 50%", "keeps Fat: 50%", "20 g, 10 g, 2 g, 2 g"),
+    ("keeps Fat: 50%\n  keeps Saturated: 75%", "", "20 g, 15 g, 6 g, 2 g"),
+    ("keeps Trans: 100%\n  keeps Fat: 50%", "", "20 g, 10 g, 4 g, 4 g"),
+  )
+  expect pie(in_mince, in_pie).rows.map(row => row.printed).join(", ") == amounts
+}

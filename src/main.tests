@@ -374,3 +374,61 @@ test "a part that's apart from its whole is refused" with scenarios {
       == refused("book.txt:9: only the parts of 'Fat' can come between it and this nutrient")
   })
 }
+
+test "a part keeps its whole's share, unless it has a line of its own" with scenarios {
+  book = """
+    nutrient Carbohydrate
+      unit: g
+      otherwise: round to 0.1
+    nutrient Sugars
+      unit: g
+      part of: Carbohydrate
+      otherwise: round to 0.1
+    nutrient Added sugars
+      unit: g
+      part of: Sugars
+      otherwise: round to 0.1
+    nutrient Fiber
+      unit: g
+      part of: Carbohydrate
+      otherwise: round to 0.1
+    recipe Bun
+      900 g flour
+      100 g sugar
+      cooked weight: unchanged
+      keeps Carbohydrate: 90%
+      keeps Sugars: 50%
+      serving: 100 g
+      measure: 1 bun
+      pack: 225 g
+    ingredient flour
+      Carbohydrate: 70 g
+      Sugars: 2 g
+      Added sugars: 0 g
+      Fiber: 4 g
+    ingredient sugar
+      Carbohydrate: 100 g
+      Sugars: 100 g
+      Added sugars: 100 g
+      Fiber: 0 g
+    """
+  printed = """
+    Bun
+    ========================================
+    Nutrition Facts
+    Serving size               1 bun (100 g)
+    Servings per pack              about 2.5
+    ----------------------------------------
+    Amount per serving
+    Carbohydrate                      65.7 g
+      Sugars                           5.9 g
+        Added sugars                   5.0 g
+      Fiber                            3.2 g
+    ========================================
+    Ingredients: flour, sugar
+
+    """
+  with_examples(() => {
+    expect run_on_book(book) == CommandResult { stdout: printed }
+  })
+}

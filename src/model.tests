@@ -55,7 +55,7 @@ fn follow(kitchen: Kitchen, food: Int, grams: Exact, kept: [Exact], edit totals:
   var going_in = exact(0)
   for (_, weight) in kitchen.parts(food) { going_in.add(grams_of(kitchen, weight)) }
   cooked = stage.cooked.map(weight => grams_of(kitchen, weight)) else going_in
-  still_kept = List.filled_by(2, at => kept[at].scaled(exact(stage.kept[at] else 100, 100)))
+  still_kept = List.filled_by(3, at => kept[at].scaled(exact(kitchen.percent_kept(food, at), 100)))
   for (part, weight) in kitchen.parts(food) {
     used = grams.scaled(grams_of(kitchen, weight), over: cooked)
     follow(kitchen, part, used, still_kept, edit totals)
@@ -63,14 +63,14 @@ fn follow(kitchen: Kitchen, food: Int, grams: Exact, kept: [Exact], edit totals:
 }
 
 fn totals_in(kitchen: Kitchen, food: Int, grams: Exact) -> Totals {
-  var totals = Totals { grams: List.filled(3, exact(0)), amounts: List.filled(2, exact(0)) }
-  follow(kitchen, food, grams, List.filled(2, exact(1)), edit totals)
+  var totals = Totals { grams: List.filled(3, exact(0)), amounts: List.filled(3, exact(0)) }
+  follow(kitchen, food, grams, List.filled(3, exact(1)), edit totals)
   totals
 }
 
 // Whether a gram of this food holds more than a gram of the nutrient.
 pub fn is_overfull(kitchen: Kitchen, food: Int, nutrient: Int) -> Bool {
-  unit = kitchen.scales[nutrient].unit else return false
+  unit = kitchen.scales[kitchen.outermost(nutrient)].unit else return false
   if unit is :tenths { return false }  // The rule names five units, and dg isn't one.
   amount = totals_in(kitchen, food, exact(1)).amounts[nutrient]
   amount.scaled(exact(unit.top, unit.bottom)).compare(exact(1)) > 0
@@ -132,17 +132,19 @@ pub fn expect_label(kitchen: Kitchen, food: Int, actual: Label) {
   for nutrient, amount in totals.amounts {
     expect amount.is_same_as(actual.rows[nutrient].amount)
     expect actual.rows[nutrient].printed == printed(kitchen, nutrient, amount)
-    lines.push("{nutrient_names[nutrient]} {printed(kitchen, nutrient, amount)}")
+    indent = "  ".repeat(kitchen.lineage(nutrient).size - 1)
+    lines.push("{indent}{nutrient_names[nutrient]} {printed(kitchen, nutrient, amount)}")
   }
 
   lines.push("Ingredients: {ranked.map(raw => name(raw)).join(", ")}")
   expect without_layout(panel.draw(actual)) == lines
 }
 
+// Keeps each line's indent, and makes one space of each other gap.
 fn without_layout(drawn: Str) -> List<Text> {
   drawn.lines()
     .filter(line => not line.starts_with("====") and not line.starts_with("----"))
-    .map(line => line.words().list().join(" "))
+    .map(line => line[..line.skip(0, " ")] + line.words().list().join(" "))
 }
 
 fn expect_every_label(generated: Kitchen) {

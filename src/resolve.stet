@@ -250,7 +250,13 @@ fn shares_kept(book: Book, recipe: Recipe, edit found: List<Problem>) -> List<Sh
   claim if found.size == old found.size { written.are_shares_kept(result, recipe, book) }
 
   for _, retention in recipe.retentions { check_nutrient(book, retention.nutrient, edit found) }
-  book.nutrients.map((key, _) => recipe.retentions.get(key)?.kept else Ratio.whole(1))
+  var kept = List<Share>()
+  for key, _ in book.nutrients {
+    inherited: Share = book.whole_of(kept.size).map(whole => kept[whole]) else Ratio.whole(1)
+    kept.push(recipe.retentions.get(key)?.kept else inherited)
+  }
+
+  kept
 }
 
 // If an unknown name were ignored, a misspelled loss would silently be left out.

@@ -38,14 +38,25 @@ pub spec fn are_parts(parts: [Part], uses: [Use], keys: [Text]) -> Bool {
   }
 }
 
-// Each nutrient keeps the share on its own line of this recipe, or all of it if there's no such
-// line, and no line is for anything else.
+// The nutrient at `part` says that it's a part of the one at `whole`.
+pub spec fn is_part_of(book: Book, part: Int, whole: Int) -> Bool {
+  nutrients = book.nutrients.entry_list()
+  0 <= part < nutrients.size
+    and 0 <= whole < nutrients.size
+    and nutrients[part].value.definition.whole is some(named)
+    and named.key == nutrients[whole].key
+}
+
+// Each nutrient keeps the share on its own line of this recipe. With no such line, a part keeps
+// what its whole does, and any other nutrient keeps all of it. No line is for anything else.
 pub spec fn are_shares_kept(kept: [Share], recipe: Recipe, book: Book) -> Bool {
   kept.size == book.nutrients.size
     and (every at, nutrient in book.nutrients.entry_list() {
       match recipe.retentions.get(nutrient.key) {
         some(retention) => kept[at] == retention.kept
-        none => kept[at].value() == Fraction { top: 1, bottom: 1 }
+        none if nutrient.value.definition.whole is none => kept[at].value()
+          == Fraction { top: 1, bottom: 1 }
+        none => any whole in 0..at { is_part_of(book, at, whole) and kept[at] == kept[whole] }
       }
     })
     and every _, retention in recipe.retentions { book.nutrients.has(retention.nutrient.key) }

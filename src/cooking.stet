@@ -41,10 +41,14 @@ pub spec fn fits_every_batch(dish: Dish, nutrient: Size, unit: Str) -> Bool {
   }
 }
 
+pub spec fn are_contents(per_gram: [Ratio], dish: Dish, nutrient: Size) -> Bool {
+  per_gram.size == dish.foods.size
+    and every at, amount in per_gram { amount.value().equals(content(dish.foods, at, nutrient)) }
+}
+
 // Returns the exact amount of a nutrient in a gram of each of the dish's foods.
 pub fn amounts_per_gram(dish: Dish, nutrient: Size) -> List<Ratio> {
-  claim result.size == dish.foods.size
-  claim every at, amount in result { amount.value().equals(content(dish.foods, at, nutrient)) }
+  claim are_contents(result, dish, nutrient)
 
   var per_gram = List<Ratio>()
   for at, food in dish.foods {

@@ -3,7 +3,7 @@
 import ./book { Book, SourceFile }
 import ./kitchen { Kitchen, Measure, Weight, name, nutrient_names }
 import ./label { Missing }
-import ./model { expect_label, is_overfull }
+import ./model { expect_label, is_over_its_whole, is_overfull }
 import ./problems { Problem, Problems }
 
 // The foods that these lead to in one step or more.
@@ -43,6 +43,14 @@ fn gaps_in(kitchen: Kitchen, food: Int) -> List<(Text, Text)> {
       } else if is_overfull(kitchen, food, at) {
         gaps.push((kitchen.value_line(food, at), overfull_message(food, at)))
       }
+
+      whole = kitchen.whole(at) else continue
+      can_compare = [at, whole].all(
+        one => not kitchen.has(food, :no_value(one)) and not kitchen.has(food, :wrong_unit(one))
+      )
+      if can_compare and is_over_its_whole(kitchen, food, at) {
+        gaps.push((kitchen.value_line(food, at), part_message(food, at, whole)))
+      }
     }
   } else if kitchen.has(food, :no_parts) {
     gaps.push((heading, "'{name(food)}' has nothing in it"))
@@ -72,6 +80,11 @@ fn overfull_message(food: Int, nutrient: Int) -> Text {
   "'{name(food)}' would hold more '{nutrient_names[nutrient]}' than it weighs"
 }
 
+fn part_message(food: Int, part: Int, whole: Int) -> Text {
+  "'{name(food)}' would hold more '{nutrient_names[part]}' than '{nutrient_names[whole]}', "
+    + "which it's a part of"
+}
+
 fn needed_for(kitchen: Kitchen, foods: [Int]) -> Set<Int> {
   used_by(kitchen, foods).union(Set.of(foods))
 }
@@ -90,6 +103,12 @@ fn overfull_batches(kitchen: Kitchen, asked: [Int]) -> List<(Text, Text)> {
     for nutrient in 0..3 {
       if food >= 3 and is_overfull(kitchen, food, nutrient) {
         slips.push((kitchen.cooked_line(food), overfull_message(food, nutrient)))
+      }
+
+      if food >= 3
+          and kitchen.whole(nutrient) is some(whole)
+          and is_over_its_whole(kitchen, food, nutrient) {
+        slips.push((kitchen.cooked_line(food), part_message(food, nutrient, whole)))
       }
     }
   }
@@ -180,6 +199,25 @@ test "a batch is refused just when it holds more of a nutrient than it weighs" (
   for edit raw in kitchen.raws {
     raw.per = per
     for edit value in raw.values { value %= 3 }
+  }
+
+  expect_outcome(kitchen.with_parts_in_bounds(), served(kitchen), [])
+}
+
+// The ingredients are sound, and each `keeps` line is for a half or all. So a part's own line puts
+// batches on both sides of the limit and exactly on it.
+test "a batch is refused just when it holds more of a part than of its whole" (generated: Kitchen) {
+  var drawn = Kitchen { ..generated, flaws: [] }
+  for edit scale in drawn.scales { scale.is_part = true }
+  for edit raw in drawn.raws {
+    for edit value in raw.values { value %= 3 }
+  }
+
+  var kitchen = drawn.without_slips()
+  for at, edit stage in kitchen.stages {
+    for nutrient, percent in drawn.stages[at].kept {
+      stage.kept[nutrient] = percent.map(one => if one % 2 == 0 { 50 } else { 100 })
+    }
   }
 
   expect_outcome(kitchen, served(kitchen), [])

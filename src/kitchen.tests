@@ -153,11 +153,26 @@ pub fn Kitchen.unlikely_weight(self, food: Int) -> Weight? {
   if after > 50 * before or 50 * after < before { cooked } else { none }
 }
 
+// Lowers each part's values and shares to its whole's.
+pub fn Kitchen.with_parts_in_bounds(self) -> Kitchen {
+  var mended = self
+  for part in 0..3 {
+    whole = @whole(part) else continue
+    for edit raw in mended.raws { raw.values[part] = min(raw.values[part], raw.values[whole]) }
+    for at, stage in @stages {
+      most = mended.percent_kept(at + 3, whole)
+      mended.stages[at].kept[part] = stage.kept[part].map(own => min(own, most))
+    }
+  }
+
+  mended
+}
+
 // Units that are drawn at random are often slips, which would leave few labels to compare. This
 // puts each unlikely cooked weight in the unit of its recipe's heaviest part, and measures the
-// nutrients in units that have no limit.
+// nutrients in units that have no limit. It also keeps parts within their wholes.
 pub fn Kitchen.without_slips(self) -> Kitchen {
-  var mended = self
+  var mended = @with_parts_in_bounds()
   for edit scale in mended.scales { scale.unit = none }
   for food in 3..@food_count() {
     cooked = @unlikely_weight(food) else continue

@@ -8,7 +8,7 @@ import ./ingredients { Listed }
 import ./names { key_of }
 import ./numbers { fits_in, fits_in_a_gram, outweighs_a_gram }
 import ./nutrient { Nutrient }
-import ./problems { Problem, Problems, overfull }
+import ./problems { Problem, Problems, overfull, part_over_whole }
 import ./ratio { Fraction, Positive, Ratio }
 import ./resolve
 import ./servings
@@ -179,37 +179,44 @@ fn label_for(book: Book, key: Text) -> Label {
   label
 }
 
-// Fails if any batch holds more of a nutrient than it weighs.
+// Fails if any batch holds more of a nutrient than it weighs, or more of a part than of its whole.
 fn rows_for(book: Book, dish: Dish, serving_grams: Positive) -> List<Row> {
   claim if succeeds { are_rows(result, book, dish, serving_grams) }
   claim if fails problems { not problems.all.is_empty() }
 
   var rows = List<Row>(), found = List<Problem>()
   for _, nutrient in book.nutrients {
-    depth = book.whole_of(rows.size).map(whole => rows[whole].depth + 1) else 0
-    rows.push(row_for(dish, rows.size, nutrient, depth, serving_grams, edit found))
+    position = rows.size
+    per_gram = cooking.amounts_per_gram(dish, position)
+    check_weights(dish, position, nutrient, per_gram, edit found)
+    var depth: Size = 0
+    if book.whole_of(position) is some(whole) {
+      check_part(book, dish, position, whole, per_gram, edit found)
+      depth = rows[whole].depth + 1
+    }
+
+    rows.push(row_for(nutrient, depth, per_gram[per_gram.size - 1], serving_grams))
   }
 
   if not found.is_empty() { fail Problems { all: found } }
   rows
 }
 
-fn row_for(
+// Reports each batch that holds more of the nutrient at this position than it weighs.
+fn check_weights(
   dish: Dish,
   position: Size,
   nutrient: Entry<Nutrient>,
-  depth: Size,
-  serving_grams: Positive,
+  per_gram: [Ratio],
   edit found: List<Problem>,
-) -> Row {
-  claim is_row(result, nutrient, cooking.serving_content(dish, position, serving_grams))
+) {
+  proved require cooking.are_contents(per_gram, dish, position)
   claim found.size >= old found.size
   claim if found.size == old found.size {
     cooking.fits_every_batch(dish, position, nutrient.definition.unit)
   }
 
   unit = nutrient.definition.unit
-  per_gram = cooking.amounts_per_gram(dish, position)
   for at, food in dish.foods {
     invariant if found.size == old found.size {
       every i in 0..at {
@@ -228,8 +235,37 @@ fn row_for(
       found.push(batch.cooked_at.problem(overfull(food.name, nutrient.name)))
     }
   }
+}
 
-  amount = per_gram[per_gram.size - 1].times(serving_grams)
+// Reports each batch that holds more of this part than of its whole.
+fn check_part(
+  book: Book,
+  dish: Dish,
+  part: Size,
+  whole: Size,
+  per_gram: [Ratio],
+  edit found: List<Problem>,
+) {
+  // The whole is worked out again, since keeping every nutrient's long fractions takes much memory.
+  limits = cooking.amounts_per_gram(dish, whole)
+  names = (book.nutrients.value_at(part).name[..], book.nutrients.value_at(whole).name[..])
+  for at, food in dish.foods {
+    if food.source is :made(batch) and limits[at].is_below(per_gram[at]) {
+      found.push(batch.cooked_at.problem(part_over_whole(food.name, names.0, names.1)))
+    }
+  }
+}
+
+fn row_for(
+  nutrient: Entry<Nutrient>,
+  depth: Size,
+  per_gram: Ratio,
+  serving_grams: Positive,
+) -> Row {
+  claim is_row(result, nutrient, per_gram.value().times(serving_grams.value()))
+
+  unit = nutrient.definition.unit
+  amount = per_gram.times(serving_grams)
   Row {
     name: nutrient.name,
     depth,

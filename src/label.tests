@@ -252,3 +252,27 @@ test "a part's loss counts once at each stage, and never reaches its whole or th
   )
   expect pie(in_mince, in_pie).rows.map(row => row.printed).join(", ") == amounts
 }
+
+fn pie_problems(in_mince: Str, in_pie: Str, beef: [Str]) -> List<Text> {
+  _ = pie(in_mince, in_pie, beef) catch Problems(found) {
+    return found.all.map(problem => problem.text())
+  }
+
+  []
+}
+
+test "a part may equal its whole, and parts aren't added together" {
+  expect pie_problems("", "", ["40", "40", "40", "40"]) == []
+  expect pie_problems("keeps Fat: 50%\n  keeps Saturated: 100%", "", ["40", "20", "8", "40"]) == []
+}
+
+test "an ingredient can't have the least bit more, even if cooking then takes it away" {
+  expect pie_problems("keeps Stearic: 0%", "", ["40", "20", "20.00000000000000000001", "4"])
+    == ["f:4: 'beef' would hold more 'Stearic' than 'Saturated', which it's a part of"]
+}
+
+test "nor can a batch" {
+  in_mince = "keeps Fat: 49.99999999999999999999%\n  keeps Saturated: 100%"
+  expect pie_problems(in_mince, "keeps Saturated: 50%", ["40", "20", "8", "4"])
+    == ["f:8: 'mince' would hold more 'Saturated' than 'Fat', which it's a part of"]
+}

@@ -432,3 +432,36 @@ test "a part keeps its whole's share, unless it has a line of its own" with scen
     expect run_on_book(book) == CommandResult { stdout: printed }
   })
 }
+
+test "a batch with more of a part than of its whole is refused, even if it's diluted later"
+    with scenarios {
+  book = """
+    nutrient Fat
+      unit: g
+      otherwise: round to 0.1
+    nutrient Saturated fat
+      unit: g
+      part of: Fat
+      otherwise: round to 0.1
+    recipe browned beef
+      1 kg beef
+      cooked weight: 800 g
+      keeps Fat: 30%
+      keeps Saturated fat: 80%
+    recipe Pie
+      400 g browned beef
+      100 g oil
+      cooked weight: unchanged
+      serving: 100 g
+    ingredient beef
+      Fat: 20 g
+      Saturated fat: 8 g
+    ingredient oil
+      Fat: 100 g
+      Saturated fat: 10 g
+    """
+  message = "'browned beef' would hold more 'Saturated fat' than 'Fat', which it's a part of"
+  with_examples(() => {
+    expect run_on_book(book) == refused("book.txt:10: {message}")
+  })
+}

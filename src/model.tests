@@ -76,6 +76,12 @@ pub fn is_overfull(kitchen: Kitchen, food: Int, nutrient: Int) -> Bool {
   amount.scaled(exact(unit.top, unit.bottom)).compare(exact(1)) > 0
 }
 
+pub fn is_over_its_whole(kitchen: Kitchen, food: Int, nutrient: Int) -> Bool {
+  whole = kitchen.whole(nutrient) else return false
+  amounts = totals_in(kitchen, food, exact(1)).amounts
+  amounts[nutrient].compare(amounts[whole]) > 0
+}
+
 fn printed(kitchen: Kitchen, nutrient: Int, amount: Exact) -> Text {
   scale = kitchen.scales[nutrient]
   var band = 0, halves = 0

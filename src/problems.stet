@@ -17,3 +17,8 @@ pub data Problems { all: List<Problem> }
 pub fn overfull(food: Str, nutrient: Str) -> Text {
   "'{food}' would hold more '{nutrient}' than it weighs"
 }
+
+// So can this one.
+pub fn part_over_whole(food: Str, part: Str, whole: Str) -> Text {
+  "'{food}' would hold more '{part}' than '{whole}', which it's a part of"
+}

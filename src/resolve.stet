@@ -5,10 +5,10 @@ part proofs/resolve
 import graph
 import ./book { Book, Definition, Entry }
 import ./dish { Batch, Dish, Food, Part, Source }
-import ./foods { Cooked, Ingredient, Mention, Recipe }
+import ./foods { Cooked, Ingredient, Mention, Recipe, Value }
 import ./names { key_of, unit_key }
 import ./numbers { Share, grams_text, outweighs_a_gram }
-import ./problems { Problem, Problems, overfull }
+import ./problems { Problem, Problems, overfull, part_over_whole }
 import ./ratio { Fraction, Positive, Ratio }
 import ./written
 
@@ -112,6 +112,7 @@ fn raw_source(
 
   for _, value in ingredient.values { check_nutrient(book, value.nutrient, edit found) }
   per_gram = values_per_gram(book, entry, ingredient, edit found)
+  check_part_values(book, entry, ingredient, edit found)
   if per_gram.size == book.nutrients.size { :raw(per_gram) } else { none }
 }
 
@@ -146,6 +147,31 @@ fn values_per_gram(
   }
 
   per_gram
+}
+
+// Reports each value that's more than its whole's.
+fn check_part_values(
+  book: Book,
+  entry: Entry<Definition>,
+  ingredient: Ingredient,
+  edit found: List<Problem>,
+) {
+  for part in 0..book.nutrients.size {
+    whole = book.whole_of(part) else continue
+    value = usable_value(book, ingredient, part) else continue
+    if usable_value(book, ingredient, whole) is some(limit)
+        and limit.amount.is_below(value.amount) {
+      names = (book.nutrients.value_at(part).name[..], book.nutrients.value_at(whole).name[..])
+      found.push(value.nutrient.place.problem(part_over_whole(entry.name, names.0, names.1)))
+    }
+  }
+}
+
+// Returns none if the value is missing or in the wrong unit, which is reported by itself.
+fn usable_value(book: Book, ingredient: Ingredient, nutrient: Size) -> read Value? {
+  value = try ingredient.values.get(book.nutrients.key_at(nutrient))
+  unit = book.nutrients.value_at(nutrient).definition.unit
+  if unit_key(value.unit) == unit_key(unit) { value } else { none }
 }
 
 fn made_source(

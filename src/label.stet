@@ -2,6 +2,7 @@
 part proofs/label
 
 import ./book { Book, Entry }
+import ./columns { Column, Portions }
 import ./cooking
 import ./dish { Dish }
 import ./ingredients { Listed }
@@ -15,14 +16,23 @@ import ./servings
 import ./written
 
 // One nutrient on the panel. `amount` is unrounded, and `printed` is what its band makes of it.
-// `depth` is how many wholes it's inside.
-pub data Row { name: Text, depth: Size = 0, unit: Text, amount: Ratio, printed: Text }
+// `depth` is how many wholes it's inside. It has a cell for each of its label's columns.
+pub data Row {
+  name: Text,
+  depth: Size = 0,
+  unit: Text,
+  amount: Ratio,
+  printed: Text,
+  cells: List<Text> = [],
+}
 
+// With no columns, the panel has just the amounts per serving.
 pub data Label {
   title: Text,
   serving: Text,
   measure: Text? = none,
   servings_per_pack: Text? = none,
+  columns: List<Column> = [],
   rows: List<Row>,
   ingredients: List<Listed>,
 }
@@ -87,7 +97,7 @@ spec fn is_accounted_for(label: Label, book: Book, key: Text) -> Bool {
 
 // Returns a label for each name, or if there are no names, for each recipe that has a serving size.
 // It returns all of them or fails, so that a missing label can't go unnoticed among the others.
-pub fn labels_for(book: Book, names: [Text]) -> List<Label> {
+pub fn labels_for(book: Book, names: [Text], columns: [Column] = []) -> List<Label> {
   claim if succeeds {
     keys = chosen_keys(book, names)
     result.size == keys.size and every at, label in result {
@@ -106,7 +116,7 @@ pub fn labels_for(book: Book, names: [Text]) -> List<Label> {
       }
     }
 
-    labels.push(label_for(book, key)) catch problems { found.extend(problems.all) }
+    labels.push(label_for(book, key, columns)) catch problems { found.extend(problems.all) }
   }
 
   if not found.is_empty() {
@@ -148,7 +158,7 @@ fn chosen_keys(book: Book, names: [Text]) -> List<Text> {
   served
 }
 
-fn label_for(book: Book, key: Text) -> Label {
+fn label_for(book: Book, key: Text, columns: [Column]) -> Label {
   claim if succeeds {
     is_label_for(result, book, key) and hides_nothing(result, book, key)
   }
@@ -164,13 +174,22 @@ fn label_for(book: Book, key: Text) -> Label {
     all: [entry.place.problem("'{entry.name}' needs a 'serving:' line for a label")],
   }
 
-  dish = resolve.dish_for(book, key)
+  var found = List<Problem>()
+  if columns.has(:pack) and recipe.pack is none {
+    found.push(entry.place.problem("'{entry.name}' needs a 'pack:' line for the pack column"))
+  }
+
+  dish = resolve.dish_for(book, key) catch problems { fail Problems { all: found + problems.all } }
+  if not found.is_empty() { fail Problems { all: found } }
+
+  portions = Portions { serving: serving.grams, pack: recipe.pack?.grams }
   label = Label {
     title: entry.name,
     serving: serving.text,
     measure: recipe.measure,
     servings_per_pack: recipe.pack.map(pack => servings.per_pack(pack.grams, serving.grams)),
-    rows: rows_for(book, dish, serving.grams),
+    columns,
+    rows: rows_for(book, dish, portions, columns),
     ingredients: ingredients.ingredient_list(dish, serving.grams),
   }
 
@@ -180,8 +199,8 @@ fn label_for(book: Book, key: Text) -> Label {
 }
 
 // Fails if any batch holds more of a nutrient than it weighs, or more of a part than of its whole.
-fn rows_for(book: Book, dish: Dish, serving_grams: Positive) -> List<Row> {
-  claim if succeeds { are_rows(result, book, dish, serving_grams) }
+fn rows_for(book: Book, dish: Dish, portions: Portions, columns: [Column]) -> List<Row> {
+  claim if succeeds { are_rows(result, book, dish, portions.serving) }
   claim if fails problems { not problems.all.is_empty() }
 
   var rows = List<Row>(), found = List<Problem>()
@@ -195,7 +214,7 @@ fn rows_for(book: Book, dish: Dish, serving_grams: Positive) -> List<Row> {
       depth = rows[whole].depth + 1
     }
 
-    rows.push(row_for(nutrient, depth, per_gram[per_gram.size - 1], serving_grams))
+    rows.push(row_for(nutrient, depth, per_gram[per_gram.size - 1], portions, columns))
   }
 
   if not found.is_empty() { fail Problems { all: found } }
@@ -260,17 +279,19 @@ fn row_for(
   nutrient: Entry<Nutrient>,
   depth: Size,
   per_gram: Ratio,
-  serving_grams: Positive,
+  portions: Portions,
+  columns: [Column],
 ) -> Row {
-  claim is_row(result, nutrient, per_gram.value().times(serving_grams.value()))
+  claim is_row(result, nutrient, per_gram.value().times(portions.serving.value()))
 
   unit = nutrient.definition.unit
-  amount = per_gram.times(serving_grams)
+  amount = per_gram.times(portions.serving)
   Row {
     name: nutrient.name,
     depth,
     unit,
     amount,
     printed: nutrient.definition.bands.describe(amount, unit),
+    cells: columns.map(column => column.cell(nutrient.definition, per_gram, portions)),
   }
 }

@@ -276,3 +276,27 @@ test "nor can a batch" {
   expect pie_problems(in_mince, "keeps Saturated: 50%", ["40", "20", "8", "4"])
     == ["f:8: 'mince' would hold more 'Saturated' than 'Fat', which it's a part of"]
 }
+
+test "only a label's own recipe needs a pack, and a gap there is reported with the others" {
+  recipes = """
+    recipe base
+      1 g stock
+      cooked weight: unchanged
+      serving: 1 g
+    recipe soup
+      1 g base
+      cooked weight: unchanged
+      serving: 100 g
+      pack: 1 kg
+    recipe stew
+      1 g soup
+      1 g lard
+      cooked weight: unchanged
+      serving: 1 g
+    """
+  book = Book.parse([SourceFile { name: "f", contents: "{recipes}\n{pantry}" }])
+  expect labels_for(book, ["soup"], [:pack, :serving])[0].rows[0].cells == ["1.0 g", "trace"]
+  expect labels_for(book, ["stew"], [:pack]) fails Problems { all: [no_pack, no_lard] }
+    and no_pack.text() == "f:10: 'stew' needs a 'pack:' line for the pack column"
+    and no_lard.place.line == 12
+}

@@ -3,6 +3,7 @@ import cli
 import io
 import printf
 import ./book { Book, SourceFile }
+import ./columns { Column }
 import ./label { Missing }
 import ./panel
 import ./problems { Problems }
@@ -14,17 +15,27 @@ const program = "nutrition-panel"
 data Options {
   files: Files,
   recipes: List<Text>,  // print only this recipe's label
+  columns: Text?,       // print these columns, separated by commas: serving, 100g, pack
   working: Bool,        // also show the unrounded amounts and the ingredients' weights
 }
 
 type Files = List<cli.File> where it.size > 0
 
-Options is cli.Cli { files as "FILE", recipes as "-r --recipe NAME" }
+Options is cli.Cli {
+  files as "FILE", recipes as "-r --recipe NAME", columns as "--columns LIST"
+}
 
-fn labels_text(options: Options) -> Text {
+const expected_columns = "--columns takes serving, 100g or pack, once each and separated by commas"
+
+fn chosen_columns(options: Options) -> List<Column> {
+  list = options.columns else return []
+  columns.parse_list(list) else fail cli.invalid(program, expected_columns)
+}
+
+fn labels_text(options: Options, shown: [Column]) -> Text {
   files =
     options.files.map(file => SourceFile { name: file.text(), contents: io.read_text(file.path()) })
-  labels = label.labels_for(Book.parse(files), options.recipes)
+  labels = label.labels_for(Book.parse(files), options.recipes, shown)
   labels
     .map(one => panel.draw(one) + if options.working { panel.draw_working(one) } else { "" })
     .join("\n")
@@ -37,7 +48,8 @@ fn report(exit_code: u8, messages: [Text]) -> u8 {
 
 fn main() -> u8 {
   options = cli.read<Options>(program) catch e { return cli.report(e) }
-  text = labels_text(options) catch failure {
+  shown = chosen_columns(options) catch e { return cli.report(e) }
+  text = labels_text(options, shown) catch failure {
     return match failure {
       Problems(found) => report(1, found.all.map(problem => problem.text()))
       Missing(missing) => report(1, ["{program}: {missing.message}"])

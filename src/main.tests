@@ -465,3 +465,22 @@ test "a batch with more of a part than of its whole is refused, even if it's dil
     expect run_on_book(book) == refused("book.txt:10: {message}")
   })
 }
+
+test "a wrong list of columns exits with 2, before any file is read" with scenarios {
+  with_examples(() => {
+    for list in ["", "servings", "serving,", "pack,pack"] {
+      outcome = run_command("--columns={list} x")
+      expect outcome.exit_code == 2 and outcome.stdout == ""
+      expect outcome.stderr.contains("--columns takes")
+    }
+  })
+}
+
+test "columns leave the ingredients and the working as they are" with scenarios {
+  with_examples(() => {
+    plain = run_command("nutrients pantry lasagna --working").stdout
+    full = run_command("nutrients pantry lasagna --working --columns 100g").stdout
+    expect full.contains("Per 100 g\nEnergy                          210 kcal\n")
+    expect full.cut_text("Ingredients:").1 == plain.cut_text("Ingredients:").1
+  })
+}

@@ -3,9 +3,11 @@
 // the program works a stage at a time.
 import big { Nat }
 import ./book { Book }
+import ./columns { Column }
 import ./kitchen { Band, Kitchen, Step, Weight, name, nutrient_names, wording }
 import ./label { Label }
 import ./panel
+import ./problems { Problems }
 import ./ratio { Ratio }
 
 data Exact { top: Nat, bottom: Nat }
@@ -153,20 +155,74 @@ fn without_layout(drawn: Str) -> List<Text> {
     .map(line => line[..line.skip(0, " ")] + line.words().list().join(" "))
 }
 
-fn expect_every_label(generated: Kitchen) {
+// A column's heading, and then its cell for each nutrient.
+fn column_of(kitchen: Kitchen, food: Int, column: Column) -> List<Text> {
+  (heading, weight) = match column {
+    :serving => ("Per serving", kitchen.serving(food).map(one => grams_of(kitchen, one)))
+    :hundred_grams => ("Per 100 g", some(exact(100)))
+    :pack => ("Per pack", kitchen.pack(food).map(one => grams_of(kitchen, one)))
+  }
+
+  totals = totals_in(kitchen, food, weight else panic("the label was refused"))
+  var cells: List<Text> = [heading]
+  for nutrient, amount in totals.amounts { cells.push(printed(kitchen, nutrient, amount)) }
+  cells
+}
+
+// Builds the table from the left, a column at a time, and expects it to the very space.
+fn expect_columns(kitchen: Kitchen, food: Int, columns: [Column], drawn: Str, plain: Str) {
+  var names: List<Text> = [""], cells = List<Text>.filled(4, "")
+  for at, nutrient in nutrient_names {
+    names.push("  ".repeat(kitchen.lineage(at).size - 1) + nutrient)
+  }
+
+  for column in columns {
+    texts = column_of(kitchen, food, column)
+    for at, text in texts { cells[at] += text.pad_start(longest(texts) + 2) }
+  }
+
+  width = max(40, longest(names) + longest(cells))
+  table = List.filled_by(4, at => {
+    "{(names[at] + cells[at].pad_start(width - names[at].char_count())).trim_end()}"
+  })
+
+  (above, some(below)) =
+    drawn.cut_text("\n{"-".repeat(width)}\n") else panic("no rule is that wide")
+  expect below.starts_with("{table.join("\n")}\n{"=".repeat(width)}\nIngredients: ")
+  expect without_layout(above) == without_layout(plain.cut_text("Amount per serving").0)
+}
+
+fn longest(texts: [Text]) -> Int { texts.map(text => text.char_count()).max() else 0 }
+
+fn expect_every_label(generated: Kitchen, picked: [Column]) {
   // gaps.tests tries the flaws and the slips.
   kitchen = Kitchen { ..generated, flaws: [] }.without_slips()
   served = kitchen.written_order().filter(food => kitchen.serving(food) is not none)
-  labels = label.labels_for(Book.parse(kitchen.files()), [])
+  book = Book.parse(kitchen.files())
+  labels = label.labels_for(book, [])
   expect labels.size == served.size
   for at, food in served { expect_label(kitchen, food, labels[at]) }
+
+  columns = Set.of(picked).keys()
+  if columns.is_empty() { return }
+  for at, food in served {
+    if columns.has(:pack) and kitchen.pack(food) is none {
+      expect label.labels_for(book, [name(food)], columns) fails Problems { all: [problem] }
+        and problem.message == "'{name(food)}' needs a 'pack:' line for the pack column"
+    } else {
+      drawn = panel.draw(label.labels_for(book, [name(food)], columns)[0])
+      expect_columns(kitchen, food, columns, drawn, panel.draw(labels[at]))
+    }
+  }
 }
 
-test "every label agrees with the model" (kitchen: Kitchen) { expect_every_label(kitchen) }
+test "every label agrees with the model" (kitchen: Kitchen, columns: List<Column>) {
+  expect_every_label(kitchen, columns)
+}
 
 // With only these few numbers, weights often tie, and amounts often land exactly on the edge of a
 // band or halfway between two steps.
-test "so does one whose weights are all 1 g or 2 g" (generated: Kitchen) {
+test "so does one whose weights are all 1 g or 2 g" (generated: Kitchen, columns: List<Column>) {
   var kitchen = Kitchen {
     ..generated,
     mixes_units: false,
@@ -191,7 +247,7 @@ test "so does one whose weights are all 1 g or 2 g" (generated: Kitchen) {
     scale.bands = scale.bands.map(band => Band { ..band, rise: band.rise % 2 + 1 })
   }
 
-  expect_every_label(kitchen)
+  expect_every_label(kitchen, columns)
 }
 
 fn coarse(weight: Weight) -> Weight { Weight { ..weight, count: weight.count % 2 + 1 } }

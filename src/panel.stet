@@ -11,7 +11,7 @@ const min_width = 40
 // The panel widens to fit its longest row, so no name or amount is ever cut short.
 pub fn draw(label: Label) -> Text {
   servings = serving_lines(label)
-  rows = label.rows.map(row => (indented_name(row), row.printed))
+  rows = if label.columns.is_empty() { plain_rows(label) } else { rows_in_columns(label) }
   var width = min_width
   for line in servings { width = max(width, least_width(line)) }
   for row in rows { width = max(width, least_width(row)) }
@@ -22,8 +22,15 @@ pub fn draw(label: Label) -> Text {
   var lines = wrap(label.title, width)
   lines.append(["=".repeat(width), "Nutrition Facts"])
   lines.append(servings.map(line => spread(line, width)))
-  lines.append(["-".repeat(width), "Amount per serving"])
-  lines.append(rows.map(row => spread(row, width)))
+  lines.push("-".repeat(width))
+  if label.columns.is_empty() {
+    lines.push("Amount per serving")
+    lines.append(rows.map(row => spread(row, width)))
+  } else {
+    // The last cells may be blank.
+    lines.append(rows.map(row => "{spread(row, width).trim_end()}"))
+  }
+
   lines.push("=".repeat(width))
   lines.append(wrap("Ingredients: {names}", width))
   lines.join("\n") + "\n"
@@ -37,6 +44,27 @@ fn serving_lines(label: Label) -> List<Sides> {
   var lines: List<Sides> = [("Serving size", size)]
   if label.servings_per_pack is some(count) { lines.push(("Servings per pack", count)) }
   lines
+}
+
+fn plain_rows(label: Label) -> List<Sides> {
+  label.rows.map(row => (indented_name(row), row.printed))
+}
+
+// Returns the headings and then the rows. Their right sides are all as wide as each other.
+fn rows_in_columns(label: Label) -> List<Sides> {
+  headings: List<Text> = label.columns.map(column => column.heading)
+  var widths = headings.map(heading => unicode.display_width(heading))
+  for row in label.rows {
+    for at, cell in row.cells { widths[at] = max(widths[at], unicode.display_width(cell)) }
+  }
+
+  var rows: List<Sides> = [("", aligned(headings, widths))]
+  for row in label.rows { rows.push((indented_name(row), aligned(row.cells, widths))) }
+  rows
+}
+
+fn aligned(cells: [Text], widths: [Int]) -> Text {
+  List.filled_by(cells.size, at => unicode.pad_start(cells[at], widths[at])).join("  ")
 }
 
 fn indented_name(row: Row) -> Text { "  ".repeat(row.depth) + row.name }

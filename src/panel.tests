@@ -1,4 +1,5 @@
 import ./book { Book, SourceFile }
+import ./columns { Column }
 import ./helpers { exactly }
 import ./ingredients { Listed }
 import ./label { labels_for }
@@ -112,4 +113,26 @@ test "a part is indented, which can widen the panel, but not in the working" {
         Omega-3  too little to be worth a mention
     """
   expect draw_working(label).contains("\n  Omega-3      1.0000  g\n")
+}
+
+fn row_of(name: Str, cells: List<Text>, depth: Size = 0) -> Row {
+  printed = "a wording for the serving, which is in none of these columns"
+  Row { name, depth, unit: "g", amount: exactly("1"), printed, cells }
+}
+
+test "a column is as wide as its widest cell, and the first is two spaces from the longest name" {
+  rows: List<Row> = [
+    row_of("Fat", ["ごくわずかです", "1 g"]),
+    row_of("Monounsaturates", ["2 g", "trace "], depth: 1),
+  ]
+  columns: List<Column> = [:pack, :hundred_grams]
+  expect draw(Label { title: "Oil", serving: "1 g", columns, rows, ingredients: [] })
+      .lines()[4..8]
+      .join("\n")
+    == """
+      --------------------------------------------
+                               Per pack  Per 100 g
+      Fat                ごくわずかです        1 g
+        Monounsaturates             2 g     trace
+      """
 }

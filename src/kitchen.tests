@@ -32,7 +32,14 @@ pub type Bands = List<Band> where it.size <= 3
 
 // A nutrient's unit is a measure, or else one that the program doesn't take for a weight. A
 // part has its whole's unit instead. The last nutrient is a part of the first if it `is_outer`.
-pub data Scale { unit: Measure?, bands: Bands, otherwise: Step?, is_part: Bool, is_outer: Bool }
+pub data Scale {
+  unit: Measure?,
+  bands: Bands,
+  otherwise: Step?,
+  is_part: Bool,
+  is_outer: Bool,
+  daily_value: Count?,
+}
 
 // A raw ingredient, with a value for each nutrient.
 pub data Raw { per: Weight?, values: [u8; 3] }
@@ -272,6 +279,7 @@ fn Kitchen.nutrient_section(self, nutrient: Int) -> Text {
   }
 
   text += " otherwise: " + style_text(scale.otherwise, nutrient, scale.bands.size)
+  if scale.daily_value is some(amount) { text += " daily value: {amount} {@unit(nutrient)}\n" }
   if @whole(nutrient) is some(whole) { text += " part of: {nutrient_names[whole].upper_ascii()}\n" }
   text
 }

@@ -15,7 +15,7 @@ const program = "nutrition-panel"
 data Options {
   files: Files,
   recipes: List<Text>,  // print only this recipe's label
-  columns: Text?,       // print these columns, separated by commas: serving, 100g, pack
+  columns: Text?,       // print these columns, separated by commas: serving, 100g, pack, daily
   working: Bool,        // also show the unrounded amounts and the ingredients' weights
 }
 
@@ -25,7 +25,8 @@ Options is cli.Cli {
   files as "FILE", recipes as "-r --recipe NAME", columns as "--columns LIST"
 }
 
-const expected_columns = "--columns takes serving, 100g or pack, once each and separated by commas"
+const expected_columns =
+  "--columns takes serving, 100g, pack or daily, once each and separated by commas"
 
 fn chosen_columns(options: Options) -> List<Column> {
   list = options.columns else return []

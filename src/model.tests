@@ -159,13 +159,23 @@ fn without_layout(drawn: Str) -> List<Text> {
 fn column_of(kitchen: Kitchen, food: Int, column: Column) -> List<Text> {
   (heading, weight) = match column {
     :serving => ("Per serving", kitchen.serving(food).map(one => grams_of(kitchen, one)))
+    :daily => ("% Daily Value", kitchen.serving(food).map(one => grams_of(kitchen, one)))
     :hundred_grams => ("Per 100 g", some(exact(100)))
     :pack => ("Per pack", kitchen.pack(food).map(one => grams_of(kitchen, one)))
   }
 
   totals = totals_in(kitchen, food, weight else panic("the label was refused"))
   var cells: List<Text> = [heading]
-  for nutrient, amount in totals.amounts { cells.push(printed(kitchen, nutrient, amount)) }
+  for nutrient, amount in totals.amounts {
+    if column is not :daily {
+      cells.push(printed(kitchen, nutrient, amount))
+    } else if kitchen.scales[nutrient].daily_value is some(daily_value) {
+      cells.push("{rounded(amount.scaled(exact(100, daily_value)), :one)}%")
+    } else {
+      cells.push("")
+    }
+  }
+
   cells
 }
 

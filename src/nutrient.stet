@@ -1,16 +1,22 @@
-// A nutrient's section, which has its unit, its rounding bands and what it's a part of.
+// A nutrient's section, which has its unit, its rounding bands, its daily value and what it's a
+// part of.
 import ./bands { Band, Bands, Limit, Style }
 import ./foods { Mention, mention, set_once }
-import ./numbers { Numeral, Step }
+import ./names { unit_key }
+import ./numbers { Numeral, Step, leading_number }
 import ./problems { Place }
+import ./ratio { Positive }
 import ./sections { Line, Section }
 
-pub data Nutrient { unit: Text, bands: Bands, whole: Mention? }
+pub data Nutrient { unit: Text, bands: Bands, daily_value: Positive?, whole: Mention? }
+
+// A `daily value` line, which may come before the unit that it has to match.
+data DailyValue { amount: Positive, unit: Text, place: Place }
 
 // Fails with the section's first Problem.
 pub fn Nutrient.parse(section: Section) -> Nutrient {
   var unit: Text? = none, limited = List<Band>(), otherwise: Style? = none
-  var whole: Mention? = none
+  var daily: DailyValue? = none, whole: Mention? = none
   for line in section.body {
     (label, some(rest)) = line.text.cut(':') else fail line.place.problem(expected_line)
     value = rest.trim()
@@ -18,6 +24,8 @@ pub fn Nutrient.parse(section: Section) -> Nutrient {
       if unit is not none { fail line.place.problem("the unit is given twice") }
       if value.is_empty() { fail line.place.problem("expected a unit, as in 'unit: mg'") }
       unit = value
+    } else if label.trim() == "daily value" {
+      set_once(edit daily, parse_daily_value(value, line.place), "daily value", line)
     } else if label.trim() == "part of" {
       if value.is_empty() {
         fail line.place.problem("expected a nutrient, as in 'part of: Fat'")
@@ -45,11 +53,30 @@ pub fn Nutrient.parse(section: Section) -> Nutrient {
   last_style = otherwise
     else fail place.problem("this nutrient needs a last band, as in 'otherwise: round to 1'")
 
-  Nutrient { unit: found_unit, bands: Bands { limited, otherwise: last_style }, whole }
+  if daily is some(given) and unit_key(given.unit) != unit_key(found_unit) {
+    fail given.place.problem("this nutrient is measured in {found_unit}, not {given.unit}")
+  }
+
+  Nutrient {
+    unit: found_unit,
+    bands: Bands { limited, otherwise: last_style },
+    daily_value: daily?.amount,
+    whole,
+  }
 }
 
 const expected_line =
-  "expected 'unit:', 'part of:', 'under NUMBER:', 'up to NUMBER:' or 'otherwise:'"
+  "expected 'unit:', 'daily value:', 'part of:', 'under NUMBER:', 'up to NUMBER:' or 'otherwise:'"
+
+fn parse_daily_value(text: Str, place: Place) -> DailyValue {
+  if leading_number(text) is some((number, unit))
+      and not unit.is_empty()
+      and Positive.of(number.ratio()) is some(amount) {
+    return DailyValue { amount, unit, place }
+  }
+
+  fail place.problem("expected an amount above zero and a unit, as in 'daily value: 78 g'")
+}
 
 fn parse_limit(label: Str) -> Limit? {
   number = try (label.strip_prefix("under ") else label.strip_prefix("up to "))

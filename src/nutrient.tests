@@ -47,3 +47,18 @@ test "what a nutrient is a part of can be anywhere in its section, but only once
 }
 
 expect problem_in(["part of:"]) == "f:2: expected a nutrient, as in 'part of: Fat'"
+
+test "a daily value can be anywhere too, and only once, however mu is spelled" {
+  var lines: List<Str> = ["unit: \u{b5}g", "under 1: round to 0.1", "otherwise: round to 1"]
+  lines.insert(each(0..=3), each("daily value: 2.5 \u{b5}g", "daily value : 2.50\u{3bc}g"))
+  expect Nutrient.parse(section_of(lines)).daily_value == exactly("2.5")
+  expect problem_in(lines + ["daily value: 1 \u{b5}g"]) == "f:6: 'daily value' is given twice"
+}
+
+test "a daily value is above zero, and has a unit" {
+  expect problem_in(["daily value:{each("", " 78", " 0.0 g", " -1 g", " 2,300 mg", " g")}"])
+    == "f:2: expected an amount above zero and a unit, as in 'daily value: 78 g'"
+}
+
+expect problem_in(["daily value: 2.3 g", "unit: mg", "otherwise: round to 1"])
+  == "f:2: this nutrient is measured in mg, not g"

@@ -1,7 +1,7 @@
 # Nutrition Panel Builder
 
 A terminal command that turns nested recipes into nutrition panels and ingredient lists, heaviest
-first. It allows for cooking losses, works in exact fractions, and rounds only at serving size.
+first. It allows for cooking losses, works in exact fractions, and rounds only what it prints.
 
     stet build -o tmp/nutrition-panel
     tmp/nutrition-panel examples/*.txt
@@ -26,6 +26,37 @@ That prints a label for each recipe that has a serving size:
 
 `--recipe NAME` prints just that label, and can be repeated. `--working` adds the unrounded amounts
 and each ingredient's weight, to four places, with a `~` where there are more.
+
+## The full panel
+
+    tmp/nutrition-panel --columns serving,daily,100g,pack examples/pack/chili.txt
+
+That prints what goes on a pack:
+
+    Chili
+    ================================================================
+    Nutrition Facts
+    Serving size                                       1 cup (250 g)
+    Servings per pack                                        about 3
+    ----------------------------------------------------------------
+                     Per serving  % Daily Value  Per 100 g  Per pack
+    Energy              260 kcal                  100 kcal  770 kcal
+    Fat                     15 g            19%        6 g      44 g
+      Saturated fat          6 g            30%      2.5 g      18 g
+    Sodium                590 mg            25%     230 mg   1730 mg
+    ================================================================
+    Ingredients: tomatoes, beef, salt
+
+`--columns` takes one or more of these, separated by commas, and prints them in that order:
+
+| Name | What it shows |
+|-|-|
+| `serving` | the amount in a serving |
+| `100g` | the amount in 100 g of the finished food |
+| `pack` | the amount in the pack's exact weight. Each label's recipe then needs a `pack` |
+| `daily` | a serving's unrounded amount as a whole percentage of the daily value, with halves going up. It's blank for a nutrient that has none |
+
+Each amount's own unrounded figure picks its band, and no figure is worked out from another.
 
 ## The files
 
@@ -72,13 +103,38 @@ comments end nothing, so `#  10 g oil` takes one line out of a recipe.
   it's left out, all of it survives. Only a recipe that gets a label needs a `serving`.
 - **Weights** are in mg, g, kg, oz or lb. Write numbers with a decimal point and no commas.
 
+Four more lines are for a full panel. Each is optional, and goes anywhere in its section, once.
+
+    nutrient Saturated fat
+      unit: g
+      part of: Fat
+      daily value: 20 g
+      otherwise: round to 0.5
+
+    recipe Loaf
+      ...
+      serving: 250 g
+      measure: 1 slice
+      pack: 750 g
+
+- **`daily value`** is above zero, and in the nutrient's own unit.
+- **`part of`** indents a nutrient under its whole. The whole has the same unit and is written
+  earlier, with only its own parts, at any depth, between them. A part with no `keeps` line in a
+  recipe keeps the share that its whole keeps there. Its own line replaces that share, and never
+  changes the whole.
+- **`measure`** is any words. The serving size then reads `1 slice (250 g)`.
+- **`pack`** is at least one serving. It adds the servings per pack, to the nearest half with ties
+  going up, and after `about` unless that's exact. A subrecipe's `measure` and `pack` only affect its
+  own label.
+
 To catch a weight in the wrong unit, a cooked weight is refused if it's more than 50 times the sum
 of its recipe's listed weights, or less than a fiftieth of it. A greater change can be written as
 two recipes, one of which uses the other.
 
 An ingredient or a cooked batch is also refused if it holds more of one nutrient than it weighs,
 going by the unrounded amount after `keeps`. An equal weight is fine, as with oil. This covers only
-nutrients whose unit is mg, g, kg, oz or lb.
+nutrients whose unit is mg, g, kg, oz or lb. In any unit, it's refused if it holds more of a part
+than of its whole. Equal amounts are fine, and parts aren't added together.
 
 The list names raw ingredients only, by their raw weights. The soup uses half of the sauce, so it
 has 500 g of tomatoes from there and 250 g of its own, which are ranked together as 750 g.

@@ -5,6 +5,7 @@ import server/scenarios { CommandResult, run_command, start_command, write_file 
 const nutrients: Str = embed "../examples/nutrients.txt"
 const pantry: Str = embed "../examples/pantry.txt"
 const lasagna: Str = embed "../examples/lasagna.txt"
+const chili: Str = embed "../examples/pack/chili.txt"
 
 fn with_examples(scene: fn()) {
   files = [("nutrients", nutrients), ("pantry", pantry), ("lasagna", lasagna)]
@@ -327,12 +328,14 @@ test "damaged input gives labels or problems, and never a panic or a hang" (
   position: u16,
   new_byte: u8?,
 ) {
-  var input = concat([nutrients, pantry, lasagna])
+  is_full = each(false, true)
+  var input = if is_full { copy chili.bytes } else { concat([nutrients, pantry, lasagna]) }
+  shown = Column.all.filter(_ => is_full)
   index = Int(position) % input.size
   if new_byte is some(byte) { input[index] = byte } else { input.truncate(index) }
   files = [SourceFile { name: "f", contents: input.utf8_lossy() }]
   answers = tasks.isolated(limits: tasks.Limits { cpu: :total(1s), memory: 1 << 28 }, () => {
-    label.labels_for(Book.parse(files), []).map(one => panel.draw(one)).size catch failure {
+    label.labels_for(Book.parse(files), [], shown).map(one => panel.draw(one)).size catch failure {
       match failure {
         Problems(found) => found.all.size
         Missing(_) => 1
@@ -642,5 +645,28 @@ test "no column can be named twice" with scenarios {
   with_examples(() => {
     repeated = run_on_book(book, "--columns serving,100g,serving")
     expect repeated.exit_code == 2 and repeated.stdout == ""
+  })
+}
+
+test "the full panel for a pack of chili" with scenarios {
+  printed = """
+    Chili
+    ================================================================
+    Nutrition Facts
+    Serving size                                       1 cup (250 g)
+    Servings per pack                                        about 3
+    ----------------------------------------------------------------
+                     Per serving  % Daily Value  Per 100 g  Per pack
+    Energy              260 kcal                  100 kcal  770 kcal
+    Fat                     15 g            19%        6 g      44 g
+      Saturated fat          6 g            30%      2.5 g      18 g
+    Sodium                590 mg            25%     230 mg   1730 mg
+    ================================================================
+    Ingredients: tomatoes, beef, salt
+
+    """
+  with_examples(() => {
+    expect run_on_book(chili, "--columns serving,daily,100g,pack")
+      == CommandResult { stdout: printed }
   })
 }

@@ -39,6 +39,47 @@ test "$code" = 1
 test ! -s out
 grep -q "^salty.txt:8: 'r0' would hold more 'Salt' than it weighs$" err
 
+# The same recipes with a part, in every column, and then with a first batch that has too much of it.
+cat > parts.txt <<'END'
+nutrient Salt
+  unit: g
+  otherwise: round to 0.001
+nutrient Sea salt
+  unit: g
+  part of: Salt
+  daily value: 4 g
+  otherwise: round to 0.001
+ingredient brine
+  Salt: 3 g
+  Sea salt: 2 g
+recipe r0
+  1 g brine
+  cooked weight: unchanged
+  keeps Salt: 50%
+END
+echo '  pack: 1 kg' | cat deep.txt - > packed.txt
+"$PROGRAM" --columns serving,100g,pack,daily parts.txt packed.txt > out
+grep -q '^  Sea salt  *1\.000 g  *1\.000 g  *10\.000 g  *25%$' out
+echo '  keeps Sea salt: 76%' >> parts.txt
+code=0
+"$PROGRAM" parts.txt packed.txt > out 2> err || code=$?
+test "$code" = 1
+test ! -s out
+grep -q "^parts.txt:14: 'r0' would hold more 'Sea salt' than 'Salt', " err
+
+# 2,000 nutrients that are each a part of the one before.
+awk 'BEGIN {
+  for (n = 0; n <= 2000; n++) {
+    printf "nutrient N%d\n  unit: g\n  otherwise: round to 1\n", n
+    if (n > 0) printf "  part of: N%d\n", n - 1
+  }
+  print "ingredient all"
+  for (n = 0; n <= 2000; n++) printf "  N%d: 8 g\n", n
+  print "recipe nest\n  1 g all\n  cooked weight: 1 g\n  keeps N0: 50%\n  serving: 1 g"
+}' > nest.txt
+"$PROGRAM" --columns 100g nest.txt > out
+test "$(awk '/N2000  *4 g$/ { print index($0, "N") }' out)" = 4001
+
 # 10,000 labels in one run.
 awk 'BEGIN {
   for (i = 1; i <= 10000; i++)

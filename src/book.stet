@@ -4,6 +4,7 @@ import ./names { key_of, unit_key }
 import ./nutrient { Nutrient }
 import ./problems { Place, Problem, Problems }
 import ./sections { Section }
+import ./written
 
 pub type Definition = ingredient(Ingredient) | recipe(Recipe)
 
@@ -83,6 +84,9 @@ fn Book.check_whole(self, whole: Mention, unit: Str) {
 
 // Returns the position of the whole, if the nutrient at this position is a part.
 pub fn Book.whole_of(self, at: Size) -> Size? {
+  claim (result is none) == (@nutrients.entry_list()[at].value.definition.whole is none)
+  claim if result is some(whole) { written.is_part_of(self, at, whole) }
+
   whole = try @nutrients.value_at(at).definition.whole
   @nutrients.position(whole.key) else panic("a part is only added after its whole")
 }

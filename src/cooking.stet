@@ -41,6 +41,17 @@ pub spec fn fits_every_batch(dish: Dish, nutrient: Size, unit: Str) -> Bool {
   }
 }
 
+// The food at this position holds no more of the part than of the whole.
+pub spec fn is_within_whole(dish: Dish, at: Int, part: Size, whole: Size) -> Bool {
+  not content(dish.foods, at, whole).is_below(content(dish.foods, at, part))
+}
+
+pub spec fn is_within_whole_in_batches(dish: Dish, part: Size, whole: Size) -> Bool {
+  every at, food in dish.foods {
+    if food.source is :made(_) { is_within_whole(dish, at, part, whole) }
+  }
+}
+
 pub spec fn are_contents(per_gram: [Ratio], dish: Dish, nutrient: Size) -> Bool {
   per_gram.size == dish.foods.size
     and every at, amount in per_gram { amount.value().equals(content(dish.foods, at, nutrient)) }

@@ -57,6 +57,26 @@ spec fn are_rows(rows: [Row], book: Book, dish: Dish, grams: Positive) -> Bool {
   }
 }
 
+spec fn batches_have_parts_within_wholes(book: Book, dish: Dish) -> Bool {
+  every part in 0..book.nutrients.size {
+    every whole in 0..book.nutrients.size {
+      if written.is_part_of(book, part, whole) {
+        cooking.is_within_whole_in_batches(dish, part, whole)
+      }
+    }
+  }
+}
+
+spec fn shows_no_part_over_its_whole(rows: [Row], book: Book) -> Bool {
+  every part, inner in rows {
+    every whole, outer in rows {
+      if written.is_part_of(book, part, whole) {
+        not outer.amount.value().is_below(inner.amount.value())
+      }
+    }
+  }
+}
+
 // All that the label says is about one serving of the recipe with this key, as it's written.
 spec fn is_label_for(label: Label, book: Book, key: Text) -> Bool {
   entry = book.foods.get(key) else return false
@@ -66,11 +86,13 @@ spec fn is_label_for(label: Label, book: Book, key: Text) -> Bool {
     and label.serving == serving.text
     and label.measure == recipe.measure
     and (every row in label.rows { fits_in(row.amount.value(), row.unit, serving.grams.value()) })
+    and shows_no_part_over_its_whole(label.rows, book)
     and label.ingredients.all_distinct(item => item.name)
     and ingredients.is_heaviest_first(label.ingredients)
     and any dish: Dish {
       written.is_dish(dish, book, key)
         and are_rows(label.rows, book, dish, serving.grams)
+        and batches_have_parts_within_wholes(book, dish)
         and ingredients.lists_ingredients(label.ingredients, dish, serving.grams)
     }
 }
@@ -194,6 +216,7 @@ fn label_for(book: Book, key: Text, columns: [Column]) -> Label {
   }
 
   proof rows_fit_in_the_serving(label.rows, dish, serving.grams, book, key)
+  proof rows_are_within_their_wholes(label.rows, dish, serving.grams, book, key)
   proof label_hides_nothing(label, dish, serving.grams, book, key)
   label
 }
@@ -201,11 +224,27 @@ fn label_for(book: Book, key: Text, columns: [Column]) -> Label {
 // Fails if any batch holds more of a nutrient than it weighs, or more of a part than of its whole.
 fn rows_for(book: Book, dish: Dish, portions: Portions, columns: [Column]) -> List<Row> {
   claim if succeeds { are_rows(result, book, dish, portions.serving) }
+  claim if succeeds { batches_have_parts_within_wholes(book, dish) }
   claim if fails problems { not problems.all.is_empty() }
 
   var rows = List<Row>(), found = List<Problem>()
-  for _, nutrient in book.nutrients {
-    position = rows.size
+  for position in 0..book.nutrients.size {
+    invariant rows.size == position
+    invariant every at in 0..position {
+      is_row(
+        rows[at],
+        book.nutrients.entry_list()[at].value,
+        cooking.serving_content(dish, at, portions.serving),
+      )
+    }
+
+    invariant if found.is_empty() {
+      every at in 0..position {
+        cooking.fits_every_batch(dish, at, book.nutrients.entry_list()[at].value.definition.unit)
+      }
+    }
+
+    nutrient = book.nutrients.value_at(position)
     per_gram = cooking.amounts_per_gram(dish, position)
     check_weights(dish, position, nutrient, per_gram, edit found)
     var depth: Size = 0
@@ -265,10 +304,26 @@ fn check_part(
   per_gram: [Ratio],
   edit found: List<Problem>,
 ) {
+  proved require cooking.are_contents(per_gram, dish, part)
+  claim found.size >= old found.size
+  claim if found.size == old found.size { cooking.is_within_whole_in_batches(dish, part, whole) }
+
   // The whole is worked out again, since keeping every nutrient's long fractions takes much memory.
   limits = cooking.amounts_per_gram(dish, whole)
   names = (book.nutrients.value_at(part).name[..], book.nutrients.value_at(whole).name[..])
   for at, food in dish.foods {
+    invariant if found.size == old found.size {
+      every i in 0..at {
+        if dish.foods[i].source is :made(_) { cooking.is_within_whole(dish, i, part, whole) }
+      }
+    }
+
+    proof ratio.order_is_exact(
+      limits[at].value(),
+      cooking.content(dish.foods, at, whole),
+      per_gram[at].value(),
+      cooking.content(dish.foods, at, part),
+    )
     if food.source is :made(batch) and limits[at].is_below(per_gram[at]) {
       found.push(batch.cooked_at.problem(part_over_whole(food.name, names.0, names.1)))
     }

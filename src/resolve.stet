@@ -156,6 +156,11 @@ fn check_part_values(
   ingredient: Ingredient,
   edit found: List<Problem>,
 ) {
+  claim found.size >= old found.size
+  claim if found.size == old found.size and written.has_every_value(ingredient, book) {
+    written.has_parts_within_wholes(ingredient, book)
+  }
+
   for part in 0..book.nutrients.size {
     whole = book.whole_of(part) else continue
     value = usable_value(book, ingredient, part) else continue
@@ -271,15 +276,24 @@ fn grams_in(recipe: Recipe) -> Ratio {
   grams
 }
 
+const all_of_it: Share = Ratio.whole(1)
+
 fn shares_kept(book: Book, recipe: Recipe, edit found: List<Problem>) -> List<Share> {
   claim found.size >= old found.size
   claim if found.size == old found.size { written.are_shares_kept(result, recipe, book) }
 
   for _, retention in recipe.retentions { check_nutrient(book, retention.nutrient, edit found) }
   var kept = List<Share>()
-  for key, _ in book.nutrients {
-    inherited: Share = book.whole_of(kept.size).map(whole => kept[whole]) else Ratio.whole(1)
-    kept.push(recipe.retentions.get(key)?.kept else inherited)
+  for at in 0..book.nutrients.size {
+    invariant kept.size == at and every i in 0..at { written.is_share_kept(kept, i, recipe, book) }
+
+    if recipe.retentions.get(book.nutrients.key_at(at)) is some(retention) {
+      kept.push(retention.kept)
+    } else if book.whole_of(at) is some(whole) {
+      kept.push(kept[whole])
+    } else {
+      kept.push(all_of_it)
+    }
   }
 
   kept

@@ -18,8 +18,30 @@ pub spec fn are_values(per_gram: [Ratio], ingredient: Ingredient, book: Book) ->
   }
 }
 
+pub spec fn has_every_value(ingredient: Ingredient, book: Book) -> Bool {
+  every nutrient in book.nutrients.entry_list() {
+    ingredient.values.get(nutrient.key) is some(value)
+      and unit_key(value.unit) == unit_key(nutrient.value.definition.unit)
+  }
+}
+
+// No value is more than its whole's.
+pub spec fn has_parts_within_wholes(ingredient: Ingredient, book: Book) -> Bool {
+  nutrients = book.nutrients.entry_list()
+  every part in 0..nutrients.size {
+    every whole in 0..nutrients.size {
+      if is_part_of(book, part, whole)
+          and ingredient.values.get(nutrients[part].key) is some(inner)
+          and ingredient.values.get(nutrients[whole].key) is some(outer) {
+        not outer.amount.value().is_below(inner.amount.value())
+      }
+    }
+  }
+}
+
 pub spec fn is_ingredient(per_gram: [Ratio], ingredient: Ingredient, book: Book) -> Bool {
   are_values(per_gram, ingredient, book)
+    and has_parts_within_wholes(ingredient, book)
     and every _, value in ingredient.values { book.nutrients.has(value.nutrient.key) }
 }
 
@@ -47,18 +69,23 @@ pub spec fn is_part_of(book: Book, part: Int, whole: Int) -> Bool {
     and named.key == nutrients[whole].key
 }
 
-// Each nutrient keeps the share on its own line of this recipe. With no such line, a part keeps
-// what its whole does, and any other nutrient keeps all of it. No line is for anything else.
+// The nutrient at this position keeps the share on its own line of the recipe. With no such line, a
+// part keeps what its whole does, and any other nutrient keeps all of it.
+pub spec fn is_share_kept(kept: [Share], at: Int, recipe: Recipe, book: Book) -> Bool {
+  share = kept.get(at) else return false
+  nutrient = book.nutrients.entry_list().get(at) else return false
+  if recipe.retentions.get(nutrient.key) is some(retention) { return share == retention.kept }
+  if nutrient.value.definition.whole is none {
+    return share.value() == Fraction { top: 1, bottom: 1 }
+  }
+
+  any whole in 0..at { is_part_of(book, at, whole) and share == kept[whole] }
+}
+
+// Each nutrient keeps its share, and no line is for anything else.
 pub spec fn are_shares_kept(kept: [Share], recipe: Recipe, book: Book) -> Bool {
   kept.size == book.nutrients.size
-    and (every at, nutrient in book.nutrients.entry_list() {
-      match recipe.retentions.get(nutrient.key) {
-        some(retention) => kept[at] == retention.kept
-        none if nutrient.value.definition.whole is none => kept[at].value()
-          == Fraction { top: 1, bottom: 1 }
-        none => any whole in 0..at { is_part_of(book, at, whole) and kept[at] == kept[whole] }
-      }
-    })
+    and (every at in 0..kept.size { is_share_kept(kept, at, recipe, book) })
     and every _, retention in recipe.retentions { book.nutrients.has(retention.nutrient.key) }
 }
 

@@ -68,3 +68,34 @@ proof fn rows_fit_in_the_serving(rows: [Row], dish: Dish, grams: Positive, book:
     numbers.fit_scales(row.amount.value(), per_gram, row.unit, grams.value())
   }
 }
+
+proof fn rows_are_within_their_wholes(
+  rows: [Row],
+  dish: Dish,
+  grams: Positive,
+  book: Book,
+  key: Text,
+) {
+  require written.is_dish(dish, book, key), are_rows(rows, book, dish, grams)
+  require book.foods.get(key) is some(entry) and entry.definition is :recipe(_)
+  require batches_have_parts_within_wholes(book, dish)
+  claim shows_no_part_over_its_whole(rows, book)
+
+  last = dish.foods.size - 1
+  prove dish.foods[last].source is :made(_)
+  prove every part, inner in rows {
+    every whole, outer in rows {
+      if written.is_part_of(book, part, whole) {
+        not outer.amount.value().is_below(inner.amount.value())
+      }
+    }
+  } by {
+    ratio.order_scales(
+      outer.amount.value(),
+      cooking.content(dish.foods, last, whole),
+      inner.amount.value(),
+      cooking.content(dish.foods, last, part),
+      grams.value(),
+    )
+  }
+}

@@ -79,3 +79,26 @@ pub proof fn order_is_consistent(a: Fraction, b: Fraction, c: Fraction) {
 
   claim a.is_below(b) or b.is_below(c)
 }
+
+pub proof fn order_is_exact(a: Fraction, exact_a: Fraction, b: Fraction, exact_b: Fraction) {
+  require a.bottom > 0, exact_a.bottom > 0, b.bottom > 0, exact_b.bottom > 0
+  require a.equals(exact_a), b.equals(exact_b)
+  claim a.is_below(b) == exact_a.is_below(exact_b)
+}
+
+pub proof fn order_scales(
+  a: Fraction,
+  per_a: Fraction,
+  b: Fraction,
+  per_b: Fraction,
+  factor: Fraction,
+) {
+  require a.bottom > 0, per_a.bottom > 0, b.bottom > 0, per_b.bottom > 0
+  require factor.top > 0,
+    factor.bottom > 0,
+    a.equals(per_a.times(factor)),
+    b.equals(per_b.times(factor))
+  claim a.is_below(b) == per_a.is_below(per_b)
+
+  order_is_exact(a, per_a.times(factor), b, per_b.times(factor))
+}

@@ -2,9 +2,10 @@
 part proofs/label
 
 import ./book { Book, Entry }
-import ./columns { Column, Portions }
+import ./columns { Column, Portions, is_cell }
 import ./cooking
 import ./dish { Dish }
+import ./foods { Pack }
 import ./ingredients { Listed }
 import ./names { key_of }
 import ./numbers { fits_in, fits_in_a_gram, outweighs_a_gram }
@@ -57,6 +58,40 @@ spec fn are_rows(rows: [Row], book: Book, dish: Dish, grams: Positive) -> Bool {
   }
 }
 
+// Each of the row's cells comes straight from the exact amount in a gram of the food.
+spec fn has_cells(
+  row: Row,
+  nutrient: Nutrient,
+  exact: Fraction,
+  portions: Portions,
+  columns: [Column],
+) -> Bool {
+  row.cells.size == columns.size and any per_gram: Ratio {
+    per_gram.value().equals(exact) and every at, column in columns {
+      is_cell(row.cells[at], column, nutrient, per_gram.value(), portions)
+    }
+  }
+}
+
+spec fn have_cells(
+  rows: [Row],
+  book: Book,
+  dish: Dish,
+  portions: Portions,
+  columns: [Column],
+) -> Bool {
+  rows.size <= book.nutrients.size and every at, row in rows {
+    nutrient = book.nutrients.entry_list()[at].value.definition
+    has_cells(
+      row,
+      nutrient,
+      cooking.content(dish.foods, dish.foods.size - 1, at),
+      portions,
+      columns,
+    )
+  }
+}
+
 spec fn batches_have_parts_within_wholes(book: Book, dish: Dish) -> Bool {
   every part in 0..book.nutrients.size {
     every whole in 0..book.nutrients.size {
@@ -77,7 +112,13 @@ spec fn shows_no_part_over_its_whole(rows: [Row], book: Book) -> Bool {
   }
 }
 
-// All that the label says is about one serving of the recipe with this key, as it's written.
+spec fn counts_servings(label: Label, pack: Pack?, serving_grams: Positive) -> Bool {
+  given = pack else return label.servings_per_pack is none
+  label.servings_per_pack is some(count)
+    and servings.is_count(count, given.grams.value().over(serving_grams.value()))
+}
+
+// All that the label says is about the recipe with this key, as it's written.
 spec fn is_label_for(label: Label, book: Book, key: Text) -> Bool {
   entry = book.foods.get(key) else return false
   :recipe(recipe) = entry.definition else return false
@@ -85,6 +126,7 @@ spec fn is_label_for(label: Label, book: Book, key: Text) -> Bool {
   label.title == entry.name
     and label.serving == serving.text
     and label.measure == recipe.measure
+    and counts_servings(label, recipe.pack, serving.grams)
     and (every row in label.rows { fits_in(row.amount.value(), row.unit, serving.grams.value()) })
     and shows_no_part_over_its_whole(label.rows, book)
     and label.ingredients.all_distinct(item => item.name)
@@ -92,6 +134,13 @@ spec fn is_label_for(label: Label, book: Book, key: Text) -> Bool {
     and any dish: Dish {
       written.is_dish(dish, book, key)
         and are_rows(label.rows, book, dish, serving.grams)
+        and have_cells(
+          label.rows,
+          book,
+          dish,
+          Portions { serving: serving.grams, pack: recipe.pack?.grams },
+          label.columns,
+        )
         and batches_have_parts_within_wholes(book, dish)
         and ingredients.lists_ingredients(label.ingredients, dish, serving.grams)
     }
@@ -123,7 +172,9 @@ pub fn labels_for(book: Book, names: [Text], columns: [Column] = []) -> List<Lab
   claim if succeeds {
     keys = chosen_keys(book, names)
     result.size == keys.size and every at, label in result {
-      is_label_for(label, book, keys[at]) and hides_nothing(label, book, keys[at])
+      label.columns == columns
+        and is_label_for(label, book, keys[at])
+        and hides_nothing(label, book, keys[at])
     }
   }
 
@@ -134,7 +185,9 @@ pub fn labels_for(book: Book, names: [Text], columns: [Column] = []) -> List<Lab
   for done, key in keys {
     invariant if found.is_empty() {
       labels.size == done and every at, label in labels {
-        is_label_for(label, book, keys[at]) and hides_nothing(label, book, keys[at])
+        label.columns == columns
+          and is_label_for(label, book, keys[at])
+          and hides_nothing(label, book, keys[at])
       }
     }
 
@@ -182,7 +235,9 @@ fn chosen_keys(book: Book, names: [Text]) -> List<Text> {
 
 fn label_for(book: Book, key: Text, columns: [Column]) -> Label {
   claim if succeeds {
-    is_label_for(result, book, key) and hides_nothing(result, book, key)
+    result.columns == columns
+      and is_label_for(result, book, key)
+      and hides_nothing(result, book, key)
   }
 
   claim if fails problems { not problems.all.is_empty() }
@@ -224,12 +279,13 @@ fn label_for(book: Book, key: Text, columns: [Column]) -> Label {
 // Fails if any batch holds more of a nutrient than it weighs, or more of a part than of its whole.
 fn rows_for(book: Book, dish: Dish, portions: Portions, columns: [Column]) -> List<Row> {
   claim if succeeds { are_rows(result, book, dish, portions.serving) }
+  claim if succeeds { have_cells(result, book, dish, portions, columns) }
   claim if succeeds { batches_have_parts_within_wholes(book, dish) }
   claim if fails problems { not problems.all.is_empty() }
 
   var rows = List<Row>(), found = List<Problem>()
   for position in 0..book.nutrients.size {
-    invariant rows.size == position
+    invariant rows.size == position and have_cells(rows, book, dish, portions, columns)
     invariant every at in 0..position {
       is_row(
         rows[at],
@@ -241,6 +297,16 @@ fn rows_for(book: Book, dish: Dish, portions: Portions, columns: [Column]) -> Li
     invariant if found.is_empty() {
       every at in 0..position {
         cooking.fits_every_batch(dish, at, book.nutrients.entry_list()[at].value.definition.unit)
+      }
+    }
+
+    invariant if found.is_empty() {
+      every part in 0..position {
+        every whole in 0..book.nutrients.size {
+          if written.is_part_of(book, part, whole) {
+            cooking.is_within_whole_in_batches(dish, part, whole)
+          }
+        }
       }
     }
 
@@ -338,6 +404,9 @@ fn row_for(
   columns: [Column],
 ) -> Row {
   claim is_row(result, nutrient, per_gram.value().times(portions.serving.value()))
+  claim result.cells.size == columns.size and every at, column in columns {
+    is_cell(result.cells[at], column, nutrient.definition, per_gram.value(), portions)
+  }
 
   unit = nutrient.definition.unit
   amount = per_gram.times(portions.serving)

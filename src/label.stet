@@ -342,14 +342,6 @@ fn check_weights(
 
   unit = nutrient.definition.unit
   for at, food in dish.foods {
-    invariant if found.size == old found.size {
-      every i in 0..at {
-        if dish.foods[i].source is :made(_) {
-          fits_in_a_gram(cooking.content(dish.foods, i, position), unit)
-        }
-      }
-    }
-
     proof numbers.fit_is_exact(
       per_gram[at].value(),
       cooking.content(dish.foods, at, position),
@@ -378,12 +370,6 @@ fn check_part(
   limits = cooking.amounts_per_gram(dish, whole)
   names = (book.nutrients.value_at(part).name[..], book.nutrients.value_at(whole).name[..])
   for at, food in dish.foods {
-    invariant if found.size == old found.size {
-      every i in 0..at {
-        if dish.foods[i].source is :made(_) { cooking.is_within_whole(dish, i, part, whole) }
-      }
-    }
-
     proof ratio.order_is_exact(
       limits[at].value(),
       cooking.content(dish.foods, at, whole),

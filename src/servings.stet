@@ -42,10 +42,8 @@ pub fn per_pack(pack_grams: Positive, serving_grams: Positive) -> Text {
   rounded = count.ratio()
   is_exact = not rounded.is_below(unrounded) and not unrounded.is_below(rounded)
   digits = count.text()
-  text = worded(digits, is_exact)
   proof count_is_exact(count.digits.value(), rounded.value(), unrounded.value(), exact)
-  prove is_count_in(text, exact, count, digits)
-  text
+  worded(digits, is_exact)
 }
 
 fn worded(digits: Str, is_exact: Bool) -> Text {

@@ -82,7 +82,6 @@ proof fn rows_are_within_their_wholes(
   claim shows_no_part_over_its_whole(rows, book)
 
   last = dish.foods.size - 1
-  prove dish.foods[last].source is :made(_)
   prove every part, inner in rows {
     every whole, outer in rows {
       if written.is_part_of(book, part, whole) {

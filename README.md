@@ -60,9 +60,10 @@ Each amount's own unrounded figure picks its band, and no figure is worked out f
 
 ## The files
 
-Files are UTF-8 text, with three kinds of section. Put them in any order, in one file or several. A
-heading starts at the margin, and its lines are indented. A line that starts with `#` is a comment.
-Any run of spaces, tabs or no-break spaces is read and printed as one plain space.
+Files are UTF-8 text, with three kinds of section. Put them in any order, in one file or several,
+except that a part follows its whole (see below). A heading starts at the margin, and its lines are
+indented. A line that starts with `#` is a comment. Any run of spaces, tabs or no-break spaces is
+read and printed as one plain space.
 
 A comment at the margin ends the section above if its first word, after the `#` signs and any
 spaces, is `nutrient`, `ingredient` or `recipe`. An indented line after it is refused as having no
@@ -100,7 +101,8 @@ comments end nothing, so `#  10 g oil` takes one line out of a recipe.
 - **A recipe** lists weights of ingredients and of other recipes. A subrecipe is weighed as it is
   after its own cooking. `cooked weight` is what the whole batch weighs afterward, or `unchanged`.
   `keeps` is the share of a nutrient that survives this recipe's own cooking, as `70%` or `0.7`. If
-  it's left out, all of it survives. Only a recipe that gets a label needs a `serving`.
+  it's left out, all of it survives, except in a part (see below). Only a recipe that gets a label
+  needs a `serving`.
 - **Weights** are in mg, g, kg, oz or lb. Write numbers with a decimal point and no commas.
 
 Four more lines are for a full panel. Each is optional, and goes anywhere in its section, once.
@@ -145,22 +147,30 @@ and the exit code is 1. It's 2 for a wrong option or an unreadable file, and 3 i
 ## What's proved, and what's tested
 
 The proofs start once the files have been read into nutrients, ingredients and recipes, and end at a
-label's title, serving, rows and list of ingredients. Between those, for any recipes and numbers
-that fit in memory, it's proved that:
+label's title, serving lines, rows, cells and list of ingredients. Between those, for any recipes and
+numbers that fit in memory, it's proved that:
 
 - A run that succeeds has a label for each recipe that was asked for, or if none was, one for each
   recipe with a serving size.
 - A label is worked out from its own recipe and just the foods that go into it. Each value is
   divided by its own `per`, each `keeps` share applies to its own nutrient at its own recipe's
-  stage, and `unchanged` is the sum of the parts.
+  stage, and `unchanged` is the sum of the recipe's weights. A part with no `keeps` line of its own
+  keeps just the share that its whole keeps at that stage.
 - Each nutrient has a row, whose unrounded amount is exactly what's in one serving, however deep the
   nesting. At each stage it's what the parts bring, times the share that survives that stage, over
   the cooked weight.
 - A cooked batch never holds more of a nutrient than went in. It holds all of it unless the recipe
-  declares a loss, however much water it loses.
+  declares a loss, for it or for a whole that it's inside, however much water it loses.
 - A row uses the first of its own nutrient's bands that the unrounded amount is within. Its text is
   that band's wording, or else the digits of the nearest multiple of its step, with halves going
   up, and then the unit.
+- Each row has a cell for each column that was asked for, in order. Whichever others are shown, an
+  amount is the exact one in a serving, in 100 g or in the pack, printed by its own band. A
+  percentage is the nearest whole one to a serving's exact amount over the daily value, with halves
+  going up, and is blank if there's no daily value.
+- A label has its own recipe's measure, and has servings per pack just when that recipe has a pack.
+  They're the nearest half to the pack over the serving, with ties going up, and have `about` just
+  when that isn't exact.
 - The list has every raw ingredient that the recipe leads to, once, and nothing else. Each has its
   exact combined weight, through however many subrecipes, and the heaviest is first.
 - No recipe gets a label if it leads to an unknown name, a missing value, a wrong unit, an empty
@@ -168,6 +178,8 @@ that fit in memory, it's proved that:
   recipe's listed weights or less than a fiftieth of it.
 - No ingredient or batch behind a label holds more of any one nutrient than it weighs, and neither
   does the serving before it's rounded, if that nutrient is in mg, g, kg, oz or lb.
+- No ingredient or batch behind a label holds more of a part than of its whole, and neither does the
+  serving before it's rounded.
 
 Checked on every run: each food is worked out after all of its parts. The proof that a circular
 recipe never gets a label rests on that check, so if the search for circles missed one, the program
@@ -179,19 +191,21 @@ The rest is only tested:
 - Reading the files, including units of weight, percentages, the 100 g default, where a section
   ends, refusing a semicolon, and which spellings are the same name or the same unit. Only the step
   from a number's digits to its value is proved.
+- Reading `--columns`, and refusing a mistake in a `daily value`, `part of`, `measure` or `pack` line,
+  such as a part that's out of place or a pack that's less than a serving.
 - That complete recipes with no circle do get their labels, even when they're exactly at a limit,
   and what's reported for the others.
 - The order of the labels when none is named, and of ingredients that weigh the same.
-- Laying a label out, `--working`, printing and the exit codes.
+- Laying a label out, including its indents and columns, `--working`, printing and the exit codes.
 - Speed. It falls steeply once recipes nest hundreds deep, as when each day's batch starts from the
   last. One label on 3,650 such batches takes seconds, as does a label for each of 365.
 
 Generated recipes are compared with a separate, slow model, from the files' text to the drawn
-panels. They have their own bands, mixed units and several labels. Missing data, unknown names,
-circles, cooked weights outside the limit and foods with too much of a nutrient are planted in them
-too. If a label depends on those, each mistake and at least one real circle have to be reported at
-the right line, and otherwise the label mustn't change. A batch with too much of a nutrient is only
-reported once nothing else is wrong with its label.
+panels. They have their own bands, parts, packs, columns, mixed units and several labels. Missing
+data, unknown names, circles, cooked weights outside the limit and foods with too much of a nutrient
+or of a part are planted in them too. If a label depends on those, each mistake and at least one
+real circle have to be reported at the right line, and otherwise the label mustn't change. A batch
+with too much of a nutrient or of a part is only reported once nothing else is wrong with its label.
 
 The whole claim is on `labels_for` in src/label.stet, and src/written.stet says what it means for a
 dish to match its recipes. The proofs take as given the claims of Stet's own libraries, and that

@@ -33,8 +33,7 @@ spec fn is_amount(text: [u8], nutrient: Nutrient, exact: Fraction) -> Bool {
   }
 }
 
-// The share is at least half a percent below this percentage, and less than half a percent above
-// it.
+// The share lies between half a percent below this one (included) and half above it (left out).
 spec fn is_nearest_percent(percent: Int, share: Fraction) -> Bool {
   not share.is_below(Fraction { top: 2 * percent - 1, bottom: 200 })
     and share.is_below(Fraction { top: 2 * percent + 1, bottom: 200 })

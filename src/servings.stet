@@ -5,8 +5,8 @@ import ./ratio { Fraction, Positive }
 
 fn half() -> Step { Numeral { digits: Nat.from_u64(5), places: 1 } }
 
-// The count is a multiple of a half, and the exact figure is at least a quarter below it and less
-// than a quarter above it.
+// So many tenths are a multiple of a half, and the exact figure lies between a quarter below that
+// (included) and a quarter above it (left out).
 spec fn is_nearest_half(tenths: Int, exact: Fraction) -> Bool {
   tenths % 5 == 0
     and not exact.is_below(Fraction { top: 2 * tenths - 5, bottom: 20 })

@@ -46,6 +46,8 @@
 - A `measure` may have colons in it, but needs something that can be seen.
 - Column names are in lower case, with no spaces around the commas. If `--columns` is given twice,
   the last one counts.
+- With `--columns`, no line ends in a space, even if a band's wording does. Without it, a wording is
+  printed whole.
 - A value or a `keeps` line for a nutrient that isn't defined is a mistake, since it may be a typo.
 - Every weight has to be above zero, and every band has to cover at least one amount.
 - A cooked weight may be more than went in, as when pasta takes up water. A recipe or a serving may

@@ -1,8 +1,10 @@
 # Notes
 
 ## Open questions about the spec
-- **Is a `pack` or a `measure` a mistake in a recipe that has no `serving`?** We accept it, and it
-  has no effect, since that recipe gets no label.
+- **What if two ingredients of one label would be printed by the same name,** as with two sacks that
+  are both `listed as: wheat flour`? The ticket doesn't say. A shopper sees one ingredient, so by
+  rule 5 we list it once, by their combined weight, in `--working` too. Listing it twice could rank
+  the main ingredient below a lesser one.
 
 ## Rules that must always hold
 1. Nothing is rounded until it's printed. Every figure comes from the exact amount in the food, never
@@ -11,7 +13,8 @@
    of that band's step.
 3. Losing water concentrates a nutrient, but never makes or destroys any of it.
 4. Each cooking loss counts once, at the stage where it happens, for a part as for its whole.
-5. Every raw ingredient is listed once, by its combined weight going in, heaviest first.
+5. Every raw ingredient is listed once, by its combined weight going in, heaviest first. So no name
+   is in a list twice, and ingredients that are printed by the same name count as one.
 6. Missing data is never taken for zero, and a circular recipe never gets a label.
 7. No label comes from a cooked weight that's more than 50 times the sum of its recipe's listed
    weights, or less than a fiftieth of it.
@@ -19,6 +22,8 @@
    covers nutrients in mg, g, kg, oz or lb, and no others.
 9. A `#` typed at the start of a heading never hands its lines to another section.
 10. No label comes from an ingredient or a batch that holds more of a part than of its whole.
+11. A `listed as` line never changes a figure on the nutrition panel, and files with no such line
+    give the labels that they would if it didn't exist.
 
 ## Other rules
 - Weight going in is raw weight, in proportion to the part of each batch that's used. Water that
@@ -28,8 +33,14 @@
   other nutrient survives. A missing daily value is a blank. Every other gap in the data that a
   label needs stops it.
 - A recipe that has no serving size, and that nothing uses, gets no label and isn't reported.
+- A `pack` or a `measure` in a recipe with no `serving` is accepted, and has no effect.
 - Names match whatever their case, the width of their spaces, and any invisible characters such as
-  a soft hyphen. A label spells a name as its heading does.
+  a soft hyphen. A label spells a name as its heading does, or as its `listed as` line does.
+- Only the ingredient list and `--working` use a listed name. It defines no food, so it may be the
+  same as any other name. If a list's ingredients spell one name in several ways, it has the
+  spelling that's first in Unicode's order, so `Salt` and not `salt`.
+- `listed as` is in lower case. In an ingredient, a line that starts with `listed as:` is never a
+  nutrient's value, so the value of a nutrient with that name needs a capital, as in `Listed as:`.
 - A heading that's commented out twice, as in `# # recipe`, ends a section too. `# Recipe` and
   `# recipe:` don't, since no heading starts that way.
 - A unit has to be typed exactly as its nutrient has it, except that the micro sign and the Greek mu
@@ -37,13 +48,13 @@
   as its nutrient does.
 - A name can be defined only once in all the files, and an ingredient can't share one with a recipe.
 - A line that can't be read stops every label, and so does any mistake in a `daily value`, `part of`,
-  `measure` or `pack` line. Missing data, a circle or a breach of rule 7, 8 or 10 only stops the run
-  if a label that was asked for depends on it.
+  `measure`, `pack` or `listed as` line. Missing data, a circle or a breach of rule 7, 8 or 10 only
+  stops the run if a label that was asked for depends on it.
 - A batch with too much of a nutrient, for its weight or for that nutrient's whole, is reported once
   nothing else is wrong with its label. So is each recipe that uses it and still has too much.
 - A whole may be in an earlier file than its part, going by their order on the command line. If the
   whole's own section has a mistake, its parts aren't checked against it until that's mended.
-- A `measure` may have colons in it, but needs something that can be seen.
+- A `measure` or a listed name may have colons in it, but needs something that can be seen.
 - Column names are in lower case, with no spaces around the commas. If `--columns` is given twice,
   the last one counts.
 - With `--columns`, no line ends in a space, even if a band's wording does. Without it, a wording is
@@ -53,11 +64,11 @@
 - A cooked weight may be more than went in, as when pasta takes up water. A recipe or a serving may
   use more than one batch.
 - An amount that rounds across its band's limit keeps that band's step.
-- Ingredients of equal weight are in order of name, ignoring case. An accented letter such as é
-  comes after z.
-- If any ingredient's name has a comma, the list is separated by semicolons. So an ingredient's
-  name can't have a semicolon, or the Greek question mark, which is the same character in a name.
-  A lone ingredient whose name has a comma is printed as it is.
+- Ingredients of equal weight are in order of their printed names, ignoring case. An accented letter
+  such as é comes after z.
+- If any printed name has a comma, the list is separated by semicolons. So neither an ingredient's
+  heading nor its listed name can have a semicolon, or the Greek question mark, which is the same
+  character in a name. A lone ingredient whose name has a comma is printed as it is.
 - A line with a control character other than a tab, or with a text direction mark, is refused,
   unless it's blank or a comment. A comment is refused too if it has one that could end a line, such
   as a bare CR. So lines have to end in LF or CR LF.

@@ -1,5 +1,5 @@
 // Everything that the user's files define. The files are read in order, as if they were one.
-import ./foods { Ingredient, Mention, Recipe }
+import ./foods { Ingredient, Mention, Recipe, check_listable }
 import ./names { key_of, unit_key }
 import ./nutrient { Nutrient }
 import ./problems { Place, Problem, Problems }
@@ -38,10 +38,10 @@ fn Book.add(edit self, section: Section, edit headings: Set<Text>) {
   place = section.heading.place
   match section.heading.text.cut(' ') {
     ("nutrient", some(name)) => @add_nutrient(name, section, edit headings)
-    ("ingredient", some(name)) if key_of(name).contains(";") =>
-      fail place.problem("an ingredient's name can't have a semicolon, which would split the list")
-    ("ingredient", some(name)) =>
+    ("ingredient", some(name)) => {
+      check_listable(name, place)
       define(edit @foods, name, place, :ingredient(Ingredient.parse(section)))
+    }
     ("recipe", some(name)) => define(edit @foods, name, place, :recipe(Recipe.parse(section)))
     else => fail place.problem(expected_heading)
   }

@@ -33,6 +33,12 @@ test "only an ingredient's name can't have a semicolon, whether or not it's used
   expect problems_in("ingredient a; b").size == 1
 }
 
+test "only an ingredient can have a listed name" {
+  heading = each("recipe pie", "nutrient Fat\n unit: g")
+  expect problems_in("{heading}\n listed as: lard") is [problem]
+    and problem.starts_with("a:{heading.lines().size + 1}: expected '")
+}
+
 test "each faulty section is reported" {
   expect problems_in("recipe\n  1 g salt\nrecipe a\n  serving: 1 g\n1 g salt", "nutrient Fat") == [
     "a:1: {expected_heading}",

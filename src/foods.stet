@@ -16,11 +16,18 @@ pub fn mention(name: Str, line: Line) -> Mention {
 pub data Value { nutrient: Mention, amount: Ratio, unit: Text }
 
 // `values` are for `per_grams` of the ingredient, and are found by their nutrient's key.
-pub data Ingredient { per_grams: Positive, values: Map<Text, Value> }
+pub data Ingredient { per_grams: Positive, values: Map<Text, Value>, listed_as: Text? }
 
 pub fn Ingredient.parse(section: Section) -> Ingredient {
-  var per: Weight? = none, values = Map<Text, Value>()
+  var per: Weight? = none, values = Map<Text, Value>(), listed_as: Text? = none
   for line in section.body {
+    if words_after("listed as", line) is some(words) {
+      if key_of(words).is_empty() { fail line.place.problem(expected_listed_name) }
+      check_listable(words, line.place)
+      set_once(edit listed_as, words, "listed as", line)
+      continue
+    }
+
     (label, value) = labeled(line) else fail line.place.problem(expected_value)
     nutrient = mention(label, line)
     if label == "per" {
@@ -34,10 +41,18 @@ pub fn Ingredient.parse(section: Section) -> Ingredient {
     }
   }
 
-  Ingredient { per_grams: per?.grams else Ratio.whole(100), values }
+  Ingredient { per_grams: per?.grams else Ratio.whole(100), values, listed_as }
+}
+
+// Fails if the ingredient list couldn't show this name as one ingredient.
+pub fn check_listable(name: Str, place: Place) {
+  if key_of(name).contains(";") {
+    fail place.problem("an ingredient's name can't have a semicolon, which would split the list")
+  }
 }
 
 const expected_value = "expected a nutrient, an amount and a unit, as in 'Fat: 0.2 g'"
+const expected_listed_name = "expected some words, as in 'listed as: wheat flour'"
 
 pub data Use { food: Mention, grams: Positive }
 pub data Retention { nutrient: Mention, kept: Share }
@@ -63,10 +78,9 @@ pub fn Recipe.parse(section: Section) -> Recipe {
       continue
     }
 
-    // A measure's words may have colons of their own.
-    if line.text.cut(':') is (start, some(words)) and start.trim() == "measure" {
+    if words_after("measure", line) is some(words) {
       if key_of(words).is_empty() { fail line.place.problem(expected_measure) }
-      set_once(edit recipe.measure, words.trim(), "measure", line)
+      set_once(edit recipe.measure, words, "measure", line)
       continue
     }
 
@@ -116,6 +130,12 @@ const expected_share = "expected a share from 0% to 100%, or from 0 to 1"
 fn labeled(line: Line) -> (Str, Str)? {
   (label, value) = line.text.cut_last(':')
   (label.trim(), (try value).trim())
+}
+
+// Returns none unless the line has this label. The words may have colons of their own.
+fn words_after(label: Str, line: Line) -> Str? {
+  (start, words) = line.text.cut(':')
+  if start.trim() == label { (try words).trim() } else { none }
 }
 
 fn weight_in(text: Str, line: Line) -> Weight {

@@ -22,6 +22,36 @@ expect ingredient_problem(["Fat: 1 g", "fat: 2 g"]) == "f:3: 'fat' is given twic
 expect ingredient_problem(["per: 1 g", "per: 2 g"]) == "f:3: 'per' is given twice"
 expect ingredient_problem(["per: 0 g"]) == "f:2: {expected_weight}"
 
+test "a listed name is any words, anywhere in its section, and is no nutrient's value" {
+  words =
+    each("wheat flour", "milk, whole", "acid: citric acid", "5 g", "Fat: 5 g", "per: 5 g", ":")
+  var lines: List<Str> = ["per: 30 g", "Fat: 1 g"]
+  plain = Ingredient.parse(section_of(lines))
+  expect plain.listed_as is none
+
+  line = "listed as{each(": ", ":", " : ")}{words}"
+  lines.insert(each(0..=2), line)
+  listed = Ingredient.parse(section_of(lines))
+  expect listed.listed_as == words and listed.per_grams == plain.per_grams
+  expect listed.values.keys() == ["fat"] and listed.values["fat"].amount == exactly("1")
+}
+
+test "a listed name needs something that can be seen, and can't have a semicolon" {
+  expect ingredient_problem([each("listed as:", "listed as: \u{200b} \u{ad}")])
+    == "f:2: {expected_listed_name}"
+  expect ingredient_problem(["listed as: salt{each(";", "\u{37e}")} pepper"])
+    == "f:2: an ingredient's name can't have a semicolon, which would split the list"
+}
+
+expect ingredient_problem(["listed as: a", "listed as: a"]) == "f:3: 'listed as' is given twice"
+expect ingredient_problem(["listed as flour"]) == "f:2: {expected_value}"
+
+test "a nutrient whose name is only like 'listed as' still gets its value" {
+  name = each("Listed as", "listed ash", "listed as fat")
+  ingredient = Ingredient.parse(section_of(["{name}: 1 g"]))
+  expect ingredient.listed_as is none and ingredient.values.keys() == [key_of(name)]
+}
+
 test "a recipe has parts, a cooked weight, losses and a serving" {
   sauce = Recipe.parse(section_of([
     "1.2 kg Plum Tomatoes",

@@ -670,3 +670,82 @@ test "the full panel for a pack of chili" with scenarios {
       == CommandResult { stdout: printed }
   })
 }
+
+test "a semicolon in a listed name stops even a label that doesn't use it" with scenarios {
+  book = """
+    nutrient Fat
+      unit: g
+      otherwise: round to 0.5
+    ingredient mix 4
+      listed as: salt; pepper
+      Fat: 0 g
+    ingredient oats
+      Fat: 6 g
+    recipe Porridge
+      100 g oats
+      cooked weight: unchanged
+      serving: 40 g
+    """
+  with_examples(() => {
+    expect run_on_book(book) == refused(
+      "book.txt:5: an ingredient's name can't have a semicolon, which would split the list"
+    )
+  })
+}
+
+test "so does a second listed name" with scenarios {
+  book = """
+    nutrient Fat
+      unit: g
+      otherwise: round to 0.5
+    ingredient T55
+      listed as: wheat flour
+      Fat: 1 g
+      listed as: flour
+    ingredient oats
+      Fat: 6 g
+    recipe Porridge
+      100 g oats
+      cooked weight: unchanged
+      serving: 40 g
+    """
+  with_examples(() => {
+    expect run_on_book(book) == refused("book.txt:7: 'listed as' is given twice")
+  })
+}
+
+test "a recipe can't use a listed name" with scenarios {
+  book = """
+    nutrient Fat
+      unit: g
+      otherwise: round to 0.5
+    ingredient T55
+      listed as: wheat flour
+      Fat: 1 g
+    recipe Bread
+      500 g wheat flour
+      cooked weight: unchanged
+      serving: 50 g
+    """
+  with_examples(() => {
+    expect run_on_book(book)
+      == refused("book.txt:8: there's no ingredient or recipe named 'wheat flour'")
+  })
+}
+
+test "a message calls an ingredient by its heading's name" with scenarios {
+  book = """
+    nutrient Fat
+      unit: g
+      otherwise: round to 0.5
+    ingredient T55
+      listed as: wheat flour
+    recipe Bread
+      500 g T55
+      cooked weight: unchanged
+      serving: 50 g
+    """
+  with_examples(() => {
+    expect run_on_book(book) == refused("book.txt:4: 'T55' has no value for 'Fat'")
+  })
+}

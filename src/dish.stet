@@ -12,8 +12,9 @@ pub data Batch { parts: List<Part>, cooked_grams: Positive, cooked_at: Place, ke
 
 pub type Source = raw(per_gram: List<Ratio>) | made(Batch)
 
-// `key` is what the book has it under.
-pub data Food { key: Text, name: Text, source: Source }
+// `key` is what the book has it under. `name` is its heading's, and is for messages. `listed_name`
+// is for the ingredient list.
+pub data Food { key: Text, name: Text, listed_name: Text, source: Source }
 
 // Each food is listed once, after all of its parts, so a Dish can't be circular. The last food is
 // the one that's served.

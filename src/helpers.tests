@@ -13,7 +13,7 @@ pub fn exactly(text: Str) -> Ratio { numeral(text).ratio() }
 
 // A raw ingredient with one nutrient.
 pub fn raw(name: Str, per_gram: Str = "0") -> Food {
-  Food { key: name, name, source: :raw([exactly(per_gram)]) }
+  Food { key: name, name, listed_name: name, source: :raw([exactly(per_gram)]) }
 }
 
 // A recipe whose parts are each a food's position and its grams.
@@ -25,7 +25,7 @@ pub fn made(parts: [(Size, u64)], cooked_grams: u64, kept: Str = "1") -> Food {
     kept: [exactly(kept)],
   }
 
-  Food { key: "a recipe", name: "a recipe", source: :made(batch) }
+  Food { key: "a recipe", name: "a recipe", listed_name: "a recipe", source: :made(batch) }
 }
 
 // A section of a file named f, with its heading on line 1 and these lines below it.

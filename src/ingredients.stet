@@ -88,7 +88,9 @@ pub fn ingredient_list(dish: Dish, dish_grams: Positive) -> List<Listed> {
 
     invariant if dish.foods.all_distinct(one => one.name) { listed.all_distinct(item => item.name) }
 
-    if food.source is :raw(_) { listed.push(Listed { name: food.name, grams: grams[at] }) }
+    if food.source is :raw(_) {
+      listed.push(Listed { name: food.listed_name, grams: grams[at] })
+    }
   }
 
   listed.sort_by(item => key_of(item.name))

@@ -749,3 +749,159 @@ test "a message calls an ingredient by its heading's name" with scenarios {
     expect run_on_book(book) == refused("book.txt:4: 'T55' has no value for 'Fat'")
   })
 }
+
+test "the list and the working have the listed names, however deep they're used" with scenarios {
+  book = """
+    nutrient Fat
+      unit: g
+      otherwise: round to 0.5
+    ingredient flour T55 25 kg sack
+      listed as: wheat flour
+      Fat: 1 g
+    ingredient butter block 80
+      Fat: 80 g
+      listed as: butter
+    ingredient apples
+      Fat: 0 g
+    recipe pastry
+      300 g flour T55 25 kg sack
+      200 g butter block 80
+      cooked weight: unchanged
+    recipe Pie
+      250 g pastry
+      400 g apples
+      cooked weight: 500 g
+      serving: 100 g
+    """
+  printed = """
+    Pie
+    ========================================
+    Nutrition Facts
+    Serving size                       100 g
+    ----------------------------------------
+    Amount per serving
+    Fat                               16.5 g
+    ========================================
+    Ingredients: apples, wheat flour, butter
+
+    In a serving, before rounding:
+      Fat  16.3000  g
+
+    Weight going into a serving:
+      apples       80.0000  g
+      wheat flour  30.0000  g
+      butter       20.0000  g
+
+    """
+  with_examples(() => {
+    expect run_on_book(book, "--working") == CommandResult { stdout: printed }
+  })
+}
+
+test "the printed names break a tie, and a heading's comma brings no semicolons" with scenarios {
+  book = """
+    nutrient Fat
+      unit: g
+      otherwise: round to 0.5
+    ingredient bin 1, halves
+      listed as: Walnuts
+      Fat: 60 g
+    ingredient bin 2
+      listed as: dates
+      Fat: 0 g
+    ingredient oats
+      Fat: 6 g
+    recipe Bar
+      100 g bin 1, halves
+      100 g bin 2
+      100 g oats
+      cooked weight: unchanged
+      serving: 30 g
+    """
+  printed = """
+    Bar
+    ========================================
+    Nutrition Facts
+    Serving size                        30 g
+    ----------------------------------------
+    Amount per serving
+    Fat                                6.5 g
+    ========================================
+    Ingredients: dates, oats, Walnuts
+
+    """
+  with_examples(() => {
+    expect run_on_book(book) == CommandResult { stdout: printed }
+  })
+}
+
+test "a listed name may have a colon, and its comma brings semicolons" with scenarios {
+  book = """
+    nutrient Fat
+      unit: g
+      otherwise: round to 0.5
+    ingredient blue top
+      listed as: milk, whole
+      Fat: 4 g
+    ingredient E330
+      listed as: acid: citric acid
+      Fat: 0 g
+    recipe Paneer
+      10 g E330
+      990 g blue top
+      cooked weight: 250 g
+      serving: 50 g
+    """
+  printed = """
+    Paneer
+    ========================================
+    Nutrition Facts
+    Serving size                        50 g
+    ----------------------------------------
+    Amount per serving
+    Fat                                8.0 g
+    ========================================
+    Ingredients: milk, whole; acid: citric
+    acid
+
+    """
+  with_examples(() => {
+    expect run_on_book(book) == CommandResult { stdout: printed }
+  })
+}
+
+test "a recipe whose serving is commented out may keep its measure and its pack" with scenarios {
+  book = """
+    nutrient Fat
+      unit: g
+      otherwise: round to 0.5
+    ingredient runner grade 2
+      listed as: peanuts
+      Fat: 50 g
+    recipe roasted
+      1 kg runner grade 2
+      cooked weight: 800 g
+    #  serving: 30 g
+      measure: 1 handful
+      pack: 200 g
+    recipe Peanut butter
+      400 g roasted
+      cooked weight: unchanged
+      serving: 32 g
+    """
+  printed = """
+    Peanut butter
+    ========================================
+    Nutrition Facts
+    Serving size                        32 g
+    ----------------------------------------
+    Amount per serving
+    Fat                               20.0 g
+    ========================================
+    Ingredients: peanuts
+
+    """
+  with_examples(() => {
+    expect run_on_book(book) == CommandResult { stdout: printed }
+  })
+}

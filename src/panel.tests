@@ -49,22 +49,28 @@ test "a list reads as just the ingredients that went in, or else a name is refus
   marks = List.filled_by(94, i => "{Char(u8(33 + i))}") + ["\u{37e}"]
   mark = each(marks)
   names: List<Text> = [each("milk", "milk, whole"), "salt{mark} iodized"]
+  is_listed = each(false, true)
+  headings: List<Text> = if is_listed { ["blue top", "tub 2"] } else { names }
+  lines = names.map(name => if is_listed { "listed as: {name}" } else { "" })
   text = """
-    ingredient {names[1]}
+    ingredient {headings[1]}
+      {lines[1]}
       Fat: 0 g
-    ingredient {names[0]}
+    ingredient {headings[0]}
+      {lines[0]}
       Fat: 3 g
     nutrient Fat
       unit: g
       otherwise: round to 1
     recipe salted
-      2 g {names[0]}
-      1 g {names[1]}
+      2 g {headings[0]}
+      1 g {headings[1]}
       cooked weight: unchanged
       serving: 1 g
     """
   book = Book.parse([SourceFile { name: "f", contents: text }]) catch Problems(found) {
-    expect semicolons.has(mark) and found.all.map(problem => problem.place.line) == [1]
+    line = if is_listed { 2 } else { 1 }
+    expect semicolons.has(mark) and found.all.map(problem => problem.place.line) == [line]
     return
   }
 

@@ -34,7 +34,12 @@ pub fn dish_for(book: Book, key: Text) -> Dish {
     }
 
     if source is some(complete) {
-      foods.push(Food { key: food, name: entry.name, source: complete })
+      foods.push(Food {
+        key: food,
+        name: entry.name,
+        listed_name: listed_name(entry),
+        source: complete,
+      })
     }
   }
 
@@ -42,6 +47,11 @@ pub fn dish_for(book: Book, key: Text) -> Dish {
   dish = Dish { foods }
   proof foods_make_the_dish(dish, book, key, order.keys())
   dish
+}
+
+fn listed_name(entry: Entry<Definition>) -> Text {
+  :ingredient(ingredient) = entry.definition else return entry.name
+  ingredient.listed_as else entry.name
 }
 
 // Returns the keys of this food and of all that it needs, each after its own parts. If they're

@@ -73,28 +73,29 @@ pub fn ingredient_list(dish: Dish, dish_grams: Positive) -> List<Listed> {
   claim if dish.foods.all_distinct(food => food.name) { result.all_distinct(item => item.name) }
   claim is_heaviest_first(result)
 
+  var listed = items_by_key(dish, dish_grams).values()
+  listed.sort_by(item => key_of(item.name))
+  heaviest_first(listed)
+}
+
+// Foods that are listed by the same name are one ingredient to a shopper, so they share an item.
+// Its spelling doesn't depend on which of them comes first.
+fn items_by_key(dish: Dish, dish_grams: Positive) -> Map<Text, Listed> {
   grams = grams_going_in(dish, dish_grams)
-  var listed = List<Listed>()
+  var items = Map<Text, Listed>()
   for at, food in dish.foods {
-    invariant every i in 0..at {
-      if dish.foods[i].source is :raw(_) {
-        any item in listed { is_item_for(item, dish, dish_grams, i) }
+    if food.source is not :raw(_) { continue }
+    key = key_of(food.listed_name)
+    items[key] = match items.get(key) {
+      none => Listed { name: food.listed_name, grams: grams[at] }
+      some(item) => Listed {
+        name: min(item.name, food.listed_name),
+        grams: item.grams.plus(grams[at]),
       }
-    }
-
-    invariant every item in listed {
-      any i in 0..at { is_item_for(item, dish, dish_grams, i) }
-    }
-
-    invariant if dish.foods.all_distinct(one => one.name) { listed.all_distinct(item => item.name) }
-
-    if food.source is :raw(_) {
-      listed.push(Listed { name: food.listed_name, grams: grams[at] })
     }
   }
 
-  listed.sort_by(item => key_of(item.name))
-  heaviest_first(listed)
+  items
 }
 
 // Returns how much of each food is needed. Using part of a cooked batch uses the same part of all

@@ -30,3 +30,18 @@ test "a tie goes by name, whatever its case" {
   foods: List<Food> = [raw("Salt"), raw("basil"), raw("oil"), made([(0, 5), (1, 5), (2, 5)], 15)]
   expect ranking(foods, "15") == "basil 5/1, oil 5/1, Salt 5/1"
 }
+
+fn sack(listed_name: Str) -> Food { Food { ..raw("a sack"), listed_name } }
+
+test "foods that are listed by one name are ranked together, even if it's another's heading" {
+  second = each(sack("flour"), raw("flour"))
+  foods: List<Food> = [sack("flour"), raw("sugar"), second, made([(0, 30), (1, 40), (2, 20)], 90)]
+  expect ranking(foods, "90") == "flour 50/1, sugar 40/1"
+}
+
+test "a name's spellings count as one, and their order doesn't decide which is printed" {
+  other = each("sea salt", "Sea s\u{ad}alt")
+  (a, b) = each(("Sea salt", other), (other, "Sea salt"))
+  foods: List<Food> = [sack(a), sack(b), raw("oil"), made([(0, 1), (1, 2), (2, 3)], 6)]
+  expect ranking(foods, "6") == "oil 3/1, Sea salt 3/1"
+}

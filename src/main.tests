@@ -905,3 +905,45 @@ test "a recipe whose serving is commented out may keep its measure and its pack"
     expect run_on_book(book) == CommandResult { stdout: printed }
   })
 }
+
+test "two sacks of wheat flour are listed once, ahead of the sugar that outweighs each"
+    with scenarios {
+  book = """
+    nutrient Fat
+      unit: g
+      otherwise: round to 0.5
+    ingredient T55
+      listed as: wheat flour
+      Fat: 1 g
+    ingredient T150
+      listed as: wheat flour
+      Fat: 3 g
+    ingredient sugar
+      Fat: 0 g
+    recipe crumb
+      600 g T150
+      cooked weight: 500 g
+    recipe Biscuit
+      400 g sugar
+      300 g T55
+      250 g crumb
+      cooked weight: 900 g
+      serving: 90 g
+    """
+  working = """
+
+    In a serving, before rounding:
+      Fat  1.2000  g
+
+    Weight going into a serving:
+      wheat flour  60.0000  g
+      sugar        40.0000  g
+
+    """
+  row = "Fat                                1.0 g"
+  with_examples(() => {
+    expect run_on_book(book, "--working") == CommandResult {
+      stdout: label_text("Biscuit", "90 g", row, "wheat flour, sugar") + working,
+    }
+  })
+}

@@ -41,8 +41,18 @@ pub data Scale {
   daily_value: Count?,
 }
 
+// The words of a `listed as` line. No three are long enough to wrap a list.
+pub table Listing    | words: Str {
+  plain              | "meal"
+  capital            | "Meal"
+  like_an_ingredient | "RICE"
+  like_a_recipe      | "stage 3"
+  with_comma         | "oat, cut"
+  like_a_value       | "fat: 1 g"
+}
+
 // A raw ingredient, with a value for each nutrient.
-pub data Raw { per: Weight?, values: [u8; 3] }
+pub data Raw { per: Weight?, values: [u8; 3], listing: Listing? }
 
 // A part picks any raw ingredient or earlier stage. With no cooked weight, it's unchanged.
 pub data Stage {
@@ -231,6 +241,7 @@ fn Kitchen.raw_section(self, food: Int) -> Text {
   raw = @raws[food]
   var text = "ingredient {name(food)}\n"
   for nutrient in reverse 0..3 {
+    if nutrient == food and raw.listing is some(listing) { text += " listed as: {listing.words}\n" }
     if not @has(food, :no_value(nutrient)) { text += " {@value_line(food, nutrient)}\n" }
   }
 

@@ -4,7 +4,7 @@
 import big { Nat }
 import ./book { Book }
 import ./columns { Column }
-import ./kitchen { Band, Kitchen, Step, Weight, name, nutrient_names, wording }
+import ./kitchen { Band, Kitchen, Listing, Step, Weight, name, nutrient_names, wording }
 import ./label { Label }
 import ./panel
 import ./problems { Problems }
@@ -118,16 +118,33 @@ fn count_of(pack: Int, serving: Int) -> Text {
   if left_over == 0 { count } else { "about {count}" }
 }
 
+fn printed_name(kitchen: Kitchen, raw: Int) -> Text {
+  kitchen.raws[raw].listing.map(listing => "{listing.words}") else name(raw)
+}
+
+// Each name that a shopper reads, with the weight of all that goes by it, heaviest first.
+fn ranking(kitchen: Kitchen, grams: [Exact]) -> List<(Text, Exact)> {
+  used = [0, 1, 2].filter(raw => not grams[raw].top.is_zero())
+  var ranked = List<(Text, Exact)>()
+  for lower in Set.of(used.map(raw => printed_name(kitchen, raw).lower_ascii())).keys().sorted() {
+    alike = used.filter(raw => printed_name(kitchen, raw).lower_ascii() == lower)
+    var total = exact(0)
+    for raw in alike { total.add(grams[raw]) }
+    ranked.push((alike.map(raw => printed_name(kitchen, raw)).sorted()[0], total))
+  }
+
+  ranked.sort_with((a, b) => a.1.compare(b.1) > 0)
+  ranked
+}
+
 pub fn expect_label(kitchen: Kitchen, food: Int, actual: Label) {
   serving = kitchen.serving(food) else panic("only a recipe with a serving has a label")
   totals = totals_in(kitchen, food, grams_of(kitchen, serving))
 
-  var ranked = [1, 0, 2].filter(raw => not totals.grams[raw].top.is_zero())  // in order of name
-  ranked.sort_with((a, b) => totals.grams[a].compare(totals.grams[b]) > 0)
-  expect actual.ingredients.map(item => item.name) == ranked.map(raw => name(raw))
-  for rank, raw in ranked {
-    expect totals.grams[raw].is_same_as(actual.ingredients[rank].grams)
-  }
+  ranked = ranking(kitchen, totals.grams)
+  names = ranked.map(item => item.0)
+  expect actual.ingredients.map(item => item.name) == names
+  for rank, item in ranked { expect item.1.is_same_as(actual.ingredients[rank].grams) }
 
   var size = kitchen.weight_text(serving)
   if kitchen.stages[food - 3].has_measure { size = "{food} cups ({size})" }
@@ -144,7 +161,8 @@ pub fn expect_label(kitchen: Kitchen, food: Int, actual: Label) {
     lines.push("{indent}{nutrient_names[nutrient]} {printed(kitchen, nutrient, amount)}")
   }
 
-  lines.push("Ingredients: {ranked.map(raw => name(raw)).join(", ")}")
+  separator = if names.has(Listing.with_comma.words) { "; " } else { ", " }
+  lines.push("Ingredients: {names.join(separator)}")
   expect without_layout(panel.draw(actual)) == lines
 }
 
@@ -261,3 +279,16 @@ test "so does one whose weights are all 1 g or 2 g" (generated: Kitchen, columns
 }
 
 fn coarse(weight: Weight) -> Weight { Weight { ..weight, count: weight.count % 2 + 1 } }
+
+// Each label as it's drawn, as far as its list of ingredients.
+fn panels(kitchen: Kitchen) -> List<Text> {
+  label.labels_for(Book.parse(kitchen.files()), [], [:serving, :hundred_grams, :daily])
+    .map(one => "{panel.draw(one).cut_text("Ingredients:").0}")
+}
+
+test "taking out the 'listed as' lines changes nothing on a panel" (generated: Kitchen) {
+  kitchen = Kitchen { ..generated, flaws: [] }.without_slips()
+  var unlisted = copy kitchen
+  for edit raw in unlisted.raws { raw.listing = none }
+  expect panels(kitchen) == panels(unlisted)
+}

@@ -36,24 +36,39 @@ spec fn combined_weight(dish: Dish, dish_grams: Positive, used: Int) -> Fraction
   weight_in(dish.foods, dish.foods.size - 1, used).times(dish_grams.value())
 }
 
-spec fn is_item_for(item: Listed, dish: Dish, dish_grams: Positive, at: Int) -> Bool {
-  dish.foods.get(at) is some(food)
-    and food.source is :raw(_)
-    and item.name == food.name
-    and item.grams.value().equals(combined_weight(dish, dish_grams, at))
+spec fn is_listed_under(food: Food, key: Text) -> Bool {
+  food.source is :raw(_) and key_of(food.listed_name) == key
+}
+
+// The combined weights of the foods before `end` that are listed under this key, all together.
+spec fn listed_weight(dish: Dish, dish_grams: Positive, key: Text, end: Int) -> Fraction {
+  decreases max(end, 0)
+  claim result.bottom > 0
+
+  if not (0 < end <= dish.foods.size) { return nothing() }
+  earlier = listed_weight(dish, dish_grams, key, end - 1)
+  if not is_listed_under(dish.foods[end - 1], key) { return earlier }
+  earlier.plus(combined_weight(dish, dish_grams, end - 1))
+}
+
+// The item has a raw food's listed name, and the weight of all the foods before `end` that share
+// it.
+spec fn is_item(item: Listed, dish: Dish, dish_grams: Positive, end: Int) -> Bool {
+  (any food in dish.foods { food.source is :raw(_) and item.name == food.listed_name })
+    and item.grams.value().equals(listed_weight(dish, dish_grams, key_of(item.name), end))
 }
 
 // The list has every raw ingredient of the dish with its combined weight, and nothing else.
 pub spec fn lists_ingredients(list: [Listed], dish: Dish, dish_grams: Positive) -> Bool {
-  (every at, food in dish.foods {
+  (every food in dish.foods {
     if food.source is :raw(_) {
-      any item in list { is_item_for(item, dish, dish_grams, at) }
+      any item in list { key_of(item.name) == key_of(food.listed_name) }
     }
-  })
-    and every item in list {
-      any at in 0..dish.foods.size { is_item_for(item, dish, dish_grams, at) }
-    }
+  }) and every item in list { is_item(item, dish, dish_grams, dish.foods.size) }
 }
+
+// No name is there twice, however it's spelled.
+pub spec fn has_no_repeat(list: [Listed]) -> Bool { list.all_distinct(item => key_of(item.name)) }
 
 // The condition only rules out weights that are too long to multiply in memory.
 pub spec fn is_heaviest_first(list: [Listed]) -> Bool {
@@ -70,7 +85,7 @@ pub spec fn is_heaviest_first(list: [Listed]) -> Bool {
 // weigh the same are in order of name, so that rearranging a file can't change a label.
 pub fn ingredient_list(dish: Dish, dish_grams: Positive) -> List<Listed> {
   claim lists_ingredients(result, dish, dish_grams)
-  claim if dish.foods.all_distinct(food => food.name) { result.all_distinct(item => item.name) }
+  claim has_no_repeat(result)
   claim is_heaviest_first(result)
 
   var listed = items_by_key(dish, dish_grams).values()
@@ -81,11 +96,32 @@ pub fn ingredient_list(dish: Dish, dish_grams: Positive) -> List<Listed> {
 // Foods that are listed by the same name are one ingredient to a shopper, so they share an item.
 // Its spelling doesn't depend on which of them comes first.
 fn items_by_key(dish: Dish, dish_grams: Positive) -> Map<Text, Listed> {
+  claim every food in dish.foods {
+    if food.source is :raw(_) { result.has(key_of(food.listed_name)) }
+  }
+
+  claim every key, item in result {
+    key == key_of(item.name) and is_item(item, dish, dish_grams, dish.foods.size)
+  }
+
   grams = grams_going_in(dish, dish_grams)
   var items = Map<Text, Listed>()
   for at, food in dish.foods {
+    invariant every i in 0..at {
+      if dish.foods[i].source is :raw(_) { items.has(key_of(dish.foods[i].listed_name)) }
+    }
+
+    invariant every key, item in items {
+      key == key_of(item.name) and is_item(item, dish, dish_grams, at)
+    }
+
+    invariant every key: Text {
+      items.has(key) or listed_weight(dish, dish_grams, key, at).top == 0
+    }
+
     if food.source is not :raw(_) { continue }
     key = key_of(food.listed_name)
+    spec before = items.get(key)
     items[key] = match items.get(key) {
       none => Listed { name: food.listed_name, grams: grams[at] }
       some(item) => Listed {
@@ -93,6 +129,8 @@ fn items_by_key(dish: Dish, dish_grams: Positive) -> Map<Text, Listed> {
         grams: item.grams.plus(grams[at]),
       }
     }
+
+    proof adding_to_an_item(dish, dish_grams, at, before, items[key], grams[at].value())
   }
 
   items

@@ -129,7 +129,7 @@ spec fn is_label_for(label: Label, book: Book, key: Text) -> Bool {
     and counts_servings(label, recipe.pack, serving.grams)
     and (every row in label.rows { fits_in(row.amount.value(), row.unit, serving.grams.value()) })
     and shows_no_part_over_its_whole(label.rows, book)
-    and label.ingredients.all_distinct(item => item.name)
+    and ingredients.has_no_repeat(label.ingredients)
     and ingredients.is_heaviest_first(label.ingredients)
     and any dish: Dish {
       written.is_dish(dish, book, key)
@@ -160,8 +160,9 @@ spec fn hides_nothing(label: Label, book: Book, key: Text) -> Bool {
 spec fn is_accounted_for(label: Label, book: Book, key: Text) -> Bool {
   entry = book.foods.get(key) else return false
   match entry.definition {
-    :ingredient(ingredient) => (any item in label.ingredients { item.name == entry.name })
-      and every nutrient, _ in book.nutrients { ingredient.values.has(nutrient) }
+    :ingredient(ingredient) => (any item in label.ingredients {
+      key_of(item.name) == key_of(ingredient.listed_as else entry.name)
+    }) and every nutrient, _ in book.nutrients { ingredient.values.has(nutrient) }
     :recipe(recipe) => recipe.uses.size > 0 and recipe.cooked is not none
   }
 }

@@ -113,8 +113,9 @@ pub spec fn is_recipe(batch: Batch, recipe: Recipe, book: Book, keys: [Text]) ->
 pub spec fn is_food(food: Food, book: Book, keys: [Text]) -> Bool {
   entry = book.foods.get(food.key) else return false
   food.name == entry.name and match entry.definition {
-    :ingredient(ingredient) =>
-      food.source is :raw(per_gram) and is_ingredient(per_gram, ingredient, book)
+    :ingredient(ingredient) => food.listed_name == (ingredient.listed_as else entry.name)
+      and food.source is :raw(per_gram)
+      and is_ingredient(per_gram, ingredient, book)
     :recipe(recipe) => food.source is :made(batch) and is_recipe(batch, recipe, book, keys)
   }
 }

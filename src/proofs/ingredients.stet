@@ -207,6 +207,39 @@ proof fn passing_a_recipe(
   }
 }
 
+// Adding the food at `at` to its item, or starting one, gives the weight that's listed so far.
+proof fn adding_to_an_item(
+  dish: Dish,
+  dish_grams: Positive,
+  at: Int,
+  before: Listed?,
+  after: Listed,
+  more: Fraction,
+) {
+  require 0 <= at < dish.foods.size, dish.foods[at].source is :raw(_)
+
+  spec key = key_of(dish.foods[at].listed_name)
+  spec earlier = listed_weight(dish, dish_grams, key, at)
+
+  require more.bottom > 0, more.equals(combined_weight(dish, dish_grams, at))
+  require match before {
+    none => earlier.top == 0 and after.grams.value() == more
+    some(item) => item.grams.value().equals(earlier)
+      and after.grams.value().equals(item.grams.value().plus(more))
+  }
+
+  claim after.grams.value().equals(listed_weight(dish, dish_grams, key, at + 1))
+
+  so_far = if before is some(item) { item.grams.value() } else { nothing() }
+  ratio.plus_is_exact(
+    after.grams.value(),
+    so_far,
+    earlier,
+    more,
+    combined_weight(dish, dish_grams, at),
+  )
+}
+
 // The rest is arithmetic.
 
 proof fn raising_the_last_term(

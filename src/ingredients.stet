@@ -107,10 +107,6 @@ fn items_by_key(dish: Dish, dish_grams: Positive) -> Map<Text, Listed> {
   grams = grams_going_in(dish, dish_grams)
   var items = Map<Text, Listed>()
   for at, food in dish.foods {
-    invariant every i in 0..at {
-      if dish.foods[i].source is :raw(_) { items.has(key_of(dish.foods[i].listed_name)) }
-    }
-
     invariant every key, item in items {
       key == key_of(item.name) and is_item(item, dish, dish_grams, at)
     }

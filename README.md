@@ -127,7 +127,21 @@ Four more lines are for a full panel. Each is optional, and goes anywhere in its
 - **`measure`** is any words. The serving size then reads `1 slice (250 g)`.
 - **`pack`** is at least one serving. It adds the servings per pack, to the nearest half with ties
   going up, and after `about` unless that's exact. A subrecipe's `measure` and `pack` only affect its
-  own label.
+  own label. In a recipe with no `serving`, both are accepted and have no effect, so commenting out
+  that one line shelves a label.
+
+An ingredient may have a `listed as` line, anywhere in its section, once, with the name that shoppers
+know:
+
+    ingredient flour T55 25 kg sack
+      listed as: wheat flour
+      ...
+
+The ingredient list and `--working` print those words in place of the heading's name. They may have
+colons and commas, but no semicolon. The printed names decide the order among equal weights, and if
+one has a comma, the list is separated by semicolons. Recipes and error messages still use the
+heading's name. Ingredients that would be printed by the same name, in capitals or not, are listed
+once, by their combined weight.
 
 To catch a weight in the wrong unit, a cooked weight is refused if it's more than 50 times the sum
 of its recipe's listed weights, or less than a fiftieth of it. A greater change can be written as
@@ -171,8 +185,9 @@ numbers that fit in memory, it's proved that:
 - A label has its own recipe's measure, and has servings per pack just when that recipe has a pack.
   They're the nearest half to the pack over the serving, with ties going up, and have `about` just
   when that isn't exact.
-- The list has every raw ingredient that the recipe leads to, once, and nothing else. Each has its
-  exact combined weight, through however many subrecipes, and the heaviest is first.
+- The list has every raw ingredient that the recipe leads to, and nothing else, by its listed name or
+  else its heading's. No name is there twice. Each has the exact combined weight of all that go by
+  it, through however many subrecipes, and the heaviest is first.
 - No recipe gets a label if it leads to an unknown name, a missing value, a wrong unit, an empty
   recipe or a missing cooked weight, or to a cooked weight that's more than 50 times the sum of its
   recipe's listed weights or less than a fiftieth of it.
@@ -191,21 +206,25 @@ The rest is only tested:
 - Reading the files, including units of weight, percentages, the 100 g default, where a section
   ends, refusing a semicolon, and which spellings are the same name or the same unit. Only the step
   from a number's digits to its value is proved.
-- Reading `--columns`, and refusing a mistake in a `daily value`, `part of`, `measure` or `pack` line,
-  such as a part that's out of place or a pack that's less than a serving.
+- Reading `--columns`, and refusing a mistake in a `daily value`, `part of`, `measure`, `pack` or
+  `listed as` line, such as a part that's out of place or a pack that's less than a serving.
+- That adding a `listed as` line leaves the panel as it was. The proved amounts above don't depend on
+  a listed name, but reading the line is only tested.
 - That complete recipes with no circle do get their labels, even when they're exactly at a limit,
   and what's reported for the others.
-- The order of the labels when none is named, and of ingredients that weigh the same.
+- The order of the labels when none is named, and of ingredients that weigh the same, and which
+  spelling is printed when ingredients share a name.
 - Laying a label out, including its indents and columns, `--working`, printing and the exit codes.
 - Speed. It falls steeply once recipes nest hundreds deep, as when each day's batch starts from the
   last. One label on 3,650 such batches takes seconds, as does a label for each of 365.
 
 Generated recipes are compared with a separate, slow model, from the files' text to the drawn
-panels. They have their own bands, parts, packs, columns, mixed units and several labels. Missing
-data, unknown names, circles, cooked weights outside the limit and foods with too much of a nutrient
-or of a part are planted in them too. If a label depends on those, each mistake and at least one
-real circle have to be reported at the right line, and otherwise the label mustn't change. A batch
-with too much of a nutrient or of a part is only reported once nothing else is wrong with its label.
+panels. They have their own bands, parts, packs, columns, listed names, mixed units and several
+labels. Missing data, unknown names, circles, cooked weights outside the limit and foods with too
+much of a nutrient or of a part are planted in them too. If a label depends on those, each mistake
+and at least one real circle have to be reported at the right line, and otherwise the label mustn't
+change. A batch with too much of a nutrient or of a part is only reported once nothing else is wrong
+with its label.
 
 The whole claim is on `labels_for` in src/label.stet, and src/written.stet says what it means for a
 dish to match its recipes. The proofs take as given the claims of Stet's own libraries, and that

@@ -80,6 +80,18 @@ awk 'BEGIN {
 "$PROGRAM" --columns 100g nest.txt > out
 test "$(awk '/N2000  *4 g$/ { print index($0, "N") }' out)" = 4001
 
+# 100,000 ingredients in one recipe, with two for each listed name.
+awk 'BEGIN {
+  for (i = 0; i < 100000; i++)
+    printf "ingredient sack %d\n  listed as: n%d\n  Salt: 1 g\n", i, i % 50000
+  print "recipe mix\n  cooked weight: unchanged\n  serving: 5000050000 g"
+  for (i = 0; i < 100000; i++) printf "  %d g sack %d\n", i + 1, i
+}' > sacks.txt
+"$PROGRAM" --working pantry.txt sacks.txt > out
+grep -q '^Ingredients: n49999, n49998, ' out
+test "$(grep -c '^  n[0-9]' out)" = 50000
+tail -n 1 out | grep -q '^  n0  *50002\.0000  g$'
+
 # 10,000 labels in one run.
 awk 'BEGIN {
   for (i = 1; i <= 10000; i++)

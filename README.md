@@ -160,52 +160,54 @@ and the exit code is 1. It's 2 for a wrong option or an unreadable file, and 3 i
 
 ## What's proved, and what's tested
 
-The proofs start once the files have been read into nutrients, ingredients and recipes, and end at a
-label's title, serving lines, rows, cells and list of ingredients. Between those, for any recipes and
-numbers that fit in memory, it's proved that:
+The proofs cover working out what a label says. Reading the files and laying the label out are only
+tested, and so is deciding which spellings are the same name or the same unit. Given what was read,
+for any recipes and numbers that fit in memory, it's proved that:
 
 - A run that succeeds has a label for each recipe that was asked for, or if none was, one for each
   recipe with a serving size.
-- A label is worked out from its own recipe and just the foods that go into it. Each value is
-  divided by its own `per`, each `keeps` share applies to its own nutrient at its own recipe's
-  stage, and `unchanged` is the sum of the recipe's weights. A part with no `keeps` line of its own
-  keeps just the share that its whole keeps at that stage.
+- A label is worked out from its own recipe and just the foods that go into it. Each ingredient's
+  values are divided by its own `per`, and `unchanged` is the sum of the recipe's weights.
+- Each `keeps` share applies once, to its own nutrient, in its own recipe. A part with no `keeps`
+  line keeps the share that its whole keeps in that recipe.
 - Each nutrient has a row, whose unrounded amount is exactly what's in one serving, however deep the
-  nesting. At each stage it's what the parts bring, times the share that survives that stage, over
-  the cooked weight.
-- A cooked batch never holds more of a nutrient than went in. It holds all of it unless the recipe
-  declares a loss, for it or for a whole that it's inside, however much water it loses.
-- A row uses the first of its own nutrient's bands that the unrounded amount is within. Its text is
-  that band's wording, or else the digits of the nearest multiple of its step, with halves going
-  up, and then the unit.
-- Each row has a cell for each column that was asked for, in order. Whichever others are shown, an
-  amount is the exact one in a serving, in 100 g or in the pack, printed by its own band. A
-  percentage is the nearest whole one to a serving's exact amount over the daily value, with halves
-  going up, and is blank if there's no daily value.
+  nesting. A gram of a cooked batch has what went into the batch, times the share that's kept,
+  divided by the cooked weight.
+- A cooked batch never holds more of a nutrient than went in. However much water it loses, it holds
+  all of it, unless the recipe declares a loss of that nutrient or of one that it's a part of.
+- An amount is printed by the first of its nutrient's bands that it falls in, before rounding. It
+  gets that band's wording, or else the nearest multiple of its step, with halves going up, and the
+  unit.
+- Each row has the columns that were asked for, in order. Each amount comes from the exact one in a
+  serving, in 100 g or in the pack, and picks its own band, whichever other columns are shown.
+- A percentage is a serving's exact amount over the daily value, to the nearest whole percent, with
+  halves going up. It's blank if there's no daily value.
 - A label has its own recipe's measure, and has servings per pack just when that recipe has a pack.
-  They're the nearest half to the pack over the serving, with ties going up, and have `about` just
-  when that isn't exact.
-- The list has every raw ingredient that the recipe leads to, and nothing else, by its listed name or
-  else its heading's. No name is there twice. Each has the exact combined weight of all that go by
-  it, through however many subrecipes, and the heaviest is first.
-- No recipe gets a label if it leads to an unknown name, a missing value, a wrong unit, an empty
-  recipe or a missing cooked weight, or to a cooked weight that's more than 50 times the sum of its
-  recipe's listed weights or less than a fiftieth of it.
-- No ingredient or batch behind a label holds more of any one nutrient than it weighs, and neither
-  does the serving before it's rounded, if that nutrient is in mg, g, kg, oz or lb.
-- No ingredient or batch behind a label holds more of a part than of its whole, and neither does the
-  serving before it's rounded.
+  That's the pack divided by the serving, to the nearest half, with ties going up, and it has
+  `about` just when it isn't exact.
+- The list has every raw ingredient that goes into the recipe, at any depth, and nothing else. Each
+  goes by its listed name, or else its heading's.
+- No name is in the list twice, and the heaviest is first, by the exact combined weight of all the
+  ingredients with that name.
+- No recipe gets a label if it, or anything that goes into it, has an unknown name, a missing value,
+  a wrong unit, nothing in it or no cooked weight. The same goes for a cooked weight that's more
+  than 50 times the sum of its recipe's listed weights, or less than a fiftieth of it.
+- No ingredient, batch or serving behind a label holds more of any one nutrient than it weighs, if
+  that nutrient is in mg, g, kg, oz or lb. In any unit, none holds more of a part than of its whole.
+  These limits are on unrounded amounts, so a part can still be printed as more than its whole, if
+  their bands differ.
 
-Checked on every run: each food is worked out after all of its parts. The proof that a circular
-recipe never gets a label rests on that check, so if the search for circles missed one, the program
-would crash and print no label. It's also checked that reducing a fraction leaves no remainder. The
-program can only read the files that its command line names, and writes to none.
+Checked on every run: each recipe is worked out after all that goes into it. That's why a circular
+recipe never gets a label: if the search for circles missed one, the program would crash and print
+no label. It's also checked that reducing a fraction leaves no remainder.
+
+The program can only read the files that its command line names, and writes to none.
 
 The rest is only tested:
 
 - Reading the files, including units of weight, percentages, the 100 g default, where a section
-  ends, refusing a semicolon, and which spellings are the same name or the same unit. Only the step
-  from a number's digits to its value is proved.
+  ends, refusing a semicolon, and that the printed serving size is the weight that's used. Only the
+  step from a number's digits to its value is proved.
 - Reading `--columns`, and refusing a mistake in a `daily value`, `part of`, `measure`, `pack` or
   `listed as` line, such as a part that's out of place or a pack that's less than a serving.
 - That adding a `listed as` line leaves the panel as it was. The proved amounts above don't depend on
@@ -214,9 +216,11 @@ The rest is only tested:
   and what's reported for the others.
 - The order of the labels when none is named, and of ingredients that weigh the same, and which
   spelling is printed when ingredients share a name.
-- Laying a label out, including its indents and columns, `--working`, printing and the exit codes.
+- Laying a label out, including its indents, its columns and the list's commas or semicolons, and
+  also `--working`, printing and the exit codes.
 - Speed. It falls steeply once recipes nest hundreds deep, as when each day's batch starts from the
-  last. One label on 3,650 such batches takes seconds, as does a label for each of 365.
+  last. One label on 3,650 such batches takes seconds, as does a label for each of 365. A label for
+  each of 1,460 takes minutes.
 
 Generated recipes are compared with a separate, slow model, from the files' text to the drawn
 panels. They have their own bands, parts, packs, columns, listed names, mixed units and several
@@ -226,6 +230,6 @@ and at least one real circle have to be reported at the right line, and otherwis
 change. A batch with too much of a nutrient or of a part is only reported once nothing else is wrong
 with its label.
 
-The whole claim is on `labels_for` in src/label.stet, and src/written.stet says what it means for a
-dish to match its recipes. The proofs take as given the claims of Stet's own libraries, and that
-`key_of` and `unit_key` in src/names.stet return.
+The main claim is on `labels_for` in src/label.stet, and src/written.stet says what it means to
+follow the recipes as they're written. The proofs take as given the claims of Stet's own libraries,
+and that `key_of` and `unit_key` in src/names.stet return.

@@ -65,3 +65,52 @@ a maker. None gives a warning.
    that each start from the last, a label for each takes 5 s for one year, 28 s for two and 200 s
    for four. The last label of the four years takes 0.4 s alone, with `--recipe`. If each batch
    draws on the last two, one label on ten years takes 25 s.
+
+## 2027-01-06, second review, at 62efb08
+
+No new bug was found. The code is as it was for the review above, so its bug and its questions stand.
+
+### What was tried
+- 60,000 copies of the examples with typos, or with lines moved, doubled, dropped or commented out,
+  against a new reader and model written from README.md and NOTES.md. All agreed: 12,687 runs gave
+  the same figures and lists, and 47,313 were refused. The 38,911 with no `listed as` line gave the
+  same labels and exit codes as a build from before the last ticket (e2865bb).
+- Every Unicode character inside a listed name, in the list and in `--working`. Also 15,367
+  characters in each of their cases and composed forms, of which only the Turkish `ı` was listed
+  apart. The order of 5,000 ingredients with only four weights among them was right.
+- Very long fractions against exact ones: 730 chained batches, a blend of 365, and one recipe of
+  5,000 ingredients with assorted `per` weights. Every figure in `--working` agreed.
+- A pantry of 8,000 foods with 150 nutrients (1.4 s, 650 MB), 2,000 labels five levels deep (13 s),
+  and 3,650 chained batches that each add an ingredient with a new name (2.5 s).
+- One book as 3,501 shuffled files, odd file names and options, UTF-16, a file replaced during a run,
+  closed or unwritable output, and a reader that stalls for 30 s.
+
+### For the owner to decide
+Each of these was seen, and gives a label with no warning. None breaks README.md or NOTES.md
+outright. Those that change a line start from examples/pack/chili.txt, whose serving has 15 g of fat,
+260 kcal and 590 mg of sodium. They're numbered on from the questions above.
+
+9. **Should a point that may separate thousands be refused?** `1,200 g` is refused, but
+   `1.200 g tomatoes` is read as 1.2 g, and the list becomes `beef, salt, tomatoes`. Salt with
+   `Sodium: 39.000 mg` gives a serving 100 mg.
+10. **Should a slip that makes a figure far too low be caught?** The limits mostly catch those that
+    make it too high. `per: 100 kg` in the beef, or `keeps Fat: 0.6%` for `0.6`, prints 0 g of fat.
+    `5 mg salt` prints 100 mg of sodium, though `5 kg salt` is refused.
+11. **Should capitals that mark an allergen survive when names are merged?** Ingredients listed as
+    `skimmed MILK` and `Skimmed milk` print as `Skimmed milk`, by NOTES.md's rule on spellings. So
+    adding a second supplier can take the emphasis off a label.
+12. **Should a Greek name match itself in capitals?** Greek drops its accents in capitals, so `γάλα`
+    (milk) is written `ΓΑΛΑ`. With 30 g of each and 40 g of `x`, the list is `x, γάλα, ΓΑΛΑ`. Whoever
+    mends bug 1 should decide this too. Question 1 also goes for hyphens (`all-purpose` with U+2011),
+    Romanian `ş` and `ș`, Persian `ی` and Arabic `ي`, and `E330` and `Ｅ３３０`.
+13. **Should a `#` note be refused on other lines too,** as in question 2? `recipe Chili # try less
+    salt` puts the note in the title. The band `under 0.5: print "0 g" # was "trace"` prints
+    `0 g" # was "trace` as its amount.
+14. **Should a loss be mentioned if it leaves a related figure as it was?** Without its
+    `keeps Energy` line, the chili loses 10 g of fat a serving but keeps all 350 kcal. With
+    `keeps Saturated fat: 0%` in place of `keeps Fat`, it loses 10 g of that, but still has all 25 g
+    of its fat.
+15. **Should an amount that's printed as zero have a percentage above zero?** Beef with
+    `Saturated fat: 0.6 g` gives `0 g` beside `2%`, with `--columns serving,daily`.
+16. **Should the limit on a nutrient's weight cover a unit that's spelled out?** With `unit: grams`,
+    oil with `per: 1 g` and `Fat: 100 grams` prints `1000 grams` in a 10 g serving.

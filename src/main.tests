@@ -947,3 +947,97 @@ test "two sacks of wheat flour are listed once, ahead of the sugar that outweigh
     }
   })
 }
+
+test "a Turkish or a Greek name is listed once, in capitals or not" with scenarios {
+  book = """
+    nutrient Fat
+      unit: g
+      otherwise: round to 1
+    recipe Kek
+      30 g a
+      30 g b
+      40 g un
+      cooked weight: unchanged
+      serving: 100 g
+    recipe Pudding
+      30 g c
+      30 g d
+      40 g ρύζι
+      cooked weight: unchanged
+      serving: 100 g
+    recipe Kurabiye
+      30 g f
+      30 g e
+      40 g un
+      cooked weight: unchanged
+      serving: 100 g
+    ingredient a
+      listed as: İncir
+      Fat: 1 g
+    ingredient b
+      listed as: incir
+      Fat: 1 g
+    ingredient un
+      Fat: 1 g
+    ingredient c
+      listed as: γάλα
+      Fat: 4 g
+    ingredient d
+      listed as: ΓΑΛΑ
+      Fat: 4 g
+    ingredient ρύζι
+      Fat: 0 g
+    ingredient e
+      listed as: FINDIK
+      Fat: 50 g
+    ingredient f
+      listed as: Fındık
+      Fat: 50 g
+    """
+  labels = [
+    label_text("Kek", "100 g", "Fat                                  1 g", "incir, un"),
+    label_text("Pudding", "100 g", "Fat                                  2 g", "ΓΑΛΑ, ρύζι"),
+    label_text("Kurabiye", "100 g", "Fat                                 30 g", "FINDIK, un"),
+  ]
+  with_examples(() => {
+    expect run_on_book(book) == CommandResult { stdout: labels.join("\n") }
+  })
+}
+
+test "the kind of apostrophe or hyphen doesn't tell names apart, but a Latin accent does"
+    with scenarios {
+  book = """
+    nutrient Fat
+      unit: g
+      otherwise: round to 1
+    recipe Pie
+      30 g cow\u{2019}s milk
+      30 g b
+      28 g c
+      28 g d
+      44 g pâte
+      40 g pâté
+      cooked weight: unchanged
+      serving: 100 g
+    ingredient cow's milk
+      Fat: 4 g
+    ingredient b
+      listed as: cow\u{2019}s milk
+      Fat: 4 g
+    ingredient c
+      listed as: all\u{2011}purpose flour
+      Fat: 0 g
+    ingredient d
+      listed as: all-purpose flour
+      Fat: 0 g
+    ingredient pâte
+      Fat: 20 g
+    ingredient pâté
+      Fat: 30 g
+    """
+  row = "Fat                                 12 g"
+  printed = label_text("Pie", "100 g", row, "cow's milk, all-purpose\nflour, pâte, pâté")
+  with_examples(() => {
+    expect run_on_book(book) == CommandResult { stdout: printed }
+  })
+}

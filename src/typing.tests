@@ -1,0 +1,112 @@
+// Tries the many ways that people type one thing, from a file's text to its label.
+import ./book { Book, SourceFile }
+import ./helpers { exactly }
+import ./label { Label, labels_for }
+import ./problems { Problems }
+
+const fat = "nutrient Fat\n unit: g\n otherwise: round to 1\n"
+
+fn book_of(text: Str) -> Book { Book.parse([SourceFile { name: "f", contents: text }]) }
+
+fn problems_in(text: Str) -> List<Text> {
+  _ = book_of(text) catch Problems(found) { return found.all.map(problem => problem.text()) }
+  []
+}
+
+// The label for a serving that has a gram of an ingredient with each of these listed names.
+fn mix_of(names: [Text]) -> Label {
+  var text = "{fat}recipe mix\n cooked weight: unchanged\n serving: {names.size} g\n"
+  for at in 0..names.size { text += " 1 g sack {at}\n" }
+  for at, name in names {
+    text += "ingredient sack {at}\n listed as: {name}\n Fat: 0 g\n"
+  }
+
+  labels_for(book_of(text), [])[0]
+}
+
+// In a name, each of these counts as the first in its group, and as nothing in another group.
+const alike: [Str] = [
+  "i I ı İ I\u{307} i\u{307}",
+  "í Í ı\u{301} İ\u{301}",
+  "ị Ị İ\u{323}",
+  "j J",
+  "z Z",
+  "ż Ż z\u{307}",
+  "e E",
+  "é É e\u{301}",
+  "α Α ά Ά α\u{301} α\u{ad}\u{301} \u{1f71} ὰ ᾶ ἀ Ἇ",
+  "ι Ι ί ϊ ΐ Ϊ",
+  "ρ Ρ ῥ",
+  "σ Σ ς",
+  "и И",
+  "й Й и\u{306}",
+  "\u{456} \u{406}",  // the Cyrillic letter that looks like i
+  "' \u{2018} \u{2019} \u{2bc}",
+  "`",
+  "\u{2032}",
+  "- \u{2010} \u{2011} \u{2013}",
+  "\u{2012}",
+  "\u{2014}",
+  "\u{2212}",
+]
+
+// Picks a group of `alike`, and two ways to type it.
+data Letter { group: u8, ways: [u8; 2] }
+type Word = List<Letter> where 1 <= it.size <= 6
+
+fn Letter.choices(self) -> List<Str> { alike[Int(@group) % alike.size].words().list() }
+
+fn plain(word: Word) -> Text { word.map(letter => "{letter.choices()[0]}").join("") }
+
+fn typed(word: Word, way: Int) -> Text {
+  word.map(letter => "{letter.choices()[Int(letter.ways[way]) % letter.choices().size]}").join("")
+}
+
+test "two characters are listed as one just when they're alike, or else in their groups' order" {
+  groups = [each(alike).words().list(), each(alike).words().list()]
+  names: List<Text> = [each(groups[0]), each(groups[1])]
+  listed = mix_of(names).ingredients.map(item => item.name)
+  if groups[0] == groups[1] {
+    expect listed is [name] and names.has(name)
+  } else {
+    expect listed == if groups[0][0] < groups[1][0] { names } else { names.reversed() }
+  }
+}
+
+test "however a name is spelled, it's listed once, as typed, by its combined weight" (
+  a: Word,
+  b: Word,
+) {
+  if plain(a) == plain(b) { return }
+  listed = mix_of([typed(a, 0), typed(b, 0), typed(a, 1), typed(b, 1)]).ingredients
+  expect listed.size == 2
+  for at, word in [a, b].sorted_by(word => plain(word)) {
+    expect [typed(word, 0), typed(word, 1)].has(listed[at].name)
+    expect listed[at].grams == exactly("2")
+  }
+}
+
+test "any spelling of a name finds its heading, and can't define it again" (word: Word) {
+  (defined, used) = (typed(word, 0), typed(word, 1))
+  text = """
+    ingredient {defined}
+      {used}: 8 g
+      Part: 4 g
+    nutrient {defined}
+      unit: g
+      otherwise: round to 1
+    nutrient Part
+      unit: g
+      part of: {used}
+      otherwise: round to 1
+    recipe {defined} pie
+      100 g {used}
+      cooked weight: unchanged
+      keeps {used}: 50%
+      serving: 100 g
+    """
+  label = labels_for(book_of(text), ["{used} pie"])[0]
+  expect label.title == "{defined} pie" and label.ingredients[0].name == defined
+  expect label.rows.map(row => "{row.name} {row.printed}") == ["{defined} 4 g", "Part 2 g"]
+  expect problems_in("{text}\nrecipe {used}") == ["f:16: '{used}' is already defined at f:1"]
+}

@@ -1,10 +1,9 @@
 # Notes
 
 ## Open questions about the spec
-- **What if two ingredients of one label would be printed by the same name,** as with two sacks that
-  are both `listed as: wheat flour`? The ticket doesn't say. A shopper sees one ingredient, so by
-  rule 5 we list it once, by their combined weight, in `--working` too. Listing it twice could rank
-  the main ingredient below a lesser one.
+- **Which marks on a Greek letter are accents?** We ignore them all, including the diaeresis and the
+  breathings, so `τσάι` matches its capitals, `ΤΣΑΪ`. The exception is the iota below a letter, which
+  capitals write out: `ᾳ` matches `ΑΙ`, and not `α`.
 
 ## Rules that must always hold
 1. Nothing is rounded until it's printed. Every figure comes from the exact amount in the food, never
@@ -14,7 +13,8 @@
 3. Losing water concentrates a nutrient, but never makes or destroys any of it.
 4. Each cooking loss counts once, at the stage where it happens, for a part as for its whole.
 5. Every raw ingredient is listed once, by its combined weight going in, heaviest first. So no name
-   is in a list twice, and ingredients that are printed by the same name count as one.
+   is in a list twice, however it's spelled. Ingredients that are printed by the same name count as
+   one, in `--working` too, in a spelling that one of that label's ingredients has.
 6. Missing data is never taken for zero, and a circular recipe never gets a label.
 7. No label comes from a cooked weight that's more than 50 times the sum of its recipe's listed
    weights, or less than a fiftieth of it.
@@ -34,8 +34,7 @@
   label needs stops it.
 - A recipe that has no serving size, and that nothing uses, gets no label and isn't reported.
 - A `pack` or a `measure` in a recipe with no `serving` is accepted, and has no effect.
-- Names match whatever their case, the width of their spaces, and any invisible characters such as
-  a soft hyphen. A label spells a name as its heading does, or as its `listed as` line does.
+- A label spells a name as its heading does, or as its `listed as` line does.
 - Only the ingredient list and `--working` use a listed name. It defines no food, so it may be the
   same as any other name. If a list's ingredients spell one name in several ways, it has the
   spelling that's first in Unicode's order, so `Salt` and not `salt`.
@@ -64,8 +63,8 @@
 - A cooked weight may be more than went in, as when pasta takes up water. A recipe or a serving may
   use more than one batch.
 - An amount that rounds across its band's limit keeps that band's step.
-- Ingredients of equal weight are in order of their printed names, ignoring case. An accented letter
-  such as é comes after z.
+- Ingredients of equal weight are in order of their printed names, ignoring all that's ignored when
+  names are matched. An accented Latin letter such as é comes after z.
 - If any printed name has a comma, the list is separated by semicolons. So neither an ingredient's
   heading nor its listed name can have a semicolon, or the Greek question mark, which is the same
   character in a name. A lone ingredient whose name has a comma is printed as it is.

@@ -140,8 +140,8 @@ know:
 The ingredient list and `--working` print those words in place of the heading's name. They may have
 colons and commas, but no semicolon. The printed names decide the order among equal weights, and if
 one has a comma, the list is separated by semicolons. Recipes and error messages still use the
-heading's name. Ingredients that would be printed by the same name, in capitals or not, are listed
-once, by their combined weight.
+heading's name. Ingredients that would be printed by the same name, however it's spelled (see below),
+are listed once, by their combined weight, in `--working` too.
 
 To catch a weight in the wrong unit, a cooked weight is refused if it's more than 50 times the sum
 of its recipe's listed weights, or less than a fiftieth of it. A greater change can be written as
@@ -157,6 +157,20 @@ has 500 g of tomatoes from there and 250 g of its own, which are ranked together
 
 Mistakes, missing data and circular recipes are reported by file and line. No label is printed then,
 and the exit code is 1. It's 2 for a wrong option or an unreadable file, and 3 if output was lost.
+
+## Spellings and slips
+
+**One name, typed in several ways.** Wherever names are matched or put in order, case and invisible
+characters such as a soft hyphen are ignored, and each of these counts as the first in its line:
+
+- `i`, `I`, `ı` and `İ`
+- a Greek letter without its accents, and with them
+- the apostrophes `'`, U+2018, U+2019 and U+02BC
+- the hyphens `-`, U+2010, U+2011 and U+2013
+
+So two headings can't differ in only those ways. Names still print as they were typed. Other accents
+and lookalikes tell names apart, with no warning: `pâte` and `pâté` are two ingredients, and so are
+`creme` and `crème`, or `E330` and `Ｅ３３０`.
 
 ## What's proved, and what's tested
 

@@ -46,6 +46,7 @@ pub table Listing    | words: Str {
   plain              | "meal"
   capital            | "Meal"
   like_an_ingredient | "RICE"
+  dotless            | "r\u{131}ce"
   like_a_recipe      | "stage 3"
   with_comma         | "oat, cut"
   like_a_value       | "fat: 1 g"

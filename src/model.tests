@@ -122,12 +122,17 @@ fn printed_name(kitchen: Kitchen, raw: Int) -> Text {
   kitchen.raws[raw].listing.map(listing => "{listing.words}") else name(raw)
 }
 
+// This knows only the spellings that a Kitchen has. typing.tests tries the rest.
+fn plain_name(kitchen: Kitchen, raw: Int) -> Text {
+  printed_name(kitchen, raw).lower_ascii().replace("\u{131}", "i")
+}
+
 // Each name that a shopper reads, with the weight of all that goes by it, heaviest first.
 fn ranking(kitchen: Kitchen, grams: [Exact]) -> List<(Text, Exact)> {
   used = [0, 1, 2].filter(raw => not grams[raw].top.is_zero())
   var ranked = List<(Text, Exact)>()
-  for lower in Set.of(used.map(raw => printed_name(kitchen, raw).lower_ascii())).keys().sorted() {
-    alike = used.filter(raw => printed_name(kitchen, raw).lower_ascii() == lower)
+  for plain in Set.of(used.map(raw => plain_name(kitchen, raw))).keys().sorted() {
+    alike = used.filter(raw => plain_name(kitchen, raw) == plain)
     var total = exact(0)
     for raw in alike { total.add(grams[raw]) }
     ranked.push((alike.map(raw => printed_name(kitchen, raw)).sorted()[0], total))

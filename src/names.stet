@@ -1,11 +1,47 @@
 // Which spellings are the same name, or the same unit.
 import unicode
 
-// Names are compared by this key. It ignores case, the width of each space, and invisible
-// characters such as a soft hyphen, which come along unseen when a name is pasted.
+// Names are matched and put in order by this key. It ignores case, the width of each space,
+// invisible characters and the differences that `without_variants` takes out.
 pub fn key_of(name: Str) -> Text {
-  visible = unicode.split_where(name, c => unicode.is_default_ignorable(c)).join("")
-  unicode.name_key(unicode.words(visible).join(" "))
+  key = unicode.name_key(unicode.words(visible(name)).join(" "))
+  if key.is_ascii() { key } else { without_variants(key) }
+}
+
+// Leaves out characters such as a soft hyphen, which come along unseen when text is pasted.
+fn visible(text: Str) -> Text {
+  unicode.split_where(text, c => unicode.is_default_ignorable(c)).join("")
+}
+
+// Takes text whose case is already folded, so an İ has become an i and a separate dot.
+fn without_variants(folded: Str) -> Text {
+  var plain = "", base: Char = ' '
+  for c in unicode.nfd(folded).chars {
+    if not is_accent(c) {
+      base = counts_as(c)
+      plain.push_char(base)
+    } else if not is_ignored_on(base, c) {
+      plain.push_char(c)
+    }
+  }
+
+  unicode.nfc(plain)
+}
+
+table counts_as(c: Char) -> Char {
+  '\u{131}'                              => 'i'  // the Turkish i with no dot
+  '\u{2018}' or '\u{2019}' or '\u{2bc}'  => '\''
+  '\u{2010}' or '\u{2011}' or '\u{2013}' => '-'
+  else                                   => c
+}
+
+fn is_accent(c: Char) -> Bool { unicode.category(c) is :nonspacing_mark }
+
+const dot_above: Char = '\u{307}'
+
+fn is_ignored_on(base: Char, accent: Char) -> Bool {
+  (base == 'i' and accent == dot_above)
+    or (unicode.script(base) is :greek and unicode.is_letter(base))
 }
 
 // Units are compared by this key, in which a Greek mu is a micro sign. Case still matters.

@@ -1041,3 +1041,53 @@ test "the kind of apostrophe or hyphen doesn't tell names apart, but a Latin acc
     expect run_on_book(book) == CommandResult { stdout: printed }
   })
 }
+
+test "a second supplier's spelling doesn't take the capitals off an allergen" with scenarios {
+  book = """
+    nutrient Fat
+      unit: g
+      otherwise: round to 1
+    recipe Custard
+      50 g a
+      10 g b
+      8 g c
+      30 g d
+      1 g salt
+      1 g e
+      cooked weight: unchanged
+      serving: 100 g
+    recipe Drink
+      100 g a
+      cooked weight: unchanged
+      serving: 100 g
+    ingredient a
+      listed as: Skimmed milk
+      Fat: 0 g
+    ingredient b
+      listed as: skimmed MILK
+      Fat: 0 g
+    ingredient c
+      listed as: free range EGG
+      Fat: 10 g
+    ingredient d
+      listed as: Free Range Egg
+      Fat: 10 g
+    ingredient salt
+      Fat: 0 g
+    ingredient e
+      listed as: Salt
+      Fat: 0 g
+    """
+  labels = [
+    label_text(
+      "Custard",
+      "100 g",
+      "Fat                                  4 g",
+      "skimmed MILK, free range\nEGG, Salt",
+    ),
+    label_text("Drink", "100 g", "Fat                                  0 g", "Skimmed milk"),
+  ]
+  with_examples(() => {
+    expect run_on_book(book) == CommandResult { stdout: labels.join("\n") }
+  })
+}

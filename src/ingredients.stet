@@ -2,7 +2,7 @@
 part proofs/ingredients
 
 import ./dish { Batch, Dish, Food, Part }
-import ./names { key_of }
+import ./names { emphasis_of, key_of }
 import ./ratio { Fraction, Positive, Ratio, nothing }
 
 pub data Listed { name: Text, grams: Ratio }
@@ -51,10 +51,22 @@ spec fn listed_weight(dish: Dish, dish_grams: Positive, key: Text, end: Int) -> 
   earlier.plus(combined_weight(dish, dish_grams, end - 1))
 }
 
-// The item has a raw food's listed name, and the weight of all the foods before `end` that share
-// it.
+// No food before `end` spells this name with more emphasis, or with as much and earlier in
+// Unicode's order.
+spec fn is_best_spelling(name: Text, dish: Dish, end: Int) -> Bool {
+  every at, food in dish.foods {
+    if at < end and is_listed_under(food, key_of(name)) {
+      emphasis_of(food.listed_name) < emphasis_of(name)
+        or (emphasis_of(food.listed_name) == emphasis_of(name) and name <= food.listed_name)
+    }
+  }
+}
+
+// The item has a raw food's listed name, and the best spelling and the weight of all the foods
+// before `end` that share it.
 spec fn is_item(item: Listed, dish: Dish, dish_grams: Positive, end: Int) -> Bool {
   (any food in dish.foods { food.source is :raw(_) and item.name == food.listed_name })
+    and is_best_spelling(item.name, dish, end)
     and item.grams.value().equals(listed_weight(dish, dish_grams, key_of(item.name), end))
 }
 

@@ -45,3 +45,12 @@ test "a name's spellings count as one, and their order doesn't decide which is p
   foods: List<Food> = [sack(a), sack(b), raw("oil"), made([(0, 1), (1, 2), (2, 3)], 6)]
   expect ranking(foods, "6") == "oil 3/1, Sea salt 3/1"
 }
+
+test "the spelling with the most capitals in a row is printed, whatever comes first or weighs most" {
+  best_first: [Str] = [
+    "free RANGE egg", "Free range EGG", "free range EGG", "Free Range Egg", "free range egg",
+  ]
+  (a, b, c) = (each(0..5), each(0..5), each(0..5))
+  foods = [a, b, c].map(at => sack(best_first[at])) + [made([(0, 1), (1, 2), (2, 3)], 6)]
+  expect ranking(foods, "6") == "{best_first[min(a, min(b, c))]} 6/1"
+}

@@ -45,6 +45,8 @@ pub data Scale {
 pub table Listing    | words: Str {
   plain              | "meal"
   capital            | "Meal"
+  allergen           | "meAL"
+  scattered          | "MeAl"
   like_an_ingredient | "RICE"
   dotless            | "r\u{131}ce"
   like_a_recipe      | "stage 3"

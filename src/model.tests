@@ -127,6 +127,15 @@ fn plain_name(kitchen: Kitchen, raw: Int) -> Text {
   printed_name(kitchen, raw).lower_ascii().replace("\u{131}", "i")
 }
 
+fn capital_pairs(text: Str) -> Int {
+  var pairs = 0
+  for at in 1..text.size {
+    if text[at - 1] is 'A'..='Z' and text[at] is 'A'..='Z' { pairs += 1 }
+  }
+
+  pairs
+}
+
 // Each name that a shopper reads, with the weight of all that goes by it, heaviest first.
 fn ranking(kitchen: Kitchen, grams: [Exact]) -> List<(Text, Exact)> {
   used = [0, 1, 2].filter(raw => not grams[raw].top.is_zero())
@@ -135,7 +144,8 @@ fn ranking(kitchen: Kitchen, grams: [Exact]) -> List<(Text, Exact)> {
     alike = used.filter(raw => plain_name(kitchen, raw) == plain)
     var total = exact(0)
     for raw in alike { total.add(grams[raw]) }
-    ranked.push((alike.map(raw => printed_name(kitchen, raw)).sorted()[0], total))
+    spellings = alike.map(raw => printed_name(kitchen, raw)).sorted()
+    ranked.push((spellings.sorted_by(spelling => -capital_pairs(spelling))[0], total))
   }
 
   ranked.sort_with((a, b) => a.1.compare(b.1) > 0)

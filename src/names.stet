@@ -44,5 +44,19 @@ fn is_ignored_on(base: Char, accent: Char) -> Bool {
     or (unicode.script(base) is :greek and unicode.is_letter(base))
 }
 
+// Counts the capital letters that directly follow another, as those that mark an allergen do. An
+// accent or an invisible character doesn't part two letters.
+pub fn emphasis_of(name: Str) -> Int {
+  var count = 0, follows_capital = false
+  for c in unicode.nfd(visible(name)).chars {
+    if is_accent(c) { continue }
+    is_capital = unicode.category(c) is :uppercase_letter
+    if is_capital and follows_capital { count += 1 }
+    follows_capital = is_capital
+  }
+
+  count
+}
+
 // Units are compared by this key, in which a Greek mu is a micro sign. Case still matters.
 pub fn unit_key(unit: Str) -> Text { unit.replace("\u{3bc}", "\u{b5}") }

@@ -36,8 +36,9 @@
 - A `pack` or a `measure` in a recipe with no `serving` is accepted, and has no effect.
 - A label spells a name as its heading does, or as its `listed as` line does.
 - Only the ingredient list and `--working` use a listed name. It defines no food, so it may be the
-  same as any other name. If a list's ingredients spell one name in several ways, it has the
-  spelling that's first in Unicode's order, so `Salt` and not `salt`.
+  same as any other name.
+- When spellings are compared, a capital directly follows another even if a separately typed accent
+  or an invisible character comes between them.
 - `listed as` is in lower case. In an ingredient, a line that starts with `listed as:` is never a
   nutrient's value, so the value of a nutrient with that name needs a capital, as in `Listed as:`.
 - A heading that's commented out twice, as in `# # recipe`, ends a section too. `# Recipe` and

@@ -172,6 +172,12 @@ So two headings can't differ in only those ways. Names still print as they were 
 and lookalikes tell names apart, with no warning: `pâte` and `pâté` are two ingredients, and so are
 `creme` and `crème`, or `E330` and `Ｅ３３０`.
 
+**Which spelling is printed.** Of the spellings that a label's ingredients have for one name, it's
+the one with the most capital letters that directly follow another capital. So `skimmed MILK` beats
+`Skimmed milk`, and `free range EGG` beats `Free Range Egg`. A tie goes to the first in Unicode's
+order, so `Salt` beats `salt`. The program doesn't know what an allergen is, and never combines
+spellings or takes one from another label. Of `MILK and egg` and `milk and EGG`, it prints the first.
+
 ## What's proved, and what's tested
 
 The proofs cover working out what a label says. Reading the files and laying the label out are only
@@ -203,6 +209,9 @@ for any recipes and numbers that fit in memory, it's proved that:
   goes by its listed name, or else its heading's.
 - No name is in the list twice, and the heaviest is first, by the exact combined weight of all the
   ingredients with that name.
+- A name in the list is spelled as one of that label's ingredients has it. None of them has it with
+  more capitals that follow a capital, or with as many and earlier in Unicode's order. Counting those
+  capitals is only tested.
 - No recipe gets a label if it, or anything that goes into it, has an unknown name, a missing value,
   a wrong unit, nothing in it or no cooked weight. The same goes for a cooked weight that's more
   than 50 times the sum of its recipe's listed weights, or less than a fiftieth of it.
@@ -228,8 +237,7 @@ The rest is only tested:
   a listed name, but reading the line is only tested.
 - That complete recipes with no circle do get their labels, even when they're exactly at a limit,
   and what's reported for the others.
-- The order of the labels when none is named, and of ingredients that weigh the same, and which
-  spelling is printed when ingredients share a name.
+- The order of the labels when none is named, and of ingredients that weigh the same.
 - Laying a label out, including its indents, its columns and the list's commas or semicolons, and
   also `--working`, printing and the exit codes.
 - Speed. It falls steeply once recipes nest hundreds deep, as when each day's batch starts from the

@@ -127,13 +127,19 @@ fn items_by_key(dish: Dish, dish_grams: Positive) -> Map<Text, Listed> {
       items.has(key) or listed_weight(dish, dish_grams, key, at).top == 0
     }
 
+    invariant every earlier in 0..at {
+      if dish.foods[earlier].source is :raw(_) {
+        items.has(key_of(dish.foods[earlier].listed_name))
+      }
+    }
+
     if food.source is not :raw(_) { continue }
     key = key_of(food.listed_name)
     spec before = items.get(key)
     items[key] = match items.get(key) {
       none => Listed { name: food.listed_name, grams: grams[at] }
       some(item) => Listed {
-        name: min(item.name, food.listed_name),
+        name: better_spelling(item.name, food.listed_name),
         grams: item.grams.plus(grams[at]),
       }
     }
@@ -142,6 +148,12 @@ fn items_by_key(dish: Dish, dish_grams: Positive) -> Map<Text, Listed> {
   }
 
   items
+}
+
+// Capitals in a row may mark an allergen, so they outrank Unicode's order.
+fn better_spelling(a: Text, b: Text) -> Text {
+  (in_a, in_b) = (emphasis_of(a), emphasis_of(b))
+  if in_a > in_b { a } else if in_b > in_a { b } else { min(a, b) }
 }
 
 // Returns how much of each food is needed. Using part of a cooked batch uses the same part of all

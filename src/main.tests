@@ -1091,3 +1091,57 @@ test "a second supplier's spelling doesn't take the capitals off an allergen" wi
     expect run_on_book(book) == CommandResult { stdout: labels.join("\n") }
   })
 }
+
+test "a weight whose point may separate thousands is refused" with scenarios {
+  book = """
+    nutrient Fat
+      unit: g
+      otherwise: round to 1
+    recipe Chili
+      400 g beef
+      1.200 g tomatoes
+      5 g salt
+      cooked weight: unchanged
+      serving: 100 g
+    ingredient beef
+      Fat: 20 g
+    ingredient tomatoes
+      Fat: 0 g
+    ingredient salt
+      Fat: 0 g
+    """
+  message =
+    "the point in '1.200 g' may separate thousands; write 1200 if it does, or 1.2000 if it doesn't"
+  with_examples(() => { expect run_on_book(book) == refused("book.txt:6: {message}") })
+}
+
+test "other numbers with three places are read, and a # that's joined to text is text"
+    with scenarios {
+  book = """
+    nutrient Fat
+      unit: g
+      otherwise: round to 1
+    recipe Sausage #2
+      1.250 kg pork
+      333.333 g water
+      1.2000 g cure #1
+      0.125 g dye
+      # was 1.200 g # too salty
+      cooked weight: unchanged
+      serving: 100 g
+    ingredient pork
+      Fat: 12.345 g
+    ingredient water
+      Fat: 0 g
+    ingredient cure #1
+      Fat: 0 g
+    ingredient dye
+      listed as: Red #40
+      Fat: 0 g
+    """
+  row = "Fat                                 10 g"
+  printed = label_text("Sausage #2", "100 g", row, "pork, water, cure #1, Red\n#40")
+  with_examples(() => {
+    expect run_on_book(book) == CommandResult { stdout: printed }
+  })
+}

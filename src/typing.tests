@@ -110,3 +110,57 @@ test "any spelling of a name finds its heading, and can't define it again" (word
   expect label.rows.map(row => "{row.name} {row.printed}") == ["{defined} 4 g", "Part 2 g"]
   expect problems_in("{text}\nrecipe {used}") == ["f:16: '{used}' is already defined at f:1"]
 }
+
+// Numbers above zero, with each count of digits on either side of the point.
+fn typed_numbers() -> List<Text> {
+  wholes: [Str] = ["0", "1", "9", "00", "01", "10", "99", "012", "100", "1200"]
+  ends: [Str] = ["", ".2", ".25", ".000", ".001", ".250", ".999", ".2500", ".250000"]
+  wholes
+    .flat_map(whole => ends.map(end => "{whole}{end}"))
+    .filter(number => exactly(number) != exactly("0"))
+}
+
+// Whether this is how a number from 1,000 to 99,999 is written where a point separates thousands.
+fn reads_as_thousands(number: Str) -> Bool {
+  whole = number.replace(".", "").to_int() else panic("{number} isn't a number")
+  1000 <= whole <= 99_999 and number == whole.with_commas().replace(",", ".")
+}
+
+test "a weight is refused just when it could mean thousands of g or mg, wherever it is" {
+  (number, unit) = (each(typed_numbers()), each("mg", "g", "kg", "oz", "lb"))
+  weight = "{number}{each("", " ")}{unit}"
+  problems = problems_in(
+    each(
+      "recipe stew\n {weight} beef",
+      "recipe stew\n cooked weight: {weight}",
+      "recipe stew\n serving: {weight}",
+      "recipe stew\n pack: {weight}",
+      "ingredient beef\n per: {weight}",
+    )
+  )
+  if reads_as_thousands(number) and unit is "mg" | "g" {
+    advice = "write {number.replace(".", "")} if it does, or {number}0 if it doesn't"
+    expect problems is [problem] and problem.starts_with("f:2: ") and problem.ends_with(advice)
+  } else {
+    expect problems == []
+  }
+}
+
+test "no other number is refused for its three places" {
+  (number, unit) = (each(typed_numbers()), each("mg", "g"))
+  text = """
+    nutrient Salt
+      unit: {unit}
+      daily value: {number} {unit}
+      under {number}: print "{number} {unit}"
+      otherwise: round to {number}
+    ingredient {number} {unit} cube
+      listed as: {number} {unit}
+      Salt: {number} {unit}
+    recipe stock
+      1 g {number} {unit} cube
+      measure: {number} {unit}
+      keeps Salt: 1.000
+    """
+  expect problems_in(text) == []
+}

@@ -24,6 +24,8 @@
 10. No label comes from an ingredient or a batch that holds more of a part than of its whole.
 11. A `listed as` line never changes a figure on the nutrition panel, and files with no such line
     give the labels that they would if it didn't exist.
+12. No label comes from files with a weight in g or mg whose number is one or two digits, not
+    starting with 0, then a point and exactly three digits.
 
 ## Other rules
 - Weight going in is raw weight, in proportion to the part of each batch that's used. Water that

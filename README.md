@@ -103,7 +103,8 @@ comments end nothing, so `#  10 g oil` takes one line out of a recipe.
   `keeps` is the share of a nutrient that survives this recipe's own cooking, as `70%` or `0.7`. If
   it's left out, all of it survives, except in a part (see below). Only a recipe that gets a label
   needs a `serving`.
-- **Weights** are in mg, g, kg, oz or lb. Write numbers with a decimal point and no commas.
+- **Weights** are in mg, g, kg, oz or lb. Write numbers with a decimal point and no commas. One
+  such as `1.200 g` is refused (see "Spellings and slips").
 
 Four more lines are for a full panel. Each is optional, and goes anywhere in its section, once.
 
@@ -177,6 +178,12 @@ the one with the most capital letters that directly follow another capital. So `
 `Skimmed milk`, and `free range EGG` beats `Free Range Egg`. A tie goes to the first in Unicode's
 order, so `Salt` beats `salt`. The program doesn't know what an allergen is, and never combines
 spellings or takes one from another label. Of `MILK and egg` and `milk and EGG`, it prints the first.
+
+**A point that may separate thousands.** A weight in g or mg is refused if its number is one or two
+digits, not starting with 0, then a point and exactly three digits. In place of `1.200 g`, write
+`1200 g` or `1.2000 g`. This covers a recipe's foods, `cooked weight`, `serving`, `pack` and `per`.
+Every other point is a decimal point, as in `1.250 kg`, `0.125 g` and `333.333 g`, and in nutrient
+values, daily values and bands. So `Sodium: 39.000 mg` is 39 mg, even if 39000 was meant.
 
 ## What's proved, and what's tested
 

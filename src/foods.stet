@@ -1,7 +1,9 @@
 // The sections for raw ingredients and recipes, as they're written. The names in them aren't looked
 // up until a label needs them. Each `parse` fails with its section's first Problem.
 import ./names { key_of }
-import ./numbers { Numeral, Share, Weight, leading_number, leading_weight, parse_share }
+import ./numbers {
+  AmbiguousWeight, Numeral, Share, Weight, leading_number, leading_weight, parse_share,
+}
 import ./problems { Place }
 import ./ratio { Positive, Ratio }
 import ./sections { Line, Section }
@@ -73,7 +75,8 @@ pub data Recipe {
 pub fn Recipe.parse(section: Section) -> Recipe {
   var recipe = Recipe { uses: [], cooked: none, retentions: Map(), serving: none }
   for line in section.body {
-    if leading_weight(line.text) is some((weight, name)) and not name.is_empty() {
+    weighed = leading_weight(line.text) catch e { fail line.place.problem(either_meaning(e)) }
+    if weighed is some((weight, name)) and not name.is_empty() {
       recipe.uses.push(Use { food: mention(name, line), grams: weight.grams })
       continue
     }
@@ -139,7 +142,14 @@ fn words_after(label: Str, line: Line) -> Str? {
 }
 
 fn weight_in(text: Str, line: Line) -> Weight {
-  Weight.parse(text) else fail line.place.problem(expected_weight)
+  weight = Weight.parse(text) catch e { fail line.place.problem(either_meaning(e)) }
+  weight else fail line.place.problem(expected_weight)
+}
+
+fn either_meaning(weight: AmbiguousWeight) -> Text {
+  typed = weight.number.text()
+  "the point in '{typed} {weight.unit}' may separate thousands; "
+    + "write {weight.number.digits} if it does, or {typed}0 if it doesn't"
 }
 
 pub fn set_once<T>(edit slot: T?, take value: T, label: Str, line: Line) {

@@ -138,14 +138,28 @@ pub fn outweighs_a_gram(amount: Ratio, unit: Str) -> Bool {
 
 pub data Weight { grams: Positive, text: Text }
 
-// Splits text such as "2.5 kg flour" into a weight, which is above zero, and the rest.
+// A weight such as "1.200 g", which is 1200 g where a point separates thousands.
+pub data AmbiguousWeight { number: Numeral, unit: Text }
+
+// Splits text such as "2.5 kg flour" into a weight, which is above zero, and the rest. Fails if the
+// weight is ambiguous.
 pub fn leading_weight(text: Str) -> (Weight, Str)? {
   (number, after_number) = try leading_number(text)
   (unit_name, rest) = after_number.cut(' ')
   unit = try WeightUnit.from_name(unit_name)
+  if unit is :g | :mg and may_be_thousands(text, number) {
+    fail AmbiguousWeight { number, unit: unit_name }
+  }
+
   unit_grams = Ratio.whole(unit.nanograms).over(Ratio.whole(WeightUnit.g.nanograms))
   grams = try Positive.of(number.ratio().times(unit_grams))
   (Weight { grams, text: "{number.text()} {unit.name}" }, rest else "")
+}
+
+// The text starts with the number as it was typed, which may be with zeros that the number has
+// lost.
+fn may_be_thousands(text: Str, number: Numeral) -> Bool {
+  number.places == 3 and text.find_or_end('.') <= 2 and not text.starts_with("0")
 }
 
 pub fn Weight.parse(text: Str) -> Weight? {

@@ -1145,3 +1145,20 @@ test "other numbers with three places are read, and a # that's joined to text is
     expect run_on_book(book) == CommandResult { stdout: printed }
   })
 }
+
+test "a note after a listed name is refused" with scenarios {
+  book = """
+    nutrient Fat
+      unit: g
+      otherwise: round to 1
+    recipe Bread
+      500 g T55
+      cooked weight: unchanged
+      serving: 100 g
+    ingredient T55
+      listed as: wheat flour # ask the mill
+      Fat: 1 g
+    """
+  message = "a comment needs its own line; if the # is part of the text, join it to a word"
+  with_examples(() => { expect run_on_book(book) == refused("book.txt:9: {message}") })
+}

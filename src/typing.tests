@@ -164,3 +164,61 @@ test "no other number is refused for its three places" {
     """
   expect problems_in(text) == []
 }
+
+const every_kind_of_line = """
+  nutrient Fat
+    unit: g
+    daily value: 78 g
+    under 0.5: print "0 g"
+    up to 5: round to 0.5
+    otherwise: round to 1
+  nutrient Trans fat
+    unit: g
+    part of: Fat
+    otherwise: round to 1
+  ingredient T55
+    listed as: wheat flour
+    per: 100 g
+    Fat: 1 g
+    Trans fat: 0 g
+  recipe Flat bread
+    500 g T55
+    cooked weight: unchanged
+    keeps Fat: 90%
+    serving: 50 g
+    measure: 1 slice
+    pack: 500 g
+  """
+
+// The first line is number 1.
+fn with_line(number: Int, change: fn(Str) -> Text) -> Text {
+  var lines = every_kind_of_line.lines().map(line => "{line}")
+  lines[number - 1] = change(lines[number - 1])
+  lines.join("\n")
+}
+
+const needs_its_own_line =
+  "a comment needs its own line; if the # is part of the text, join it to a word"
+
+test "a note is the one mistake at the end of any line, and changes nothing on its own line" {
+  number = each(1..=every_kind_of_line.lines().size)
+  (space, signs) = (each(" ", "\t", "\u{a0}", "\u{3000}"), each("#", "###", "#\u{200b}"))
+  note = "{space}{signs}{space}{each("", "ask the mill", `was "trace"`, "was: 2 g # or 3")}"
+  expect problems_in(with_line(number, line => "{line}{note}"))
+    == ["f:{number}: {needs_its_own_line}"]
+
+  moved = with_line(number, line => "{line}\n{note}")
+  expect labels_for(book_of(moved), []) == labels_for(book_of(every_kind_of_line), [])
+}
+
+test "a word is refused just when all that can be seen of it is # signs" {
+  pieces: [Str] = ["", "#", "4", "\"", "\u{ad}"]
+  word = "{each(pieces)}{each(pieces)}{each(pieces)}"
+  name = "Red {word}{each("", " lake")}"
+  text = with_line(12, _ => "  listed as: {name}")
+  if word.replace("\u{ad}", "") is "#" | "##" | "###" {
+    expect problems_in(text) == ["f:12: {needs_its_own_line}"]
+  } else {
+    expect labels_for(book_of(text), [])[0].ingredients[0].name == name.words().list().join(" ")
+  }
+}

@@ -26,6 +26,8 @@
     give the labels that they would if it didn't exist.
 12. No label comes from files with a weight in g or mg whose number is one or two digits, not
     starting with 0, then a point and exactly three digits.
+13. No label comes from files with a line, other than a comment, that has a word made only of `#`
+    signs. An invisible character in that word makes no difference.
 
 ## Other rules
 - Weight going in is raw weight, in proportion to the part of each batch that's used. Water that
@@ -52,6 +54,7 @@
 - A line that can't be read stops every label, and so does any mistake in a `daily value`, `part of`,
   `measure`, `pack` or `listed as` line. Missing data, a circle or a breach of rule 7, 8 or 10 only
   stops the run if a label that was asked for depends on it.
+- A line that's refused for a `#` note is read as far as the note, and a mistake there is reported too.
 - A batch with too much of a nutrient, for its weight or for that nutrient's whole, is reported once
   nothing else is wrong with its label. So is each recipe that uses it and still has too much.
 - A whole may be in an earlier file than its part, going by their order on the command line. If the

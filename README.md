@@ -62,8 +62,8 @@ Each amount's own unrounded figure picks its band, and no figure is worked out f
 
 Files are UTF-8 text, with three kinds of section. Put them in any order, in one file or several,
 except that a part follows its whole (see below). A heading starts at the margin, and its lines are
-indented. A line that starts with `#` is a comment. Any run of spaces, tabs or no-break spaces is
-read and printed as one plain space.
+indented. A line that starts with `#` is a comment, and a comment needs its own line. Any run of
+spaces, tabs or no-break spaces is read and printed as one plain space.
 
 A comment at the margin ends the section above if its first word, after the `#` signs and any
 spaces, is `nutrient`, `ingredient` or `recipe`. An indented line after it is refused as having no
@@ -184,6 +184,10 @@ digits, not starting with 0, then a point and exactly three digits. In place of 
 `1200 g` or `1.2000 g`. This covers a recipe's foods, `cooked weight`, `serving`, `pack` and `per`.
 Every other point is a decimal point, as in `1.250 kg`, `0.125 g` and `333.333 g`, and in nutrient
 values, daily values and bands. So `Sodium: 39.000 mg` is 39 mg, even if 39000 was meant.
+
+**A note at the end of a line.** Any line but a comment is refused if it has a word made only of `#`
+signs, as in `recipe Chili # try less salt`. A `#` that's joined to other text is text, as in
+`Red #40`. So the note in `listed as: flour #ask the mill` is printed, as is one after `//`.
 
 ## What's proved, and what's tested
 

@@ -9,7 +9,7 @@ pub fn key_of(name: Str) -> Text {
 }
 
 // Leaves out characters such as a soft hyphen, which come along unseen when text is pasted.
-fn visible(text: Str) -> Text {
+pub fn visible(text: Str) -> Text {
   unicode.split_where(text, c => unicode.is_default_ignorable(c)).join("")
 }
 

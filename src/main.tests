@@ -1162,3 +1162,48 @@ test "a note after a listed name is refused" with scenarios {
   message = "a comment needs its own line; if the # is part of the text, join it to a word"
   with_examples(() => { expect run_on_book(book) == refused("book.txt:9: {message}") })
 }
+
+test "a full-width comma in a name brings semicolons" with scenarios {
+  book = """
+    nutrient Fat
+      unit: g
+      otherwise: round to 1
+    recipe Noodles
+      98 g a
+      2 g 盐
+      cooked weight: unchanged
+      serving: 100 g
+    ingredient a
+      listed as: 小麦粉，强力
+      Fat: 2 g
+    ingredient 盐
+      Fat: 0 g
+    """
+  row = "Fat                                  2 g"
+  printed = label_text("Noodles", "100 g", row, "小麦粉，强力; 盐")
+  with_examples(() => {
+    expect run_on_book(book) == CommandResult { stdout: printed }
+  })
+}
+
+test "a full-width semicolon in a name is refused" with scenarios {
+  book = """
+    nutrient Fat
+      unit: g
+      otherwise: round to 1
+    recipe Noodles
+      98 g flour
+      2 g b
+      cooked weight: unchanged
+      serving: 100 g
+    ingredient flour
+      Fat: 2 g
+    ingredient b
+      listed as: 盐；海
+      Fat: 0 g
+    """
+  message = "an ingredient's name can't have a semicolon, which would split the list"
+  with_examples(() => {
+    expect run_on_book(book) == refused("book.txt:12: {message}")
+  })
+}

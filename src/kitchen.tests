@@ -51,6 +51,7 @@ pub table Listing    | words: Str {
   dotless            | "r\u{131}ce"
   like_a_recipe      | "stage 3"
   with_comma         | "oat, cut"
+  with_arabic_comma  | "a\u{60c} b"
   like_a_value       | "fat: 1 g"
 }
 

@@ -176,7 +176,8 @@ pub fn expect_label(kitchen: Kitchen, food: Int, actual: Label) {
     lines.push("{indent}{nutrient_names[nutrient]} {printed(kitchen, nutrient, amount)}")
   }
 
-  separator = if names.has(Listing.with_comma.words) { "; " } else { ", " }
+  has_comma = names.has(Listing.with_comma.words) or names.has(Listing.with_arabic_comma.words)
+  separator = if has_comma { "; " } else { ", " }
   lines.push("Ingredients: {names.join(separator)}")
   expect without_layout(panel.draw(actual)) == lines
 }

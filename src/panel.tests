@@ -42,11 +42,24 @@ test "semicolons separate the ingredients if a name has a comma" {
   expect draw(label).ends_with("\nIngredients: flour, wheat; salt\n")
 }
 
-// The Greek question mark is Unicode's other spelling of a semicolon.
-const semicolons: [Str] = [";", "\u{37e}"]
+// What a shopper takes for each separator. The Greek question mark is Unicode's other spelling of a
+// semicolon.
+const semicolons: [Str] = [";", "\u{37e}", "\u{ff1b}", "\u{61b}"]
+const commas: [Str] = [",", "\u{ff0c}", "\u{3001}", "\u{60c}"]
 
 test "a list reads as just the ingredients that went in, or else a name is refused" {
-  marks = List.filled_by(94, i => "{Char(u8(33 + i))}") + ["\u{37e}"]
+  // ASCII, and then the Greek, Arabic, East Asian and full-width marks.
+  var marks = List<Text>()
+  for (first, last) in [
+    (0x21, 0x7e),
+    (0x37e, 0x37e),
+    (0x609, 0x61b),
+    (0x3001, 0x301f),
+    (0xff01, 0xff65),
+  ] {
+    for code in first..=last { marks.push("{Char(u32(code))}") }
+  }
+
   mark = each(marks)
   names: List<Text> = [each("milk", "milk, whole"), "salt{mark} iodized"]
   is_listed = each(false, true)
@@ -75,9 +88,16 @@ test "a list reads as just the ingredients that went in, or else a name is refus
   }
 
   (_, some(list)) = draw(labels_for(book, [])[0]).cut_text("Ingredients: ") else panic("no list")
-  seen = list.replace("\n", " ").replace(semicolons[1], ";")
+  expect list.contains(";") == (names[0] == "milk, whole" or commas.has(mark))
+  var seen = list.replace("\n", " "), meant = names.join("\n")
+  for semicolon in semicolons { seen = seen.replace(semicolon, ";") }
+  for comma in commas {
+    seen = seen.replace(comma, ",")
+    meant = meant.replace(comma, ",")
+  }
+
   separator: u8 = if seen.contains(";") { ';' } else { ',' }
-  expect seen.split(separator).map(name => name.trim()).join("\n") == names.join("\n")
+  expect seen.split(separator).map(name => name.trim()).join("\n") == meant
 }
 
 test "a measure comes before the serving's weight, and widens the panel" {

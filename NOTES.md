@@ -28,6 +28,8 @@
     starting with 0, then a point and exactly three digits.
 13. No label comes from files with a line, other than a comment, that has a word made only of `#`
     signs. An invisible character in that word makes no difference.
+14. No label comes from files in which an ingredient's heading or listed name has a semicolon. That
+    includes U+FF1B, U+061B and the Greek question mark.
 
 ## Other rules
 - Weight going in is raw weight, in proportion to the part of each batch that's used. Water that
@@ -71,9 +73,7 @@
 - An amount that rounds across its band's limit keeps that band's step.
 - Ingredients of equal weight are in order of their printed names, ignoring all that's ignored when
   names are matched. An accented Latin letter such as é comes after z.
-- If any printed name has a comma, the list is separated by semicolons. So neither an ingredient's
-  heading nor its listed name can have a semicolon, or the Greek question mark, which is the same
-  character in a name. A lone ingredient whose name has a comma is printed as it is.
+- A lone ingredient whose name has a comma is printed as it is.
 - A line with a control character other than a tab, or with a text direction mark, is refused,
   unless it's blank or a comment. A comment is refused too if it has one that could end a line, such
   as a bare CR. So lines have to end in LF or CR LF.

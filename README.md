@@ -189,6 +189,14 @@ values, daily values and bands. So `Sodium: 39.000 mg` is 39 mg, even if 39000 w
 signs, as in `recipe Chili # try less salt`. A `#` that's joined to other text is text, as in
 `Red #40`. So the note in `listed as: flour #ask the mill` is printed, as is one after `//`.
 
+**Other scripts' commas and semicolons.** U+FF0C, U+3001 and U+060C count as commas in a printed name,
+so its list is separated by plain semicolons, as in `小麦粉，强力; 盐`. U+FF1B, U+061B and the Greek
+question mark are refused wherever a semicolon is, which is in an ingredient's heading and in its
+listed name. Other lookalikes, such as U+FF64 and U+FE54, are only text.
+
+Each of these refusals names its file and line, and stops every label, even one that doesn't use that
+line. The exit code is 1.
+
 ## What's proved, and what's tested
 
 The proofs cover working out what a label says. Reading the files and laying the label out are only
@@ -240,8 +248,8 @@ The program can only read the files that its command line names, and writes to n
 The rest is only tested:
 
 - Reading the files, including units of weight, percentages, the 100 g default, where a section
-  ends, refusing a semicolon, and that the printed serving size is the weight that's used. Only the
-  step from a number's digits to its value is proved.
+  ends, refusing a semicolon, a `#` note or a weight such as `1.200 g`, and that the printed serving
+  size is the weight that's used. Only the step from a number's digits to its value is proved.
 - Reading `--columns`, and refusing a mistake in a `daily value`, `part of`, `measure`, `pack` or
   `listed as` line, such as a part that's out of place or a pack that's less than a serving.
 - That adding a `listed as` line leaves the panel as it was. The proved amounts above don't depend on

@@ -1,6 +1,6 @@
 // The sections for raw ingredients and recipes, as they're written. The names in them aren't looked
 // up until a label needs them. Each `parse` fails with its section's first Problem.
-import ./names { key_of }
+import ./names { has_semicolon, key_of }
 import ./numbers {
   AmbiguousWeight, Numeral, Share, Weight, leading_number, leading_weight, parse_share,
 }
@@ -48,7 +48,7 @@ pub fn Ingredient.parse(section: Section) -> Ingredient {
 
 // Fails if the ingredient list couldn't show this name as one ingredient.
 pub fn check_listable(name: Str, place: Place) {
-  if key_of(name).contains(";") {
+  if has_semicolon(name) {
     fail place.problem("an ingredient's name can't have a semicolon, which would split the list")
   }
 }

@@ -1,4 +1,4 @@
-// Which spellings are the same name, or the same unit.
+// Which spellings are the same name or the same unit, and how a shopper reads a name.
 import unicode
 
 // Names are matched and put in order by this key. It ignores case, the width of each space,
@@ -56,6 +56,16 @@ pub fn emphasis_of(name: Str) -> Int {
   }
 
   count
+}
+
+// The full-width, ideographic and Arabic commas count too.
+pub fn has_comma(name: Str) -> Bool {
+  name.chars.any(c => c is ',' | '\u{ff0c}' | '\u{3001}' | '\u{60c}')
+}
+
+// So do the Greek question mark, and the full-width and Arabic semicolons.
+pub fn has_semicolon(name: Str) -> Bool {
+  name.chars.any(c => c is ';' | '\u{37e}' | '\u{ff1b}' | '\u{61b}')
 }
 
 // Units are compared by this key, in which a Greek mu is a micro sign. Case still matters.

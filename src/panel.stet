@@ -3,6 +3,7 @@ import big { Nat }
 import unicode
 import unicode/wrapping
 import ./label { Label, Row }
+import ./names { has_comma }
 import ./numbers { Numeral, round_to }
 import ./ratio { Ratio }
 
@@ -17,7 +18,7 @@ pub fn draw(label: Label) -> Text {
   for row in rows { width = max(width, least_width(row)) }
 
   // With commas between them, a name such as "flour, wheat" would read as two ingredients.
-  separator = if label.ingredients.any(item => item.name.contains(",")) { "; " } else { ", " }
+  separator = if label.ingredients.any(item => has_comma(item.name)) { "; " } else { ", " }
   names = label.ingredients.map(item => item.name).join(separator)
   var lines = wrap(label.title, width)
   lines.append(["=".repeat(width), "Nutrition Facts"])

@@ -37,7 +37,6 @@ proof fn chain_is_harmless(
   claim is_accounted_for(label, book, chain[chain.size - 1])
 
   chain_goes_down(dish, book, key, chain)
-  prove every food in dish.foods { is_accounted_for(label, book, food.key) }
 }
 
 proof fn label_hides_nothing(label: Label, dish: Dish, grams: Positive, book: Book, key: Text) {

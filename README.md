@@ -194,8 +194,8 @@ so its list is separated by plain semicolons, as in `小麦粉，强力; 盐`. U
 question mark are refused wherever a semicolon is, which is in an ingredient's heading and in its
 listed name. Other lookalikes, such as U+FF64 and U+FE54, are only text.
 
-Each of these refusals names its file and line, and stops every label, even one that doesn't use that
-line. The exit code is 1.
+A refused weight, note or semicolon is reported by file and line, and stops every label, even one
+that doesn't use that line. The exit code is 1.
 
 ## What's proved, and what's tested
 
@@ -273,4 +273,4 @@ with its label.
 
 The main claim is on `labels_for` in src/label.stet, and src/written.stet says what it means to
 follow the recipes as they're written. The proofs take as given the claims of Stet's own libraries,
-and that `key_of` and `unit_key` in src/names.stet return.
+and that `key_of`, `emphasis_of` and `unit_key` in src/names.stet return.

@@ -63,7 +63,7 @@ pub fn has_comma(name: Str) -> Bool {
   name.chars.any(c => c is ',' | '\u{ff0c}' | '\u{3001}' | '\u{60c}')
 }
 
-// So do the Greek question mark, and the full-width and Arabic semicolons.
+// The Greek question mark counts too, as do the full-width and Arabic semicolons.
 pub fn has_semicolon(name: Str) -> Bool {
   name.chars.any(c => c is ';' | '\u{37e}' | '\u{ff1b}' | '\u{61b}')
 }

@@ -1,10 +1,5 @@
 # Notes
 
-## Open questions about the spec
-- **Which marks on a Greek letter are accents?** We ignore them all, including the diaeresis and the
-  breathings, so `τσάι` matches its capitals, `ΤΣΑΪ`. The exception is the iota below a letter, which
-  capitals write out: `ᾳ` matches `ΑΙ`, and not `α`.
-
 ## Rules that must always hold
 1. Nothing is rounded until it's printed. Every figure comes from the exact amount in the food, never
    from another printed figure, so it's the same whichever other columns are shown.
@@ -43,6 +38,8 @@
 - A label spells a name as its heading does, or as its `listed as` line does.
 - Only the ingredient list and `--working` use a listed name. It defines no food, so it may be the
   same as any other name.
+- Every mark on a Greek letter is an accent, including the diaeresis and the breathings, except the
+  iota subscript. So `τσάι` matches `ΤΣΑΪ`, and `ᾳ` matches `ΑΙ` but not `α`.
 - When spellings are compared, a capital directly follows another even if a separately typed accent
   or an invisible character comes between them.
 - `listed as` is in lower case. In an ingredient, a line that starts with `listed as:` is never a

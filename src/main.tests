@@ -146,11 +146,14 @@ const small_pantry = """
     Fat: 0 g
   """
 
-// Runs the tool on a pantry, and on a file named r.txt that has these recipes.
-fn run_on(recipes: Str, foods: Str = small_pantry) -> CommandResult {
-  write_file("pantry.txt", foods)
-  write_file("r.txt", recipes)
-  run_command("pantry.txt r.txt")
+// Runs the tool on one file, named book.txt.
+fn run_on(book: Str, options: Str = "") -> CommandResult {
+  var outcome: CommandResult? = none
+  scenarios.run(main, autostart: false, files: [("book.txt", book.bytes)], () => {
+    outcome = run_command("{options} book.txt".trim())
+  })
+
+  outcome else panic("the command has run")
 }
 
 fn refused(message: Str) -> CommandResult { CommandResult { exit_code: 1, stderr: "{message}\n" } }
@@ -169,12 +172,10 @@ test "a cooked weight in the wrong unit is refused" with scenarios {
       cooked weight: 1.4 g
       serving: 50 g
     """
-  with_examples(() => {
-    expect run_on(peanuts)
-      == refused("r.txt:3: a cooked weight of 450 kg is more than 50 times the 500 g that went in")
-    expect run_on(broth)
-      == refused("r.txt:4: a cooked weight of 1.4 g is less than 1/50 of the 1500 g that went in")
-  })
+  expect run_on("{peanuts}\n{small_pantry}")
+    == refused("book.txt:3: a cooked weight of 450 kg is more than 50 times the 500 g that went in")
+  expect run_on("{broth}\n{small_pantry}")
+    == refused("book.txt:4: a cooked weight of 1.4 g is less than 1/50 of the 1500 g that went in")
 }
 
 test "a batch with more fat than it weighs is refused, even if it's diluted later" with scenarios {
@@ -188,13 +189,12 @@ test "a batch with more fat than it weighs is refused, even if it's diluted late
       1000 g oil
       cooked weight: 100 g
     """
-  with_examples(() => {
-    expect run_on(recipes) == refused("r.txt:8: 'hot oil' would hold more 'Fat' than it weighs")
-  })
+  expect run_on("{recipes}\n{small_pantry}")
+    == refused("book.txt:8: 'hot oil' would hold more 'Fat' than it weighs")
 }
 
 test "so is an ingredient with more sodium than it weighs" with scenarios {
-  text = """
+  book = """
     nutrient Sodium
       unit: mg
       otherwise: round to 10
@@ -209,10 +209,7 @@ test "so is an ingredient with more sodium than it weighs" with scenarios {
       cooked weight: unchanged
       serving: 50 g
     """
-  with_examples(() => {
-    expect run_on(text, foods: "")
-      == refused("r.txt:8: 'salt' would hold more 'Sodium' than it weighs")
-  })
+  expect run_on(book) == refused("book.txt:8: 'salt' would hold more 'Sodium' than it weighs")
 }
 
 // A label with one row, which has to be as wide as the panel.
@@ -257,9 +254,7 @@ test "a batch that's just at a limit has a label, and one that's unused isn't ju
     label_text("Gruel", "1 kg", "Fat                                  1 g", "oats"),
     label_text("Fried oil", "14 g", "Fat                                 14 g", "oil"),
   ]
-  with_examples(() => {
-    expect run_on(recipes) == CommandResult { stdout: labels.join("\n") }
-  })
+  expect run_on("{recipes}\n{small_pantry}") == CommandResult { stdout: labels.join("\n") }
 }
 
 test "the lines under a commented-out heading don't join the recipe above" with scenarios {
@@ -272,10 +267,8 @@ test "the lines under a commented-out heading don't join the recipe above" with 
     # recipe Topping
       50 g peanuts
     """
-  with_examples(() => {
-    expect run_on(recipes)
-      == refused("r.txt:7: this line is indented, but there's no heading above it")
-  })
+  expect run_on("{recipes}\n{small_pantry}")
+    == refused("book.txt:7: this line is indented, but there's no heading above it")
 }
 
 test "an ingredient's name can't have a semicolon" with scenarios {
@@ -290,14 +283,13 @@ test "an ingredient's name can't have a semicolon" with scenarios {
       cooked weight: unchanged
       serving: 100 g
     """
-  with_examples(() => {
-    expect run_on(recipes)
-      == refused("r.txt:3: an ingredient's name can't have a semicolon, which would split the list")
-  })
+  expect run_on("{recipes}\n{small_pantry}") == refused(
+    "book.txt:3: an ingredient's name can't have a semicolon, which would split the list"
+  )
 }
 
 test "a value with a Greek mu suits a nutrient with a micro sign" with scenarios {
-  text = """
+  book = """
     nutrient Vitamin D
       unit: \u{b5}g
       otherwise: round to 0.1
@@ -317,10 +309,8 @@ test "a value with a Greek mu suits a nutrient with a micro sign" with scenarios
       # cooked weight: unchanged
     """
   row = "Vitamin D                         0.9 \u{b5}g"
-  with_examples(() => {
-    expect run_on(text, foods: "")
-      == CommandResult { stdout: label_text("Porridge", "100 g", row, "milk, oats") }
-  })
+  expect run_on(book)
+    == CommandResult { stdout: label_text("Porridge", "100 g", row, "milk, oats") }
 }
 
 // Changes one byte of the examples, or truncates them there.
@@ -346,11 +336,6 @@ test "damaged input gives labels or problems, and never a panic or a hang" (
   expect answers > 0
 }
 
-fn run_on_book(book: Str, options: Str = "") -> CommandResult {
-  write_file("book.txt", book)
-  run_command("{options} book.txt".trim())
-}
-
 test "a part that's apart from its whole is refused" with scenarios {
   book = """
     nutrient Fat
@@ -372,10 +357,8 @@ test "a part that's apart from its whole is refused" with scenarios {
       Protein: 17 g
       Saturated fat: 8 g
     """
-  with_examples(() => {
-    expect run_on_book(book)
-      == refused("book.txt:9: only the parts of 'Fat' can come between it and this nutrient")
-  })
+  expect run_on(book)
+    == refused("book.txt:9: only the parts of 'Fat' can come between it and this nutrient")
 }
 
 test "a part keeps its whole's share, unless it has a line of its own" with scenarios {
@@ -431,9 +414,7 @@ test "a part keeps its whole's share, unless it has a line of its own" with scen
     Ingredients: flour, sugar
 
     """
-  with_examples(() => {
-    expect run_on_book(book) == CommandResult { stdout: printed }
-  })
+  expect run_on(book) == CommandResult { stdout: printed }
 }
 
 test "a batch with more of a part than of its whole is refused, even if it's diluted later"
@@ -464,13 +445,11 @@ test "a batch with more of a part than of its whole is refused, even if it's dil
       Saturated fat: 10 g
     """
   message = "'browned beef' would hold more 'Saturated fat' than 'Fat', which it's a part of"
-  with_examples(() => {
-    expect run_on_book(book) == refused("book.txt:10: {message}")
-  })
+  expect run_on(book) == refused("book.txt:10: {message}")
 }
 
 test "a wrong list of columns exits with 2, before any file is read" with scenarios {
-  with_examples(() => {
+  scenarios.run(main, autostart: false, () => {
     for list in ["", "servings", "serving,", "pack,pack"] {
       outcome = run_command("--columns={list} x")
       expect outcome.exit_code == 2 and outcome.stdout == ""
@@ -530,10 +509,7 @@ test "each column's amount picks its own band" with scenarios {
     Ingredients: rye flour
 
     """
-  with_examples(() => {
-    expect run_on_book(book, "--columns 100g,serving,pack,daily")
-      == CommandResult { stdout: printed }
-  })
+  expect run_on(book, "--columns 100g,serving,pack,daily") == CommandResult { stdout: printed }
 }
 
 test "a part may end up equal to its whole, and a subrecipe's pack is for its own label"
@@ -588,9 +564,7 @@ test "a part may end up equal to its whole, and a subrecipe's pack is for its ow
     Ingredients: beef
 
     """
-  with_examples(() => {
-    expect run_on_book(book, "--columns daily") == CommandResult { stdout: printed }
-  })
+  expect run_on(book, "--columns daily") == CommandResult { stdout: printed }
 }
 
 test "the pack column needs a pack on every label" with scenarios {
@@ -617,10 +591,8 @@ test "the pack column needs a pack on every label" with scenarios {
       Fat: 20 g
       Saturated fat: 8 g
     """
-  with_examples(() => {
-    expect run_on_book(book, "--columns serving,pack")
-      == refused("book.txt:15: 'Patty' needs a 'pack:' line for the pack column")
-  })
+  expect run_on(book, "--columns serving,pack")
+    == refused("book.txt:15: 'Patty' needs a 'pack:' line for the pack column")
 }
 
 test "no column can be named twice" with scenarios {
@@ -642,10 +614,8 @@ test "no column can be named twice" with scenarios {
       Fat: 20 g
       Saturated fat: 8 g
     """
-  with_examples(() => {
-    repeated = run_on_book(book, "--columns serving,100g,serving")
-    expect repeated.exit_code == 2 and repeated.stdout == ""
-  })
+  repeated = run_on(book, "--columns serving,100g,serving")
+  expect repeated.exit_code == 2 and repeated.stdout == ""
 }
 
 test "the full panel for a pack of chili" with scenarios {
@@ -665,10 +635,7 @@ test "the full panel for a pack of chili" with scenarios {
     Ingredients: tomatoes, beef, salt
 
     """
-  with_examples(() => {
-    expect run_on_book(chili, "--columns serving,daily,100g,pack")
-      == CommandResult { stdout: printed }
-  })
+  expect run_on(chili, "--columns serving,daily,100g,pack") == CommandResult { stdout: printed }
 }
 
 test "a semicolon in a listed name stops even a label that doesn't use it" with scenarios {
@@ -686,11 +653,9 @@ test "a semicolon in a listed name stops even a label that doesn't use it" with 
       cooked weight: unchanged
       serving: 40 g
     """
-  with_examples(() => {
-    expect run_on_book(book) == refused(
-      "book.txt:5: an ingredient's name can't have a semicolon, which would split the list"
-    )
-  })
+  expect run_on(book) == refused(
+    "book.txt:5: an ingredient's name can't have a semicolon, which would split the list"
+  )
 }
 
 test "so does a second listed name" with scenarios {
@@ -709,9 +674,7 @@ test "so does a second listed name" with scenarios {
       cooked weight: unchanged
       serving: 40 g
     """
-  with_examples(() => {
-    expect run_on_book(book) == refused("book.txt:7: 'listed as' is given twice")
-  })
+  expect run_on(book) == refused("book.txt:7: 'listed as' is given twice")
 }
 
 test "a recipe can't use a listed name" with scenarios {
@@ -727,10 +690,7 @@ test "a recipe can't use a listed name" with scenarios {
       cooked weight: unchanged
       serving: 50 g
     """
-  with_examples(() => {
-    expect run_on_book(book)
-      == refused("book.txt:8: there's no ingredient or recipe named 'wheat flour'")
-  })
+  expect run_on(book) == refused("book.txt:8: there's no ingredient or recipe named 'wheat flour'")
 }
 
 test "a message calls an ingredient by its heading's name" with scenarios {
@@ -745,9 +705,7 @@ test "a message calls an ingredient by its heading's name" with scenarios {
       cooked weight: unchanged
       serving: 50 g
     """
-  with_examples(() => {
-    expect run_on_book(book) == refused("book.txt:4: 'T55' has no value for 'Fat'")
-  })
+  expect run_on(book) == refused("book.txt:4: 'T55' has no value for 'Fat'")
 }
 
 test "the list and the working have the listed names, however deep they're used" with scenarios {
@@ -793,9 +751,7 @@ test "the list and the working have the listed names, however deep they're used"
       butter       20.0000  g
 
     """
-  with_examples(() => {
-    expect run_on_book(book, "--working") == CommandResult { stdout: printed }
-  })
+  expect run_on(book, "--working") == CommandResult { stdout: printed }
 }
 
 test "the printed names break a tie, and a heading's comma brings no semicolons" with scenarios {
@@ -830,9 +786,7 @@ test "the printed names break a tie, and a heading's comma brings no semicolons"
     Ingredients: dates, oats, Walnuts
 
     """
-  with_examples(() => {
-    expect run_on_book(book) == CommandResult { stdout: printed }
-  })
+  expect run_on(book) == CommandResult { stdout: printed }
 }
 
 test "a listed name may have a colon, and its comma brings semicolons" with scenarios {
@@ -865,9 +819,7 @@ test "a listed name may have a colon, and its comma brings semicolons" with scen
     acid
 
     """
-  with_examples(() => {
-    expect run_on_book(book) == CommandResult { stdout: printed }
-  })
+  expect run_on(book) == CommandResult { stdout: printed }
 }
 
 test "a recipe whose serving is commented out may keep its measure and its pack" with scenarios {
@@ -901,9 +853,7 @@ test "a recipe whose serving is commented out may keep its measure and its pack"
     Ingredients: peanuts
 
     """
-  with_examples(() => {
-    expect run_on_book(book) == CommandResult { stdout: printed }
-  })
+  expect run_on(book) == CommandResult { stdout: printed }
 }
 
 test "two sacks of wheat flour are listed once, ahead of the sugar that outweighs each"
@@ -941,11 +891,8 @@ test "two sacks of wheat flour are listed once, ahead of the sugar that outweigh
 
     """
   row = "Fat                                1.0 g"
-  with_examples(() => {
-    expect run_on_book(book, "--working") == CommandResult {
-      stdout: label_text("Biscuit", "90 g", row, "wheat flour, sugar") + working,
-    }
-  })
+  expect run_on(book, "--working")
+    == CommandResult { stdout: label_text("Biscuit", "90 g", row, "wheat flour, sugar") + working }
 }
 
 test "a Turkish or a Greek name is listed once, in capitals or not" with scenarios {
@@ -999,9 +946,7 @@ test "a Turkish or a Greek name is listed once, in capitals or not" with scenari
     label_text("Pudding", "100 g", "Fat                                  2 g", "ΓΑΛΑ, ρύζι"),
     label_text("Kurabiye", "100 g", "Fat                                 30 g", "FINDIK, un"),
   ]
-  with_examples(() => {
-    expect run_on_book(book) == CommandResult { stdout: labels.join("\n") }
-  })
+  expect run_on(book) == CommandResult { stdout: labels.join("\n") }
 }
 
 test "the kind of apostrophe or hyphen doesn't tell names apart, but a Latin accent does"
@@ -1037,9 +982,7 @@ test "the kind of apostrophe or hyphen doesn't tell names apart, but a Latin acc
     """
   row = "Fat                                 12 g"
   printed = label_text("Pie", "100 g", row, "cow's milk, all-purpose\nflour, pâte, pâté")
-  with_examples(() => {
-    expect run_on_book(book) == CommandResult { stdout: printed }
-  })
+  expect run_on(book) == CommandResult { stdout: printed }
 }
 
 test "a second supplier's spelling doesn't take the capitals off an allergen" with scenarios {
@@ -1087,9 +1030,7 @@ test "a second supplier's spelling doesn't take the capitals off an allergen" wi
     ),
     label_text("Drink", "100 g", "Fat                                  0 g", "Skimmed milk"),
   ]
-  with_examples(() => {
-    expect run_on_book(book) == CommandResult { stdout: labels.join("\n") }
-  })
+  expect run_on(book) == CommandResult { stdout: labels.join("\n") }
 }
 
 test "a weight whose point may separate thousands is refused" with scenarios {
@@ -1112,7 +1053,7 @@ test "a weight whose point may separate thousands is refused" with scenarios {
     """
   message =
     "the point in '1.200 g' may separate thousands; write 1200 if it does, or 1.2000 if it doesn't"
-  with_examples(() => { expect run_on_book(book) == refused("book.txt:6: {message}") })
+  expect run_on(book) == refused("book.txt:6: {message}")
 }
 
 test "other numbers with three places are read, and a # that's joined to text is text"
@@ -1141,9 +1082,7 @@ test "other numbers with three places are read, and a # that's joined to text is
     """
   row = "Fat                                 10 g"
   printed = label_text("Sausage #2", "100 g", row, "pork, water, cure #1, Red\n#40")
-  with_examples(() => {
-    expect run_on_book(book) == CommandResult { stdout: printed }
-  })
+  expect run_on(book) == CommandResult { stdout: printed }
 }
 
 test "a note after a listed name is refused" with scenarios {
@@ -1160,7 +1099,7 @@ test "a note after a listed name is refused" with scenarios {
       Fat: 1 g
     """
   message = "a comment needs its own line; if the # is part of the text, join it to a word"
-  with_examples(() => { expect run_on_book(book) == refused("book.txt:9: {message}") })
+  expect run_on(book) == refused("book.txt:9: {message}")
 }
 
 test "a full-width comma in a name brings semicolons" with scenarios {
@@ -1181,9 +1120,7 @@ test "a full-width comma in a name brings semicolons" with scenarios {
     """
   row = "Fat                                  2 g"
   printed = label_text("Noodles", "100 g", row, "小麦粉，强力; 盐")
-  with_examples(() => {
-    expect run_on_book(book) == CommandResult { stdout: printed }
-  })
+  expect run_on(book) == CommandResult { stdout: printed }
 }
 
 test "a full-width semicolon in a name is refused" with scenarios {
@@ -1203,7 +1140,5 @@ test "a full-width semicolon in a name is refused" with scenarios {
       Fat: 0 g
     """
   message = "an ingredient's name can't have a semicolon, which would split the list"
-  with_examples(() => {
-    expect run_on_book(book) == refused("book.txt:12: {message}")
-  })
+  expect run_on(book) == refused("book.txt:12: {message}")
 }

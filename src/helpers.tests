@@ -37,3 +37,8 @@ pub fn section_of(lines: [Str]) -> Section {
 
   Section { heading: Line { place: Place { file: "f", line: 1 }, text: "heading" }, body }
 }
+
+// The three lines of a nutrient named Fat, with no line break after the last.
+pub fn fat_section(step: Str = "1") -> Text {
+  "nutrient Fat\n  unit: g\n  otherwise: round to {step}"
+}

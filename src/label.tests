@@ -1,5 +1,5 @@
 import ./book { SourceFile }
-import ./helpers { exactly }
+import ./helpers { exactly, fat_section }
 
 const pantry = """
   nutrient Salt
@@ -202,9 +202,7 @@ test "two units match just when they differ only in how mu is spelled" {
 }
 
 const fats = """
-  nutrient Fat
-    unit: g
-    otherwise: round to 1
+  {fat_section()}
   nutrient Saturated
     unit: g
     part of: Fat

@@ -1,6 +1,7 @@
 // These tests run the real main on a simulated machine.
 import tasks
 import server/scenarios { CommandResult, run_command, start_command, write_file }
+import ./helpers { fat_section }
 
 const nutrients: Str = embed "../examples/nutrients.txt"
 const pantry: Str = embed "../examples/pantry.txt"
@@ -133,9 +134,7 @@ test "a reader that goes away ends the tool with 141" with scenarios {
 }
 
 const small_pantry = """
-  nutrient Fat
-    unit: g
-    otherwise: round to 1
+  {fat_section()}
   ingredient oil
     Fat: 100 g
   ingredient oats
@@ -212,8 +211,9 @@ test "so is an ingredient with more sodium than it weighs" with scenarios {
   expect run_on(book) == refused("book.txt:8: 'salt' would hold more 'Sodium' than it weighs")
 }
 
-// A label with one row, which has to be as wide as the panel.
-fn label_text(title: Str, serving: Str, row: Str, ingredients: Str) -> Text {
+// A label with one row, on a panel of the least width.
+fn label_text(title: Str, serving: Str, row: (Str, Str), ingredients: Str) -> Text {
+  (nutrient, amount) = row
   """
     {title}
     ========================================
@@ -221,7 +221,7 @@ fn label_text(title: Str, serving: Str, row: Str, ingredients: Str) -> Text {
     Serving size{serving.pad_start(28)}
     ----------------------------------------
     Amount per serving
-    {row}
+    {nutrient.pad_end(20)}{amount.pad_start(20)}
     ========================================
     Ingredients: {ingredients}
 
@@ -250,9 +250,9 @@ test "a batch that's just at a limit has a label, and one that's unused isn't ju
       cooked weight: 1 g
     """
   labels = [
-    label_text("Essence", "1 kg", "Fat                                  7 g", "water, oats"),
-    label_text("Gruel", "1 kg", "Fat                                  1 g", "oats"),
-    label_text("Fried oil", "14 g", "Fat                                 14 g", "oil"),
+    label_text("Essence", "1 kg", ("Fat", "7 g"), "water, oats"),
+    label_text("Gruel", "1 kg", ("Fat", "1 g"), "oats"),
+    label_text("Fried oil", "14 g", ("Fat", "14 g"), "oil"),
   ]
   expect run_on("{recipes}\n{small_pantry}") == CommandResult { stdout: labels.join("\n") }
 }
@@ -308,9 +308,9 @@ test "a value with a Greek mu suits a nutrient with a micro sign" with scenarios
     #   50 g peanuts
       # cooked weight: unchanged
     """
-  row = "Vitamin D                         0.9 \u{b5}g"
-  expect run_on(book)
-    == CommandResult { stdout: label_text("Porridge", "100 g", row, "milk, oats") }
+  expect run_on(book) == CommandResult {
+    stdout: label_text("Porridge", "100 g", ("Vitamin D", "0.9 \u{b5}g"), "milk, oats"),
+  }
 }
 
 // Changes one byte of the examples, or truncates them there.
@@ -338,9 +338,7 @@ test "damaged input gives labels or problems, and never a panic or a hang" (
 
 test "a part that's apart from its whole is refused" with scenarios {
   book = """
-    nutrient Fat
-      unit: g
-      otherwise: round to 0.1
+    {fat_section(step: "0.1")}
     nutrient Protein
       unit: g
       otherwise: round to 0.1
@@ -420,9 +418,7 @@ test "a part keeps its whole's share, unless it has a line of its own" with scen
 test "a batch with more of a part than of its whole is refused, even if it's diluted later"
     with scenarios {
   book = """
-    nutrient Fat
-      unit: g
-      otherwise: round to 0.1
+    {fat_section(step: "0.1")}
     nutrient Saturated fat
       unit: g
       part of: Fat
@@ -512,18 +508,22 @@ test "each column's amount picks its own band" with scenarios {
   expect run_on(book, "--columns 100g,serving,pack,daily") == CommandResult { stdout: printed }
 }
 
+const fats = """
+  nutrient Fat
+    unit: g
+    daily value: 80 g
+    otherwise: round to 0.1
+  nutrient Saturated fat
+    unit: g
+    part of: Fat
+    daily value: 20 g
+    otherwise: round to 0.1
+  """
+
 test "a part may end up equal to its whole, and a subrecipe's pack is for its own label"
     with scenarios {
   book = """
-    nutrient Fat
-      unit: g
-      daily value: 80 g
-      otherwise: round to 0.1
-    nutrient Saturated fat
-      unit: g
-      part of: Fat
-      daily value: 20 g
-      otherwise: round to 0.1
+    {fats}
     recipe Mince
       1 kg beef
       cooked weight: 800 g
@@ -569,15 +569,7 @@ test "a part may end up equal to its whole, and a subrecipe's pack is for its ow
 
 test "the pack column needs a pack on every label" with scenarios {
   book = """
-    nutrient Fat
-      unit: g
-      daily value: 80 g
-      otherwise: round to 0.1
-    nutrient Saturated fat
-      unit: g
-      part of: Fat
-      daily value: 20 g
-      otherwise: round to 0.1
+    {fats}
     recipe Mince
       1 kg beef
       cooked weight: 800 g
@@ -597,15 +589,7 @@ test "the pack column needs a pack on every label" with scenarios {
 
 test "no column can be named twice" with scenarios {
   book = """
-    nutrient Fat
-      unit: g
-      daily value: 80 g
-      otherwise: round to 0.1
-    nutrient Saturated fat
-      unit: g
-      part of: Fat
-      daily value: 20 g
-      otherwise: round to 0.1
+    {fats}
     recipe Mince
       1 kg beef
       cooked weight: 800 g
@@ -640,9 +624,7 @@ test "the full panel for a pack of chili" with scenarios {
 
 test "a semicolon in a listed name stops even a label that doesn't use it" with scenarios {
   book = """
-    nutrient Fat
-      unit: g
-      otherwise: round to 0.5
+    {fat_section(step: "0.5")}
     ingredient mix 4
       listed as: salt; pepper
       Fat: 0 g
@@ -660,9 +642,7 @@ test "a semicolon in a listed name stops even a label that doesn't use it" with 
 
 test "so does a second listed name" with scenarios {
   book = """
-    nutrient Fat
-      unit: g
-      otherwise: round to 0.5
+    {fat_section(step: "0.5")}
     ingredient T55
       listed as: wheat flour
       Fat: 1 g
@@ -679,9 +659,7 @@ test "so does a second listed name" with scenarios {
 
 test "a recipe can't use a listed name" with scenarios {
   book = """
-    nutrient Fat
-      unit: g
-      otherwise: round to 0.5
+    {fat_section(step: "0.5")}
     ingredient T55
       listed as: wheat flour
       Fat: 1 g
@@ -695,9 +673,7 @@ test "a recipe can't use a listed name" with scenarios {
 
 test "a message calls an ingredient by its heading's name" with scenarios {
   book = """
-    nutrient Fat
-      unit: g
-      otherwise: round to 0.5
+    {fat_section(step: "0.5")}
     ingredient T55
       listed as: wheat flour
     recipe Bread
@@ -710,9 +686,7 @@ test "a message calls an ingredient by its heading's name" with scenarios {
 
 test "the list and the working have the listed names, however deep they're used" with scenarios {
   book = """
-    nutrient Fat
-      unit: g
-      otherwise: round to 0.5
+    {fat_section(step: "0.5")}
     ingredient flour T55 25 kg sack
       listed as: wheat flour
       Fat: 1 g
@@ -731,16 +705,7 @@ test "the list and the working have the listed names, however deep they're used"
       cooked weight: 500 g
       serving: 100 g
     """
-  printed = """
-    Pie
-    ========================================
-    Nutrition Facts
-    Serving size                       100 g
-    ----------------------------------------
-    Amount per serving
-    Fat                               16.5 g
-    ========================================
-    Ingredients: apples, wheat flour, butter
+  working = """
 
     In a serving, before rounding:
       Fat  16.3000  g
@@ -751,14 +716,13 @@ test "the list and the working have the listed names, however deep they're used"
       butter       20.0000  g
 
     """
+  printed = label_text("Pie", "100 g", ("Fat", "16.5 g"), "apples, wheat flour, butter") + working
   expect run_on(book, "--working") == CommandResult { stdout: printed }
 }
 
 test "the printed names break a tie, and a heading's comma brings no semicolons" with scenarios {
   book = """
-    nutrient Fat
-      unit: g
-      otherwise: round to 0.5
+    {fat_section(step: "0.5")}
     ingredient bin 1, halves
       listed as: Walnuts
       Fat: 60 g
@@ -774,26 +738,13 @@ test "the printed names break a tie, and a heading's comma brings no semicolons"
       cooked weight: unchanged
       serving: 30 g
     """
-  printed = """
-    Bar
-    ========================================
-    Nutrition Facts
-    Serving size                        30 g
-    ----------------------------------------
-    Amount per serving
-    Fat                                6.5 g
-    ========================================
-    Ingredients: dates, oats, Walnuts
-
-    """
+  printed = label_text("Bar", "30 g", ("Fat", "6.5 g"), "dates, oats, Walnuts")
   expect run_on(book) == CommandResult { stdout: printed }
 }
 
 test "a listed name may have a colon, and its comma brings semicolons" with scenarios {
   book = """
-    nutrient Fat
-      unit: g
-      otherwise: round to 0.5
+    {fat_section(step: "0.5")}
     ingredient blue top
       listed as: milk, whole
       Fat: 4 g
@@ -806,27 +757,13 @@ test "a listed name may have a colon, and its comma brings semicolons" with scen
       cooked weight: 250 g
       serving: 50 g
     """
-  printed = """
-    Paneer
-    ========================================
-    Nutrition Facts
-    Serving size                        50 g
-    ----------------------------------------
-    Amount per serving
-    Fat                                8.0 g
-    ========================================
-    Ingredients: milk, whole; acid: citric
-    acid
-
-    """
+  printed = label_text("Paneer", "50 g", ("Fat", "8.0 g"), "milk, whole; acid: citric\nacid")
   expect run_on(book) == CommandResult { stdout: printed }
 }
 
 test "a recipe whose serving is commented out may keep its measure and its pack" with scenarios {
   book = """
-    nutrient Fat
-      unit: g
-      otherwise: round to 0.5
+    {fat_section(step: "0.5")}
     ingredient runner grade 2
       listed as: peanuts
       Fat: 50 g
@@ -841,27 +778,14 @@ test "a recipe whose serving is commented out may keep its measure and its pack"
       cooked weight: unchanged
       serving: 32 g
     """
-  printed = """
-    Peanut butter
-    ========================================
-    Nutrition Facts
-    Serving size                        32 g
-    ----------------------------------------
-    Amount per serving
-    Fat                               20.0 g
-    ========================================
-    Ingredients: peanuts
-
-    """
+  printed = label_text("Peanut butter", "32 g", ("Fat", "20.0 g"), "peanuts")
   expect run_on(book) == CommandResult { stdout: printed }
 }
 
 test "two sacks of wheat flour are listed once, ahead of the sugar that outweighs each"
     with scenarios {
   book = """
-    nutrient Fat
-      unit: g
-      otherwise: round to 0.5
+    {fat_section(step: "0.5")}
     ingredient T55
       listed as: wheat flour
       Fat: 1 g
@@ -890,16 +814,14 @@ test "two sacks of wheat flour are listed once, ahead of the sugar that outweigh
       sugar        40.0000  g
 
     """
-  row = "Fat                                1.0 g"
-  expect run_on(book, "--working")
-    == CommandResult { stdout: label_text("Biscuit", "90 g", row, "wheat flour, sugar") + working }
+  expect run_on(book, "--working") == CommandResult {
+    stdout: label_text("Biscuit", "90 g", ("Fat", "1.0 g"), "wheat flour, sugar") + working,
+  }
 }
 
 test "a Turkish or a Greek name is listed once, in capitals or not" with scenarios {
   book = """
-    nutrient Fat
-      unit: g
-      otherwise: round to 1
+    {fat_section()}
     recipe Kek
       30 g a
       30 g b
@@ -942,9 +864,9 @@ test "a Turkish or a Greek name is listed once, in capitals or not" with scenari
       Fat: 50 g
     """
   labels = [
-    label_text("Kek", "100 g", "Fat                                  1 g", "incir, un"),
-    label_text("Pudding", "100 g", "Fat                                  2 g", "ΓΑΛΑ, ρύζι"),
-    label_text("Kurabiye", "100 g", "Fat                                 30 g", "FINDIK, un"),
+    label_text("Kek", "100 g", ("Fat", "1 g"), "incir, un"),
+    label_text("Pudding", "100 g", ("Fat", "2 g"), "ΓΑΛΑ, ρύζι"),
+    label_text("Kurabiye", "100 g", ("Fat", "30 g"), "FINDIK, un"),
   ]
   expect run_on(book) == CommandResult { stdout: labels.join("\n") }
 }
@@ -952,9 +874,7 @@ test "a Turkish or a Greek name is listed once, in capitals or not" with scenari
 test "the kind of apostrophe or hyphen doesn't tell names apart, but a Latin accent does"
     with scenarios {
   book = """
-    nutrient Fat
-      unit: g
-      otherwise: round to 1
+    {fat_section()}
     recipe Pie
       30 g cow\u{2019}s milk
       30 g b
@@ -980,16 +900,14 @@ test "the kind of apostrophe or hyphen doesn't tell names apart, but a Latin acc
     ingredient pâté
       Fat: 30 g
     """
-  row = "Fat                                 12 g"
-  printed = label_text("Pie", "100 g", row, "cow's milk, all-purpose\nflour, pâte, pâté")
+  printed =
+    label_text("Pie", "100 g", ("Fat", "12 g"), "cow's milk, all-purpose\nflour, pâte, pâté")
   expect run_on(book) == CommandResult { stdout: printed }
 }
 
 test "a second supplier's spelling doesn't take the capitals off an allergen" with scenarios {
   book = """
-    nutrient Fat
-      unit: g
-      otherwise: round to 1
+    {fat_section()}
     recipe Custard
       50 g a
       10 g b
@@ -1022,22 +940,15 @@ test "a second supplier's spelling doesn't take the capitals off an allergen" wi
       Fat: 0 g
     """
   labels = [
-    label_text(
-      "Custard",
-      "100 g",
-      "Fat                                  4 g",
-      "skimmed MILK, free range\nEGG, Salt",
-    ),
-    label_text("Drink", "100 g", "Fat                                  0 g", "Skimmed milk"),
+    label_text("Custard", "100 g", ("Fat", "4 g"), "skimmed MILK, free range\nEGG, Salt"),
+    label_text("Drink", "100 g", ("Fat", "0 g"), "Skimmed milk"),
   ]
   expect run_on(book) == CommandResult { stdout: labels.join("\n") }
 }
 
 test "a weight whose point may separate thousands is refused" with scenarios {
   book = """
-    nutrient Fat
-      unit: g
-      otherwise: round to 1
+    {fat_section()}
     recipe Chili
       400 g beef
       1.200 g tomatoes
@@ -1059,9 +970,7 @@ test "a weight whose point may separate thousands is refused" with scenarios {
 test "other numbers with three places are read, and a # that's joined to text is text"
     with scenarios {
   book = """
-    nutrient Fat
-      unit: g
-      otherwise: round to 1
+    {fat_section()}
     recipe Sausage #2
       1.250 kg pork
       333.333 g water
@@ -1080,16 +989,13 @@ test "other numbers with three places are read, and a # that's joined to text is
       listed as: Red #40
       Fat: 0 g
     """
-  row = "Fat                                 10 g"
-  printed = label_text("Sausage #2", "100 g", row, "pork, water, cure #1, Red\n#40")
+  printed = label_text("Sausage #2", "100 g", ("Fat", "10 g"), "pork, water, cure #1, Red\n#40")
   expect run_on(book) == CommandResult { stdout: printed }
 }
 
 test "a note after a listed name is refused" with scenarios {
   book = """
-    nutrient Fat
-      unit: g
-      otherwise: round to 1
+    {fat_section()}
     recipe Bread
       500 g T55
       cooked weight: unchanged
@@ -1104,9 +1010,7 @@ test "a note after a listed name is refused" with scenarios {
 
 test "a full-width comma in a name brings semicolons" with scenarios {
   book = """
-    nutrient Fat
-      unit: g
-      otherwise: round to 1
+    {fat_section()}
     recipe Noodles
       98 g a
       2 g 盐
@@ -1118,16 +1022,13 @@ test "a full-width comma in a name brings semicolons" with scenarios {
     ingredient 盐
       Fat: 0 g
     """
-  row = "Fat                                  2 g"
-  printed = label_text("Noodles", "100 g", row, "小麦粉，强力; 盐")
+  printed = label_text("Noodles", "100 g", ("Fat", "2 g"), "小麦粉，强力; 盐")
   expect run_on(book) == CommandResult { stdout: printed }
 }
 
 test "a full-width semicolon in a name is refused" with scenarios {
   book = """
-    nutrient Fat
-      unit: g
-      otherwise: round to 1
+    {fat_section()}
     recipe Noodles
       98 g flour
       2 g b

@@ -1,6 +1,6 @@
 import ./book { Book, SourceFile }
 import ./columns { Column }
-import ./helpers { exactly }
+import ./helpers { exactly, fat_section }
 import ./ingredients { Listed }
 import ./label { labels_for }
 import ./problems { Problems }
@@ -72,9 +72,7 @@ test "a list reads as just the ingredients that went in, or else a name is refus
     ingredient {headings[0]}
       {lines[0]}
       Fat: 3 g
-    nutrient Fat
-      unit: g
-      otherwise: round to 1
+    {fat_section()}
     recipe salted
       2 g {headings[0]}
       1 g {headings[1]}

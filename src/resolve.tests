@@ -1,10 +1,8 @@
 import ./book { SourceFile }
-import ./helpers { exactly }
+import ./helpers { exactly, fat_section }
 
 const pantry = """
-  nutrient Fat
-    unit: g
-    otherwise: round to 1
+  {fat_section()}
   ingredient oil
     per: 10 g
     fat: 9 g

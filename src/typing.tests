@@ -1,10 +1,8 @@
 // Tries the many ways that people type one thing, from a file's text to its label.
 import ./book { Book, SourceFile }
-import ./helpers { exactly }
+import ./helpers { exactly, fat_section }
 import ./label { Label, labels_for }
 import ./problems { Problems }
-
-const fat = "nutrient Fat\n unit: g\n otherwise: round to 1\n"
 
 fn book_of(text: Str) -> Book { Book.parse([SourceFile { name: "f", contents: text }]) }
 
@@ -15,7 +13,7 @@ fn problems_in(text: Str) -> List<Text> {
 
 // The label for a serving that has a gram of an ingredient with each of these listed names.
 fn mix_of(names: [Text]) -> Label {
-  var text = "{fat}recipe mix\n cooked weight: unchanged\n serving: {names.size} g\n"
+  var text = "{fat_section()}\nrecipe mix\n cooked weight: unchanged\n serving: {names.size} g\n"
   for at in 0..names.size { text += " 1 g sack {at}\n" }
   for at, name in names {
     text += "ingredient sack {at}\n listed as: {name}\n Fat: 0 g\n"

@@ -1,6 +1,6 @@
 // Everything that the user's files define. The files are read in order, as if they were one.
-import ./foods { Ingredient, Mention, Recipe, check_listable }
-import ./names { key_of, unit_key }
+import ./foods { Ingredient, Recipe, check_listable }
+import ./names { Mention, key_of, unit_key }
 import ./nutrient { Nutrient }
 import ./problems { Place, Problem, Problems }
 import ./sections { Section }

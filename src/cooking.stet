@@ -1,10 +1,10 @@
 // Follows a nutrient through each stage of cooking, to one serving.
-import ./dish { Dish, Food, Part }
+import ./dish { Component, Dish, Food }
 import ./numbers { Share, fits_in_a_gram }
 import ./ratio { Fraction, Positive, Ratio, nothing, share_is_conserved }
 
-// The rule for how much of a nutrient is in a gram of a food: for a recipe, it's what its parts
-// bring, times the share that survives this stage, over the cooked weight.
+// The rule for how much of a nutrient is in a gram of a food: for a recipe, it's what its
+// components bring, times the share that survives this stage, over the cooked weight.
 pub spec fn content(foods: [Food], at: Int, nutrient: Size) -> Fraction {
   decreases (at, 1, 0)
   claim result.bottom > 0
@@ -14,19 +14,21 @@ pub spec fn content(foods: [Food], at: Int, nutrient: Size) -> Fraction {
     :raw(amounts) => if nutrient < amounts.size { amounts[nutrient].value() } else { nothing() }
     :made(batch) => {
       kept = batch.kept.get(nutrient) else return nothing()
-      brought(foods, at, batch.parts, nutrient).times(kept.value()).over(batch.cooked_grams.value())
+      brought(foods, at, batch.components, nutrient)
+        .times(kept.value())
+        .over(batch.cooked_grams.value())
     }
   }
 }
 
-// What these parts of the food at `at` bring to it, all together.
-spec fn brought(foods: [Food], at: Int, parts: [Part], nutrient: Size) -> Fraction {
-  decreases (at, 0, parts.size)
+// What these components of the food at `at` bring to it, all together.
+spec fn brought(foods: [Food], at: Int, components: [Component], nutrient: Size) -> Fraction {
+  decreases (at, 0, components.size)
   claim result.bottom > 0
 
-  last = parts.last() else return nothing()
-  if last.food >= at { return nothing() }  // A Dish has no such part.
-  brought(foods, at, parts[..parts.size - 1], nutrient)
+  last = components.last() else return nothing()
+  if last.food >= at { return nothing() }  // A Dish has no such component.
+  brought(foods, at, components[..components.size - 1], nutrient)
     .plus(content(foods, last.food, nutrient).times(last.grams.value()))
 }
 
@@ -70,10 +72,11 @@ pub fn amounts_per_gram(dish: Dish, nutrient: Size) -> List<Ratio> {
       :raw(amounts) => per_gram.push(amounts[nutrient])
       :made(batch) => {
         var going_in = Ratio.whole(0)
-        for done, part in batch.parts {
-          invariant going_in.value().equals(brought(dish.foods, at, batch.parts[..done], nutrient))
+        for done, component in batch.components {
+          invariant going_in.value()
+            .equals(brought(dish.foods, at, batch.components[..done], nutrient))
 
-          going_in = going_in.plus(per_gram[part.food].times(part.grams))
+          going_in = going_in.plus(per_gram[component.food].times(component.grams))
         }
 
         per_gram.push(cook(going_in, batch.kept[nutrient], batch.cooked_grams))

@@ -4,11 +4,17 @@ import ./numbers { Share }
 import ./problems { Place }
 import ./ratio { Positive, Ratio }
 
-// So many grams of another food, given by its position in the dish's list.
-pub data Part { food: Size, grams: Positive }
+// One of the things that go into a recipe: so many grams of another food, given by its position in
+// the dish's list.
+pub data Component { food: Size, grams: Positive }
 
 // One batch of a recipe. `kept` has the share of each nutrient that survives this stage.
-pub data Batch { parts: List<Part>, cooked_grams: Positive, cooked_at: Place, kept: List<Share> }
+pub data Batch {
+  components: List<Component>,
+  cooked_grams: Positive,
+  cooked_at: Place,
+  kept: List<Share>,
+}
 
 pub type Source = raw(per_gram: List<Ratio>) | made(Batch)
 
@@ -16,15 +22,15 @@ pub type Source = raw(per_gram: List<Ratio>) | made(Batch)
 // is for the ingredient list.
 pub data Food { key: Text, name: Text, listed_name: Text, source: Source }
 
-// Each food is listed once, after all of its parts, so a Dish can't be circular. The last food is
-// the one that's served.
-pub data Dish { foods: List<Food> } where not foods.is_empty() and parts_come_first(foods)
+// Each food is listed once, after all of its components, so a Dish can't be circular. The last food
+// is the one that's served.
+pub data Dish { foods: List<Food> } where not foods.is_empty() and components_come_first(foods)
 
-fn parts_come_first(foods: [Food]) -> Bool {
+fn components_come_first(foods: [Food]) -> Bool {
   every at, food in foods {
     match food.source {
       :raw(_) => true
-      :made(batch) => batch.parts.all(part => part.food < at)
+      :made(batch) => batch.components.all(component => component.food < at)
     }
   }
 }

@@ -1,4 +1,5 @@
 import ./helpers { exactly, section_of }
+import ./names { key_of }
 
 test "an ingredient's values are for 100 g unless it says otherwise" {
   oil = Ingredient.parse(section_of(["FAT: 100g", "18:3 acids: 0.7 g"]))
@@ -38,7 +39,7 @@ test "a listed name is any words, anywhere in its section, and is no nutrient's 
 
 test "a listed name needs something that can be seen, and can't have a semicolon" {
   expect ingredient_problem([each("listed as:", "listed as: \u{200b} \u{ad}")])
-    == "f:2: {expected_listed_name}"
+    == "f:2: expected some words, as in 'listed as: wheat flour'"
   expect ingredient_problem(["listed as: salt{each(";", "\u{37e}")} pepper"])
     == "f:2: an ingredient's name can't have a semicolon, which would split the list"
 }
@@ -52,7 +53,7 @@ test "a nutrient whose name is only like 'listed as' still gets its value" {
   expect ingredient.listed_as is none and ingredient.values.keys() == [key_of(name)]
 }
 
-test "a recipe has parts, a cooked weight, losses and a serving" {
+test "a recipe has components, a cooked weight, losses and a serving" {
   sauce = Recipe.parse(section_of([
     "1.2 kg Plum Tomatoes",
     "5 g mix: herbs",
@@ -73,11 +74,11 @@ fn recipe_problem(lines: [Str]) -> Text {
   "no problem"
 }
 
-test "a part needs a weight and a name" {
+test "a component needs a weight and a name" {
   expect recipe_problem([each("2 eggs", "0 g salt", "250 g", "flour")]) == "f:2: {expected_use}"
 }
 
-test "nothing but a part can be given twice" {
+test "nothing but a component can be given twice" {
   (label, value) = each(
     ("cooked weight", "1 g"),
     ("serving", "1 g"),
@@ -98,7 +99,8 @@ expect recipe_problem(["serves: 4"])
 test "a measure is any words, but not none" {
   words = each("1 slice", "250 g", "2 scoops: level", "½ cup (heaped):")
   expect Recipe.parse(section_of(["measure{each("", " ")}: {words}"])).measure == words
-  expect recipe_problem([each("measure:", "measure: \u{200b}")]) == "f:2: {expected_measure}"
+  expect recipe_problem([each("measure:", "measure: \u{200b}")])
+    == "f:2: expected some words, as in 'measure: 1 slice'"
 }
 
 test "a pack holds at least one serving, whichever line comes first" {

@@ -10,7 +10,9 @@ import ./problems { Problem, Problems }
 fn used_by(kitchen: Kitchen, foods: [Int]) -> Set<Int> {
   var used = Set<Int>()
   for _ in 0..kitchen.food_count() {
-    for food in used.keys() + foods { used.extend(kitchen.parts(food).map(((part, _)) => part)) }
+    for food in used.keys() + foods {
+      used.extend(kitchen.components(food).map(((component, _)) => component))
+    }
   }
 
   used
@@ -26,9 +28,9 @@ fn gaps_in(kitchen: Kitchen, food: Int) -> List<(Text, Text)> {
     gaps.push((line, "there's no nutrient named 'zinc'"))
   }
 
-  for (part, weight) in kitchen.parts(food) {
-    if not kitchen.has(part, :undefined) { continue }
-    used = name(part).upper_ascii()
+  for (component, weight) in kitchen.components(food) {
+    if not kitchen.has(component, :undefined) { continue }
+    used = name(component).upper_ascii()
     line = "{kitchen.weight_text(weight)} {used}"
     gaps.push((line, "there's no ingredient or recipe named '{used}'"))
   }
@@ -52,7 +54,7 @@ fn gaps_in(kitchen: Kitchen, food: Int) -> List<(Text, Text)> {
         gaps.push((kitchen.value_line(food, at), part_message(food, at, whole)))
       }
     }
-  } else if kitchen.has(food, :no_parts) {
+  } else if kitchen.has(food, :no_components) {
     gaps.push((heading, "'{name(food)}' has nothing in it"))
   } else if kitchen.has(food, :no_cooked_weight) {
     gaps.push((heading, "'{name(food)}' needs 'cooked weight:', with a weight or 'unchanged'"))
@@ -129,7 +131,7 @@ fn expect_circle(kitchen: Kitchen, needed: Set<Int>, line: Str, names: Str) {
   expect circle.size >= 2 and circle[0] == circle[circle.size - 1]
   expect line == "recipe {name(circle[0])}"
   for at in 1..circle.size {
-    expect kitchen.parts(circle[at - 1]).any(((part, _)) => part == circle[at])
+    expect kitchen.components(circle[at - 1]).any(((component, _)) => component == circle[at])
   }
 }
 
@@ -181,7 +183,7 @@ test "every label is printed, or else every gap that they depend on is reported"
   }
 }
 
-test "a label that's asked for by name only depends on its own parts" (generated: Kitchen) {
+test "a label that's asked for by name only depends on its own components" (generated: Kitchen) {
   kitchen = each(generated, generated.without_slips())
   for food in served(kitchen) { expect_outcome(kitchen, [food], [name(food).upper_ascii()]) }
 }

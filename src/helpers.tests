@@ -1,5 +1,5 @@
 import big { Nat }
-import ./dish { Batch, Food, Part }
+import ./dish { Batch, Component, Food }
 import ./numbers { Numeral }
 import ./problems { Place }
 import ./ratio { Ratio }
@@ -16,10 +16,10 @@ pub fn raw(name: Str, per_gram: Str = "0") -> Food {
   Food { key: name, name, listed_name: name, source: :raw([exactly(per_gram)]) }
 }
 
-// A recipe whose parts are each a food's position and its grams.
-pub fn made(parts: [(Size, u64)], cooked_grams: u64, kept: Str = "1") -> Food {
+// A recipe whose components are each a food's position and its grams.
+pub fn made(components: [(Size, u64)], cooked_grams: u64, kept: Str = "1") -> Food {
   batch = Batch {
-    parts: parts.map(((food, grams)) => Part { food, grams: Ratio.whole(grams) }),
+    components: components.map(((food, grams)) => Component { food, grams: Ratio.whole(grams) }),
     cooked_grams: Ratio.whole(cooked_grams),
     cooked_at: Place { file: "f", line: 1 },
     kept: [exactly(kept)],

@@ -1,34 +1,39 @@
 // The ingredient list: each raw ingredient once, by its combined weight going in.
 part proofs/ingredients
 
-import ./dish { Batch, Dish, Food, Part }
+import ./dish { Batch, Component, Dish, Food }
 import ./names { emphasis_of, key_of }
 import ./ratio { Fraction, Positive, Ratio, nothing }
 
 pub data Listed { name: Text, grams: Ratio }
 
 // The rule for how many grams of the food at `used` go into a gram of the food at `at`: for a
-// recipe, it's what goes into all of its parts, over the cooked weight. This works up from the
+// recipe, it's what goes into all of its components, over the cooked weight. This works up from the
 // ingredients, where the code works down from the dish.
 spec fn weight_in(foods: [Food], at: Int, used: Int) -> Fraction {
   decreases (at, 1, 0)
   claim result.bottom > 0
 
   if at == used { return Fraction { top: 1, bottom: 1 } }
-  if at < used { return nothing() }  // A food comes after all of its parts.
+  if at < used { return nothing() }  // A food comes after all of its components.
   food = foods.get(at) else return nothing()
   :made(batch) = food.source else return nothing()
-  weight_in_parts(foods, at, batch.parts, used).over(batch.cooked_grams.value())
+  weight_in_components(foods, at, batch.components, used).over(batch.cooked_grams.value())
 }
 
-// How many grams of the food at `used` go into these parts of the food at `at`, all together.
-spec fn weight_in_parts(foods: [Food], at: Int, parts: [Part], used: Int) -> Fraction {
-  decreases (at, 0, parts.size)
+// How many grams of the food at `used` go into these components of the food at `at`, all together.
+spec fn weight_in_components(
+  foods: [Food],
+  at: Int,
+  components: [Component],
+  used: Int,
+) -> Fraction {
+  decreases (at, 0, components.size)
   claim result.bottom > 0
 
-  last = parts.last() else return nothing()
-  if last.food >= at { return nothing() }  // A Dish has no such part.
-  weight_in_parts(foods, at, parts[..parts.size - 1], used)
+  last = components.last() else return nothing()
+  if last.food >= at { return nothing() }  // A Dish has no such component.
+  weight_in_components(foods, at, components[..components.size - 1], used)
     .plus(weight_in(foods, last.food, used).times(last.grams.value()))
 }
 
@@ -156,8 +161,8 @@ fn better_spelling(a: Text, b: Text) -> Text {
   if in_a > in_b { a } else if in_b > in_a { b } else { min(a, b) }
 }
 
-// Returns how much of each food is needed. Using part of a cooked batch uses the same part of all
-// that went into it.
+// Returns how much of each food is needed. Using a fraction of a cooked batch uses the same
+// fraction of all that went into it.
 fn grams_going_in(dish: Dish, dish_grams: Positive) -> List<Ratio> {
   claim result.size == dish.foods.size
   claim every used, weight in result {
@@ -179,19 +184,19 @@ fn grams_going_in(dish: Dish, dish_grams: Positive) -> List<Ratio> {
     }
 
     batches = grams[at].over(batch.cooked_grams)
-    for done, part in batch.parts {
-      invariant has_added(dish.foods, before, grams, at, batch.parts[..done], batches.value())
+    for done, component in batch.components {
+      invariant has_added(dish.foods, before, grams, at, batch.components[..done], batches.value())
 
       spec so_far = grams
-      more = batches.times(part.grams)
-      grams[part.food] = grams[part.food].plus(more)
-      proof adding_a_part(
+      more = batches.times(component.grams)
+      grams[component.food] = grams[component.food].plus(more)
+      proof adding_a_component(
         dish.foods,
         before,
         so_far,
         grams,
         at,
-        batch.parts[..done + 1],
+        batch.components[..done + 1],
         batches.value(),
         more.value(),
       )

@@ -19,7 +19,7 @@ test "an ingredient of several subrecipes is listed once, by its combined weight
   expect ranking(foods, "150") == "butter 60/1, flour 50/1, milk 40/1"
 }
 
-test "part of a batch counts for that part of its raw weights" {
+test "a fraction of a batch counts for that fraction of its raw weights" {
   sauce = made([(0, 1000)], 500)
   foods: List<Food> = [raw("tomatoes"), raw("pasta"), sauce, made([(2, 250), (1, 400)], 600)]
   expect ranking(foods, "600") == "tomatoes 500/1, pasta 400/1"

@@ -58,9 +58,9 @@ pub table Listing    | words: Str {
 // A raw ingredient, with a value for each nutrient.
 pub data Raw { per: Weight?, values: [u8; 3], listing: Listing? }
 
-// A part picks any raw ingredient or earlier stage. With no cooked weight, it's unchanged.
+// A component picks any raw ingredient or earlier stage. With no cooked weight, it's unchanged.
 pub data Stage {
-  parts: Parts,
+  components: Components,
   cooked: Weight?,
   kept: [Percent?; 3],
   serving: Weight?,
@@ -68,7 +68,7 @@ pub data Stage {
   pack: Weight?,
 }
 
-pub type Parts = List<(u8, Weight)> where 1 <= it.size <= 3
+pub type Components = List<(u8, Weight)> where 1 <= it.size <= 3
 pub type Stages = List<Stage> where 1 <= it.size <= 5
 
 // Something that's left out of a food's section, or is wrong in it. Most only suit a raw
@@ -78,9 +78,9 @@ pub type Flaw =
   | unknown_nutrient
   | no_value(NutrientNumber)
   | wrong_unit(NutrientNumber)
-  | no_parts
+  | no_components
   | no_cooked_weight
-  | extra_part(u8)  // This picks any food at all, so it may close a circle.
+  | extra_component(u8)  // This picks any food at all, so it may close a circle.
 
 // Each flaw picks the food that has it.
 pub type Flaws = List<(u8, Flaw)> where it.size <= 4
@@ -151,24 +151,25 @@ fn Kitchen.flaws_of(self, food: Int) -> List<Flaw> {
 
 pub fn Kitchen.has(self, food: Int, flaw: Flaw) -> Bool { @flaws_of(food).has(flaw) }
 
-pub fn Kitchen.parts(self, food: Int) -> List<(Int, Weight)> {
-  if food < 3 or @has(food, :undefined) or @has(food, :no_parts) { return [] }
-  var parts = @stages[food - 3].parts.map(((pick, weight)) => (Int(pick) % food, weight))
+pub fn Kitchen.components(self, food: Int) -> List<(Int, Weight)> {
+  if food < 3 or @has(food, :undefined) or @has(food, :no_components) { return [] }
+  var components = @stages[food - 3].components.map(((pick, weight)) => (Int(pick) % food, weight))
   for flaw in @flaws_of(food) {
-    :extra_part(pick) = flaw else continue
-    parts.push((Int(pick) % @food_count(), Weight { count: 1, measure: :g }))
+    :extra_component(pick) = flaw else continue
+    components.push((Int(pick) % @food_count(), Weight { count: 1, measure: :g }))
   }
 
-  parts
+  components
 }
 
 pub fn Kitchen.nanograms_in(self, food: Int) -> Int {
-  @parts(food).sum(((_, weight)) => @nanograms(weight))
+  @components(food).sum(((_, weight)) => @nanograms(weight))
 }
 
-// A recipe's cooked weight, if it's more than 50 times its parts, or less than a fiftieth of them.
+// A recipe's cooked weight, if it's more than 50 times its components, or less than a fiftieth of
+// them.
 pub fn Kitchen.unlikely_weight(self, food: Int) -> Weight? {
-  if @parts(food).is_empty() or @has(food, :no_cooked_weight) { return none }
+  if @components(food).is_empty() or @has(food, :no_cooked_weight) { return none }
   cooked = try @stages[food - 3].cooked
   (before, after) = (@nanograms_in(food), @nanograms(cooked))
   if after > 50 * before or 50 * after < before { cooked } else { none }
@@ -190,14 +191,14 @@ pub fn Kitchen.with_parts_in_bounds(self) -> Kitchen {
 }
 
 // Units that are drawn at random are often slips, which would leave few labels to compare. This
-// puts each unlikely cooked weight in the unit of its recipe's heaviest part, and measures the
+// puts each unlikely cooked weight in the unit of its recipe's heaviest component, and measures the
 // nutrients in units that have no limit. It also keeps parts within their wholes.
 pub fn Kitchen.without_slips(self) -> Kitchen {
   var mended = @with_parts_in_bounds()
   for edit scale in mended.scales { scale.unit = none }
   for food in 3..@food_count() {
     cooked = @unlikely_weight(food) else continue
-    (_, heaviest) = @parts(food).max_by(((_, weight)) => @nanograms(weight)) else continue
+    (_, heaviest) = @components(food).max_by(((_, weight)) => @nanograms(weight)) else continue
     mended.stages[food - 3].cooked = Weight { ..cooked, measure: heaviest.measure }
   }
 
@@ -219,7 +220,7 @@ pub fn Kitchen.pack(self, food: Int) -> Weight? {
   }
 }
 
-// The foods in the order that they're written. A recipe comes before its parts in each file.
+// The foods in the order that they're written. A recipe comes before its components in each file.
 pub fn Kitchen.written_order(self) -> List<Int> {
   List
     .filled_by(@food_count(), food => food)
@@ -263,8 +264,8 @@ fn Kitchen.recipe_section(self, food: Int) -> Text {
   var text = "recipe {name(food)}\n"
   if stage.has_measure { text += " measure: {food} cups\n" }
   if @pack(food) is some(weight) { text += " pack: {@weight_text(weight)}\n" }
-  for (part, weight) in @parts(food) {
-    text += " {@weight_text(weight)} {name(part).upper_ascii()}\n"
+  for (component, weight) in @components(food) {
+    text += " {@weight_text(weight)} {name(component).upper_ascii()}\n"
   }
 
   if not @has(food, :no_cooked_weight) { text += " {@cooked_line(food)}\n" }

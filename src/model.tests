@@ -55,12 +55,12 @@ fn follow(kitchen: Kitchen, food: Int, grams: Exact, kept: [Exact], edit totals:
 
   stage = kitchen.stages[food - 3]
   var going_in = exact(0)
-  for (_, weight) in kitchen.parts(food) { going_in.add(grams_of(kitchen, weight)) }
+  for (_, weight) in kitchen.components(food) { going_in.add(grams_of(kitchen, weight)) }
   cooked = stage.cooked.map(weight => grams_of(kitchen, weight)) else going_in
   still_kept = List.filled_by(3, at => kept[at].scaled(exact(kitchen.percent_kept(food, at), 100)))
-  for (part, weight) in kitchen.parts(food) {
+  for (component, weight) in kitchen.components(food) {
     used = grams.scaled(grams_of(kitchen, weight), over: cooked)
-    follow(kitchen, part, used, still_kept, edit totals)
+    follow(kitchen, component, used, still_kept, edit totals)
   }
 }
 
@@ -279,7 +279,7 @@ test "so does one whose weights are all 1 g or 2 g" (generated: Kitchen, columns
   }
 
   for edit stage in kitchen.stages {
-    stage.parts = stage.parts.map(((pick, weight)) => (pick, coarse(weight)))
+    stage.components = stage.components.map(((pick, weight)) => (pick, coarse(weight)))
     stage.cooked = stage.cooked.map(weight => coarse(weight))
     stage.serving = stage.serving.map(weight => coarse(weight))
     for edit kept in stage.kept {

@@ -1,5 +1,13 @@
 // Which spellings are the same name or the same unit, and how a shopper reads a name.
 import unicode
+import ./problems { Place }
+
+// A use of the name of a nutrient or a food. Names are compared by `key`.
+pub data Mention { name: Text, key: Text, place: Place }
+
+pub fn Mention.new(name: Str, place: Place) -> Mention {
+  Mention { name, key: key_of(name), place }
+}
 
 // Names are matched and put in order by this key. It ignores case, the width of each space,
 // invisible characters and the differences that `without_variants` takes out.
@@ -45,7 +53,7 @@ fn is_ignored_on(base: Char, accent: Char) -> Bool {
 }
 
 // Counts the capital letters that directly follow another, as those that mark an allergen do. An
-// accent or an invisible character doesn't part two letters.
+// accent or an invisible character doesn't separate two letters.
 pub fn emphasis_of(name: Str) -> Int {
   var count = 0, follows_capital = false
   for c in unicode.nfd(visible(name)).chars {

@@ -1,12 +1,12 @@
 // A nutrient's section, which has its unit, its rounding bands, its daily value and what it's a
 // part of.
 import ./bands { Band, Bands, Limit, Style }
-import ./foods { Mention, mention, set_once }
-import ./names { unit_key }
+import ./fields { Field }
+import ./names { Mention, unit_key }
 import ./numbers { Numeral, Step, leading_number }
 import ./problems { Place }
 import ./ratio { Positive }
-import ./sections { Line, Section }
+import ./sections { Section }
 
 pub data Nutrient { unit: Text, bands: Bands, daily_value: Positive?, whole: Mention? }
 
@@ -18,33 +18,15 @@ pub fn Nutrient.parse(section: Section) -> Nutrient {
   var unit: Text? = none, limited = List<Band>(), otherwise: Style? = none
   var daily: DailyValue? = none, whole: Mention? = none
   for line in section.body {
-    (label, some(rest)) = line.text.cut(':') else fail line.place.problem(expected_line)
-    value = rest.trim()
-    if label.trim() == "unit" {
-      if unit is not none { fail line.place.problem("the unit is given twice") }
-      if value.is_empty() { fail line.place.problem("expected a unit, as in 'unit: mg'") }
-      unit = value
-    } else if label.trim() == "daily value" {
-      set_once(edit daily, parse_daily_value(value, line.place), "daily value", line)
-    } else if label.trim() == "part of" {
-      if value.is_empty() {
-        fail line.place.problem("expected a nutrient, as in 'part of: Fat'")
-      }
-
-      set_once(edit whole, mention(value, line), "part of", line)
-    } else if otherwise is not none {
-      fail line.place.problem("no band can come after 'otherwise'")
-    } else if label.trim() == "otherwise" {
-      otherwise = parse_style(value, line.place)
-    } else {
-      limit = parse_limit(label.trim()) else fail line.place.problem(expected_line)
-      if not limit.can_follow(limited) {
-        fail line.place.problem(
-          "no amount can fall in this band; list bands from lowest to highest"
-        )
-      }
-
-      limited.push(Band { limit, style: parse_style(value, line.place) })
+    field = Field.parse(line, _ => true) else fail line.place.problem(expected_line)
+    match field.label {
+      "unit" if unit is not none => fail field.place.problem("the unit is given twice")
+      "unit" => unit = unit_in(field)
+      "daily value" => field.set_once(edit daily, daily_value_in(field))
+      "part of" => field.set_once(edit whole, whole_in(field))
+      _ if otherwise is not none => fail field.place.problem("no band can come after 'otherwise'")
+      "otherwise" => otherwise = style_in(field)
+      else => limited.push(band_in(field, earlier: limited))
     }
   }
 
@@ -68,14 +50,39 @@ pub fn Nutrient.parse(section: Section) -> Nutrient {
 const expected_line =
   "expected 'unit:', 'daily value:', 'part of:', 'under NUMBER:', 'up to NUMBER:' or 'otherwise:'"
 
-fn parse_daily_value(text: Str, place: Place) -> DailyValue {
-  if leading_number(text) is some((number, unit))
-      and not unit.is_empty()
-      and Positive.of(number.ratio()) is some(amount) {
-    return DailyValue { amount, unit, place }
+fn unit_in(field: Field) -> Text {
+  if field.value.is_empty() {
+    fail field.place.problem("expected a unit, as in 'unit: mg'")
   }
 
-  fail place.problem("expected an amount above zero and a unit, as in 'daily value: 78 g'")
+  field.value
+}
+
+fn daily_value_in(field: Field) -> DailyValue {
+  if leading_number(field.value) is some((number, unit))
+      and not unit.is_empty()
+      and Positive.of(number.ratio()) is some(amount) {
+    return DailyValue { amount, unit, place: field.place }
+  }
+
+  fail field.place.problem("expected an amount above zero and a unit, as in 'daily value: 78 g'")
+}
+
+fn whole_in(field: Field) -> Mention {
+  if field.value.is_empty() {
+    fail field.place.problem("expected a nutrient, as in 'part of: Fat'")
+  }
+
+  Mention(field.value, field.place)
+}
+
+fn band_in(field: Field, earlier: [Band]) -> Band {
+  limit = parse_limit(field.label) else fail field.place.problem(expected_line)
+  if not limit.can_follow(earlier) {
+    fail field.place.problem("no amount can fall in this band; list bands from lowest to highest")
+  }
+
+  Band { limit, style: style_in(field) }
 }
 
 fn parse_limit(label: Str) -> Limit? {
@@ -83,18 +90,19 @@ fn parse_limit(label: Str) -> Limit? {
   Limit { amount: (try Numeral.parse(number)).ratio(), is_included: label.starts_with("up to ") }
 }
 
-fn parse_style(text: Str, place: Place) -> Style {
-  if text.strip_prefix("round to ") is some(number) {
+fn style_in(field: Field) -> Style {
+  if field.value.strip_prefix("round to ") is some(number) {
     if Numeral.parse(number) is some(numeral) and Step.of(numeral) is some(step) {
       return :round_to(step)
     }
 
-    fail place.problem("expected a step above zero, with no unit, as in 'round to 0.5'")
+    fail field.place.problem("expected a step above zero, with no unit, as in 'round to 0.5'")
   }
 
-  if text.strip_prefix("print \"")?.strip_suffix("\"") is some(wording) and not wording.is_blank() {
+  if field.value.strip_prefix("print \"")?.strip_suffix("\"") is some(wording)
+      and not wording.is_blank() {
     return :wording(wording)
   }
 
-  fail place.problem("expected 'round to STEP' or 'print \"WORDING\"'")
+  fail field.place.problem("expected 'round to STEP' or 'print \"WORDING\"'")
 }

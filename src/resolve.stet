@@ -4,9 +4,9 @@ part proofs/resolve
 
 import graph
 import ./book { Book, Definition, Entry }
-import ./dish { Batch, Dish, Food, Part, Source }
-import ./foods { Cooked, Ingredient, Mention, Recipe, Value }
-import ./names { key_of, unit_key }
+import ./dish { Batch, Component, Dish, Food, Source }
+import ./foods { Cooked, Ingredient, Recipe, Value }
+import ./names { Mention, key_of, unit_key }
 import ./numbers { Share, grams_text, outweighs_a_gram }
 import ./problems { Problem, Problems, overfull, part_over_whole }
 import ./ratio { Fraction, Positive, Ratio }
@@ -18,7 +18,7 @@ pub fn dish_for(book: Book, key: Text) -> Dish {
   claim if succeeds { written.is_dish(result, book, key) }
 
   var found = List<Problem>()
-  order = parts_first(book, key, edit found)
+  order = components_first(book, key, edit found)
   var foods = List<Food>()
   for at, food in order.keys() {
     invariant if found.is_empty() {
@@ -54,16 +54,16 @@ fn listed_name(entry: Entry<Definition>) -> Text {
   ingredient.listed_as else entry.name
 }
 
-// Returns the keys of this food and of all that it needs, each after its own parts. If they're
+// Returns the keys of this food and of all that it needs, each after its own components. If they're
 // circular it reports that, and returns them in any order so that they can still be checked.
-fn parts_first(book: Book, key: Text, edit found: List<Problem>) -> Set<Text> {
+fn components_first(book: Book, key: Text, edit found: List<Problem>) -> Set<Text> {
   require book.foods.has(key)
   claim every food in result { book.foods.has(food) }
   claim every food in result {
     food == key or any user in result { written.has_line_for(book, user, food) }
   }
 
-  needed = graph.reachable([key], food => known_parts(book, food))
+  needed = graph.reachable([key], food => known_components(book, food))
   keys = needed.keys()
   order = links(book, needed).reverse_toposort() catch circle {
     found.push(circular(book, circle.nodes.map(at => keys[at])))
@@ -79,27 +79,27 @@ fn parts_first(book: Book, key: Text, edit found: List<Problem>) -> Set<Text> {
   Set.of(sorted)
 }
 
-// Links each of these foods to its parts, by their positions in the Set.
+// Links each of these foods to its components, by their positions in the Set.
 fn links(book: Book, foods: Set<Text>) -> graph.Graph {
   claim result.node_count == foods.size
 
   var edges = List<(Int, Int)>()
   for at, food in foods.keys() {
-    for part in known_parts(book, food) {
-      edges.push((at, foods.position(part) else panic("every part was reached")))
+    for component in known_components(book, food) {
+      edges.push((at, foods.position(component) else panic("every component was reached")))
     }
   }
 
   graph.Graph.from_edges(foods.size, edges) else panic("a book has fewer than 2^30 lines")
 }
 
-fn known_parts(book: Book, key: Text) -> List<Text> {
-  claim every part in result {
-    book.foods.has(part) and written.has_line_for(book, key, part)
+fn known_components(book: Book, key: Text) -> List<Text> {
+  claim every component in result {
+    book.foods.has(component) and written.has_line_for(book, key, component)
   }
 
   :recipe(recipe) = book.foods[key].definition else return []
-  recipe.uses.map(use => use.food.key).filter(part => book.foods.has(part))
+  recipe.uses.map(use => use.food.key).filter(component => book.foods.has(component))
 }
 
 // A circle is always told from the same recipe, whichever label led to it.
@@ -201,7 +201,7 @@ fn made_source(
     result is some(:made(batch)) and written.is_recipe(batch, recipe, book, order.keys())
   }
 
-  parts = parts_of(recipe, order, edit found)
+  components = components_of(recipe, order, edit found)
   kept = shares_kept(book, recipe, edit found)
   if recipe.uses.is_empty() {
     found.push(entry.place.problem("'{entry.name}' has nothing in it"))
@@ -216,7 +216,7 @@ fn made_source(
   }
 
   cooked_grams = grams_out(recipe, cooked, edit found)
-  :made(Batch { parts, cooked_grams, cooked_at: cooked.place, kept })
+  :made(Batch { components, cooked_grams, cooked_at: cooked.place, kept })
 }
 
 // A cooked weight that's further than this factor from what went in is taken for a typo.
@@ -248,20 +248,22 @@ fn grams_out(recipe: Recipe, cooked: Cooked, edit found: List<Problem>) -> Posit
   weight.grams
 }
 
-fn parts_of(recipe: Recipe, order: Set<Text>, edit found: List<Problem>) -> List<Part> {
+fn components_of(recipe: Recipe, order: Set<Text>, edit found: List<Problem>) -> List<Component> {
   claim found.size >= old found.size
-  claim if found.size == old found.size { written.are_parts(result, recipe.uses, order.keys()) }
+  claim if found.size == old found.size {
+    written.are_components(result, recipe.uses, order.keys())
+  }
 
-  var parts = List<Part>()
+  var components = List<Component>()
   for use in recipe.uses {
     if order.position(use.food.key) is some(food) {
-      parts.push(Part { food, grams: use.grams })
+      components.push(Component { food, grams: use.grams })
     } else {
       found.push(use.food.place.problem("there's no ingredient or recipe named '{use.food.name}'"))
     }
   }
 
-  parts
+  components
 }
 
 fn grams_in(recipe: Recipe) -> Ratio {

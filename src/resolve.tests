@@ -21,16 +21,16 @@ fn problems_in(recipes: Str) -> List<Text> {
   []
 }
 
-fn recipe(name: Str, parts: [Str]) -> Text {
-  "recipe {name}\n{parts.map(part => "  5 g {part}\n").join("")}  cooked weight: unchanged\n"
+fn recipe(name: Str, components: [Str]) -> Text {
+  "recipe {name}\n{components.map(component => "  5 g {component}\n").join("")}  cooked weight: unchanged\n"
 }
 
-test "each food comes once, after its parts, wherever it was defined" {
+test "each food comes once, after its components, wherever it was defined" {
   dish = pie(recipe("pie", ["OIL", "crust", "crust"]) + recipe("crust", ["oil"]))
   expect dish.foods.map(food => food.name) == ["oil", "crust", "pie"]
   expect dish.foods[0].source == :raw([exactly("0.9")])
   expect dish.foods[2].source is :made(batch)
-    and batch.parts.map(part => part.food) == [0, 1, 1]
+    and batch.components.map(component => component.food) == [0, 1, 1]
     and batch.cooked_grams == exactly("15")
     and batch.kept == [exactly("1")]
 }
@@ -75,7 +75,7 @@ test "gaps and circles in foods that aren't used don't matter" {
 }
 
 test "a cooked weight may be just 50 times what went in, or a fiftieth of it, in any unit" {
-  (parts, at_limit, past_limit) = each(
+  (components, at_limit, past_limit) = each(
     (("4 g", "6 g"), "500 g", "500.000000000000000000001 g"),
     (("4 kg", "1000 g"), "0.1 kg", "99999.999999999999999999 mg"),
     (("1 oz", "1 lb"), "850 oz", "53.126 lb"),
@@ -86,8 +86,8 @@ test "a cooked weight may be just 50 times what went in, or a fiftieth of it, in
     ingredient water
       Fat: 0 g
     recipe pie
-      {parts.0} water
-      {parts.1} water
+      {components.0} water
+      {components.1} water
       cooked weight:
     """
   expect problems_in("{start} {at_limit}") == []

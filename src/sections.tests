@@ -60,7 +60,7 @@ table Aside | text: Str {
   blank     | ""
   note      | "# my recipe"
   bare      | "#"
-  part      | "#  10 g oil"
+  food      | "#  10 g oil"
   longer    | "# recipes"
   labeled   | "# recipe: Ann's"
   capital   | "# Recipe X"

@@ -1,7 +1,7 @@
 // What it means for a Dish to be just what the user's recipes say. Only claims use this, and the
 // only code that it shares with what it's about is `unit_key`.
 import ./book { Book }
-import ./dish { Batch, Dish, Food, Part }
+import ./dish { Batch, Component, Dish, Food }
 import ./foods { Cooked, Ingredient, Recipe, Use }
 import ./names { unit_key }
 import ./numbers { Share, fits_in_a_gram }
@@ -52,11 +52,13 @@ pub spec fn total_weight(uses: [Use]) -> Fraction {
   total_weight(uses[..uses.size - 1]).plus(last.grams.value())
 }
 
-// There's a part for each line, with that line's weight and food. `keys` has the key of the food at
-// each position.
-pub spec fn are_parts(parts: [Part], uses: [Use], keys: [Text]) -> Bool {
-  parts.size == uses.size and every at, part in parts {
-    part.grams == uses[at].grams and part.food < keys.size and keys[part.food] == uses[at].food.key
+// There's a component for each line, with that line's weight and food. `keys` has the key of the
+// food at each position.
+pub spec fn are_components(components: [Component], uses: [Use], keys: [Text]) -> Bool {
+  components.size == uses.size and every at, component in components {
+    component.grams == uses[at].grams
+      and component.food < keys.size
+      and keys[component.food] == uses[at].food.key
   }
 }
 
@@ -104,7 +106,7 @@ pub spec fn is_cooked_weight(grams: Fraction, cooked: Cooked, uses: [Use]) -> Bo
 
 pub spec fn is_recipe(batch: Batch, recipe: Recipe, book: Book, keys: [Text]) -> Bool {
   recipe.uses.size > 0
-    and are_parts(batch.parts, recipe.uses, keys)
+    and are_components(batch.components, recipe.uses, keys)
     and are_shares_kept(batch.kept, recipe, book)
     and recipe.cooked is some(cooked)
     and is_cooked_weight(batch.cooked_grams.value(), cooked, recipe.uses)

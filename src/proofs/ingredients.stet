@@ -1,9 +1,11 @@
 // Why working down from the dish gives the weights that `weight_in` defines from the bottom up.
-// Replacing a recipe with its parts doesn't change how much of any food is called for in the end.
+// Replacing a recipe with its components doesn't change how much of any food is called for in the
+// end.
 part of ingredients
 
 // How much of the food at `used` these weights call for, once the foods from `end` on have been
-// replaced with their parts: its own entry, and what goes into each food that's still to be done.
+// replaced with their components: its own entry, and what goes into each food that's still to be
+// done.
 spec fn called_for(foods: [Food], grams: [Ratio], end: Int, used: Int) -> Fraction {
   require 0 <= used < grams.size, end <= grams.size
   decreases max(end, 0)
@@ -21,13 +23,13 @@ spec fn accounts_for(foods: [Food], grams: [Ratio], end: Int, dish_grams: Fracti
   }
 }
 
-// `after` is `before` with so many batches of these parts of the recipe at `at`.
+// `after` is `before` with so many batches of these components of the recipe at `at`.
 spec fn has_added(
   foods: [Food],
   before: [Ratio],
   after: [Ratio],
   at: Int,
-  parts: [Part],
+  components: [Component],
   batches: Fraction,
 ) -> Bool {
   after.size == before.size
@@ -36,7 +38,7 @@ spec fn has_added(
     and every used in 0..at {
       called_for(foods, after, at, used).equals(
         called_for(foods, before, at, used)
-          .plus(weight_in_parts(foods, at, parts, used).times(batches))
+          .plus(weight_in_components(foods, at, components, used).times(batches))
       )
     }
 }
@@ -132,41 +134,42 @@ proof fn raising_an_entry(
   }
 }
 
-proof fn adding_a_part(
+proof fn adding_a_component(
   foods: [Food],
   before: [Ratio],
   so_far: [Ratio],
   after: [Ratio],
   at: Int,
-  parts: [Part],
+  components: [Component],
   batches: Fraction,
   more: Fraction,
 ) {
-  require parts.size > 0, has_added(foods, before, so_far, at, parts[..parts.size - 1], batches)
+  require components.size > 0,
+    has_added(foods, before, so_far, at, components[..components.size - 1], batches)
 
-  spec part = parts[parts.size - 1]
+  spec component = components[components.size - 1]
 
-  require part.food < at, after.size == so_far.size, more.bottom > 0, batches.bottom > 0
-  require more.equals(batches.times(part.grams.value()))
-  require every i in 0..after.size { i == part.food or after[i] == so_far[i] }
-  require after[part.food].value().equals(so_far[part.food].value().plus(more))
+  require component.food < at, after.size == so_far.size, more.bottom > 0, batches.bottom > 0
+  require more.equals(batches.times(component.grams.value()))
+  require every i in 0..after.size { i == component.food or after[i] == so_far[i] }
+  require after[component.food].value().equals(so_far[component.food].value().plus(more))
 
-  claim has_added(foods, before, after, at, parts, batches)
+  claim has_added(foods, before, after, at, components, batches)
 
   prove every used in 0..at {
     called_for(foods, after, at, used).equals(
       called_for(foods, before, at, used)
-        .plus(weight_in_parts(foods, at, parts, used).times(batches))
+        .plus(weight_in_components(foods, at, components, used).times(batches))
     )
   } by {
-    raising_an_entry(foods, so_far, after, part.food, more, at, used)
-    one_more_part(
+    raising_an_entry(foods, so_far, after, component.food, more, at, used)
+    one_more_component(
       called_for(foods, before, at, used),
       called_for(foods, so_far, at, used),
       called_for(foods, after, at, used),
-      weight_in_parts(foods, at, parts[..parts.size - 1], used),
-      weight_in(foods, part.food, used),
-      part.grams.value(),
+      weight_in_components(foods, at, components[..components.size - 1], used),
+      weight_in(foods, component.food, used),
+      component.grams.value(),
       batches,
       more,
     )
@@ -184,7 +187,7 @@ proof fn passing_a_recipe(
 ) {
   require 0 <= at < foods.size, foods[at].source == :made(batch)
   require accounts_for(foods, before, at + 1, dish_grams),
-    has_added(foods, before, after, at, batch.parts, batches)
+    has_added(foods, before, after, at, batch.components, batches)
   require batches.bottom > 0, batches.equals(before[at].value().over(batch.cooked_grams.value()))
   claim accounts_for(foods, after, at, dish_grams)
 
@@ -196,7 +199,7 @@ proof fn passing_a_recipe(
       whole_batches(
         called_for(foods, before, at, used),
         called_for(foods, after, at, used),
-        weight_in_parts(foods, at, batch.parts, used),
+        weight_in_components(foods, at, batch.components, used),
         batches,
         before[at].value(),
         batch.cooked_grams.value(),
@@ -268,26 +271,28 @@ proof fn raising_an_earlier_term(
   claim after.plus(last).equals(before.plus(last).plus(more))
 }
 
-proof fn one_more_part(
+proof fn one_more_component(
   before: Fraction,
   so_far: Fraction,
   after: Fraction,
   in_earlier: Fraction,
-  in_part: Fraction,
-  part_grams: Fraction,
+  in_component: Fraction,
+  component_grams: Fraction,
   batches: Fraction,
   more: Fraction,
 ) {
-  require before.bottom > 0, so_far.bottom > 0, in_earlier.bottom > 0, in_part.bottom > 0
-  require part_grams.bottom > 0, batches.bottom > 0, more.bottom > 0
+  require before.bottom > 0, so_far.bottom > 0, in_earlier.bottom > 0, in_component.bottom > 0
+  require component_grams.bottom > 0, batches.bottom > 0, more.bottom > 0
   require so_far.equals(before.plus(in_earlier.times(batches))),
-    more.equals(batches.times(part_grams))
-  require after.equals(so_far.plus(in_part.times(more)))
-  claim after.equals(before.plus(in_earlier.plus(in_part.times(part_grams)).times(batches)))
+    more.equals(batches.times(component_grams))
+  require after.equals(so_far.plus(in_component.times(more)))
+  claim after.equals(
+    before.plus(in_earlier.plus(in_component.times(component_grams)).times(batches))
+  )
 
-  in_last = in_part.times(part_grams)
+  in_last = in_component.times(component_grams)
   earlier = before.plus(batches.times(in_earlier))
-  prove in_part.times(more).equals(batches.times(in_last))
+  prove in_component.times(more).equals(batches.times(in_last))
   raising_the_last_term(before, batches, in_earlier, in_earlier.plus(in_last), in_last)
   ratio.equals_is_transitive(
     after,
@@ -299,13 +304,13 @@ proof fn one_more_part(
 proof fn whole_batches(
   before: Fraction,
   after: Fraction,
-  in_parts: Fraction,
+  in_components: Fraction,
   batches: Fraction,
   grams: Fraction,
   cooked: Fraction,
 ) {
   require batches.bottom > 0,
     batches.equals(grams.over(cooked)),
-    after.equals(before.plus(in_parts.times(batches)))
-  claim after.equals(before.plus(in_parts.over(cooked).times(grams)))
+    after.equals(before.plus(in_components.times(batches)))
+  claim after.equals(before.plus(in_components.over(cooked).times(grams)))
 }

@@ -18,7 +18,13 @@ proof fn chain_goes_down(dish: Dish, book: Book, key: Text, chain: [Text]) {
         any at in 0..user { dish.foods[at].key == chain[last] }
       }
     } by {
-      resolve.parts_come_earlier(dish, book, dish.foods.map(food => food.key), user, chain[last])
+      resolve.components_come_earlier(
+        dish,
+        book,
+        dish.foods.map(food => food.key),
+        user,
+        chain[last],
+      )
     }
   }
 }

@@ -16,10 +16,10 @@ proof fn foods_make_the_dish(dish: Dish, book: Book, key: Text, keys: [Text]) {
 
   last = keys.size - 1
 
-  // Nothing can use the last food, since parts come first.
+  // Nothing can use the last food, since components come first.
   prove every user in 0..keys.size { not written.has_line_for(book, keys[user], keys[last]) } by {
     if written.has_line_for(book, keys[user], keys[last]) {
-      parts_come_earlier(dish, book, keys, user, keys[last])
+      components_come_earlier(dish, book, keys, user, keys[last])
     }
   }
 
@@ -30,7 +30,7 @@ proof fn foods_make_the_dish(dish: Dish, book: Book, key: Text, keys: [Text]) {
   prove every at, food in dish.foods { keys[at] == key_of(food.name) }
 }
 
-pub proof fn parts_come_earlier(dish: Dish, book: Book, keys: [Text], user: Int, used: Text) {
+pub proof fn components_come_earlier(dish: Dish, book: Book, keys: [Text], user: Int, used: Text) {
   require 0 <= user < dish.foods.size, written.is_food(dish.foods[user], book, keys)
   require written.has_line_for(book, dish.foods[user].key, used)
   claim any at in 0..user { keys.get(at) == used }

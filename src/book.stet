@@ -2,7 +2,7 @@
 import ./foods { Ingredient, Recipe, check_listable }
 import ./names { Mention, key_of, unit_key }
 import ./nutrient { Nutrient }
-import ./problems { Place, Problem, Problems }
+import ./problems { Place, Problem, Problems, wrong_unit }
 import ./sections { Section }
 import ./written
 
@@ -69,7 +69,7 @@ fn Book.check_whole(self, whole: Mention, unit: Str) {
   entry = @nutrients.get(whole.key)
     else fail whole.place.problem("there's no nutrient named '{whole.name}' before this one")
   if unit_key(entry.definition.unit) != unit_key(unit) {
-    fail whole.place.problem("'{entry.name}' is measured in {entry.definition.unit}, not {unit}")
+    fail whole.place.problem(wrong_unit(entry.name, entry.definition.unit, given: unit))
   }
 
   // Every part so far is in its place. So if the last nutrient is inside the whole, so are all that

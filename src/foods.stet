@@ -2,9 +2,7 @@
 // up until a label needs them. Each `parse` fails with its section's first Problem.
 import ./fields { Field }
 import ./names { Mention, has_semicolon }
-import ./numbers {
-  AmbiguousWeight, Numeral, Share, Weight, leading_number, leading_weight, parse_share,
-}
+import ./numbers { Numeral, Share, Weight, leading_number, leading_weight, parse_share }
 import ./problems { Place }
 import ./ratio { Positive, Ratio }
 import ./sections { Section }
@@ -71,8 +69,7 @@ pub data Recipe {
 pub fn Recipe.parse(section: Section) -> Recipe {
   var recipe = Recipe { uses: [], cooked: none, retentions: Map(), serving: none }
   for line in section.body {
-    weighed = leading_weight(line.text) catch e { fail line.place.problem(either_meaning(e)) }
-    if weighed is some((weight, name)) and not name.is_empty() {
+    if leading_weight(line.text, line.place) is some((weight, name)) and not name.is_empty() {
       recipe.uses.push(Use { food: Mention(name, line.place), grams: weight.grams })
     } else {
       field =
@@ -127,12 +124,5 @@ const expected_label =
 const expected_share = "expected a share from 0% to 100%, or from 0 to 1"
 
 fn weight_in(field: Field) -> Weight {
-  weight = Weight.parse(field.value) catch e { fail field.place.problem(either_meaning(e)) }
-  weight else fail field.place.problem(expected_weight)
-}
-
-fn either_meaning(weight: AmbiguousWeight) -> Text {
-  typed = weight.number.text()
-  "the point in '{typed} {weight.unit}' may separate thousands; "
-    + "write {weight.number.digits} if it does, or {typed}0 if it doesn't"
+  Weight.parse(field.value, field.place) else fail field.place.problem(expected_weight)
 }

@@ -3,6 +3,7 @@ part proofs/numbers
 
 import big { Nat }
 import system
+import ./problems { Place }
 import ./ratio { Fraction, Positive, Ratio }
 
 // A number with a decimal point, such as 2.50, whose digits are 250 and which has 2 places.
@@ -138,17 +139,14 @@ pub fn outweighs_a_gram(amount: Ratio, unit: Str) -> Bool {
 
 pub data Weight { grams: Positive, text: Text }
 
-// A weight such as "1.200 g", which is 1200 g where a point separates thousands.
-pub data AmbiguousWeight { number: Numeral, unit: Text }
-
-// Splits text such as "2.5 kg flour" into a weight, which is above zero, and the rest. Fails if the
-// weight is ambiguous.
-pub fn leading_weight(text: Str) -> (Weight, Str)? {
+// Splits text such as "2.5 kg flour" into a weight, which is above zero, and the rest. Fails with a
+// Problem for a weight such as "1.200 g", which is 1200 g where a point separates thousands.
+pub fn leading_weight(text: Str, place: Place) -> (Weight, Str)? {
   (number, after_number) = try leading_number(text)
   (unit_name, rest) = after_number.cut(' ')
   unit = try WeightUnit.from_name(unit_name)
   if unit is :g | :mg and may_be_thousands(text, number) {
-    fail AmbiguousWeight { number, unit: unit_name }
+    fail place.problem(either_meaning(number, unit))
   }
 
   unit_grams = Ratio.whole(unit.nanograms).over(Ratio.whole(WeightUnit.g.nanograms))
@@ -162,8 +160,14 @@ fn may_be_thousands(text: Str, number: Numeral) -> Bool {
   number.places == 3 and text.find_or_end('.') <= 2 and not text.starts_with("0")
 }
 
-pub fn Weight.parse(text: Str) -> Weight? {
-  (weight, rest) = try leading_weight(text)
+fn either_meaning(number: Numeral, unit: WeightUnit) -> Text {
+  typed = number.text()
+  "the point in '{typed} {unit.name}' may separate thousands; "
+    + "write {number.digits} if it does, or {typed}0 if it doesn't"
+}
+
+pub fn Weight.parse(text: Str, place: Place) -> Weight? {
+  (weight, rest) = try leading_weight(text, place)
   if rest.is_empty() { weight } else { none }
 }
 

@@ -20,7 +20,7 @@ expect rounded("144.99999999999999999999", "10") == "140"
 expect rounded("145", "10") == "150"
 expect rounded("0", "0.1") == "0.0"
 
-fn grams(text: Str) -> Ratio? { Weight.parse(text)?.grams }
+fn grams(text: Str) -> Ratio? { Weight.parse(text, Place { file: "f", line: 1 })?.grams }
 
 expect grams("250 g") == exactly("250") and grams("250g") == exactly("250")
 expect grams("1.5 kg") == exactly("1500") and grams("20 mg") == exactly("0.02")

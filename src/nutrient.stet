@@ -4,7 +4,7 @@ import ./bands { Band, Bands, Limit, Style }
 import ./fields { Field }
 import ./names { Mention, unit_key }
 import ./numbers { Numeral, Step, leading_number }
-import ./problems { Place }
+import ./problems { Place, wrong_unit }
 import ./ratio { Positive }
 import ./sections { Section }
 
@@ -35,8 +35,8 @@ pub fn Nutrient.parse(section: Section) -> Nutrient {
   last_style = otherwise
     else fail place.problem("this nutrient needs a last band, as in 'otherwise: round to 1'")
 
-  if daily is some(given) and unit_key(given.unit) != unit_key(found_unit) {
-    fail given.place.problem("this nutrient is measured in {found_unit}, not {given.unit}")
+  if daily is some(value) and unit_key(value.unit) != unit_key(found_unit) {
+    fail value.place.problem(wrong_unit(none, found_unit, given: value.unit))
   }
 
   Nutrient {

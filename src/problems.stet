@@ -13,6 +13,13 @@ pub fn Place.problem(self, message: Str) -> Problem { Problem { place: self, mes
 // A failure that has all the problems that were found, so that they can be mended in one go.
 pub data Problems { all: List<Problem> }
 
+// This mistake can be in a daily value, in a part's unit or in an ingredient's value. The nutrient
+// needs no name inside its own section.
+pub fn wrong_unit(nutrient: Str?, unit: Str, given: Str) -> Text {
+  subject = nutrient.map(name => "'{name}'") else "this nutrient"
+  "{subject} is measured in {unit}, not {given}"
+}
+
 // The same mistake can be in an ingredient's value or in a recipe's cooked weight.
 pub fn overfull(food: Str, nutrient: Str) -> Text {
   "'{food}' would hold more '{nutrient}' than it weighs"

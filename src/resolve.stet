@@ -8,7 +8,7 @@ import ./dish { Batch, Component, Dish, Food, Source }
 import ./foods { Cooked, Ingredient, Recipe, Value }
 import ./names { Mention, key_of, unit_key }
 import ./numbers { Share, grams_text, outweighs_a_gram }
-import ./problems { Problem, Problems, overfull, part_over_whole }
+import ./problems { Problem, Problems, overfull, part_over_whole, wrong_unit }
 import ./ratio { Fraction, Positive, Ratio }
 import ./written
 
@@ -141,9 +141,7 @@ fn values_per_gram(
     match ingredient.values.get(key) {
       none => found.push(entry.place.problem("'{entry.name}' has no value for '{nutrient.name}'"))
       some(value) if unit_key(value.unit) != unit_key(unit) => {
-        found.push(
-          value.nutrient.place.problem("'{nutrient.name}' is measured in {unit}, not {value.unit}")
-        )
+        found.push(value.nutrient.place.problem(wrong_unit(nutrient.name, unit, given: value.unit)))
       }
       some(value) => {
         amount = value.amount.over(ingredient.per_grams)

@@ -11,6 +11,9 @@ pub table Column | word: Str | heading: Str {
   daily          | "daily"   | "% Daily Value"
 }
 
+// The plain panel has each nutrient's amount in a serving. `--columns` asks for a table instead.
+pub type Layout = plain | table(List<Column>)
+
 // Reads a list such as "100g,serving". Returns none if a name is empty, unknown or repeated.
 pub fn parse_list(list: Str) -> List<Column>? {
   var chosen = List<Column>()

@@ -142,7 +142,7 @@ fn expect_outcome(kitchen: Kitchen, asked: [Int], names: [Text]) {
   is_circular = needed.any(food => is_in_circle(kitchen, food))
 
   files = kitchen.files()
-  labels = label.labels_for(Book.parse(files), names) catch Problems(found) {
+  labels = label.labels_for(Book.parse(files), names, :plain) catch Problems(found) {
     var reported = List<(Text, Text)>(), circles = 0
     for problem in found.all {
       line = line_at_fault(files, problem)
@@ -175,7 +175,7 @@ test "every label is printed, or else every gap that they depend on is reported"
 ) {
   kitchen = each(generated, generated.without_slips())
   if served(kitchen).is_empty() {
-    expect label.labels_for(Book.parse(kitchen.files()), []) fails Missing {
+    expect label.labels_for(Book.parse(kitchen.files()), [], :plain) fails Missing {
       message: "no recipe has a 'serving:' line",
     }
   } else {

@@ -2,7 +2,7 @@
 part proofs/label
 
 import ./book { Book, Entry }
-import ./columns { Column, Portions, is_cell }
+import ./columns { Layout, Portions, is_cell }
 import ./cooking
 import ./dish { Dish }
 import ./foods { Pack }
@@ -16,24 +16,17 @@ import ./resolve
 import ./servings
 import ./written
 
-// One nutrient on the panel. `amount` is unrounded, and `printed` is what its band makes of it.
-// `depth` is how many wholes it's inside. It has a cell for each of its label's columns.
-pub data Row {
-  name: Text,
-  depth: Size = 0,
-  unit: Text,
-  amount: Ratio,
-  printed: Text,
-  cells: List<Text> = [],
-}
+// One nutrient on the panel. `depth` is how many wholes it's inside, and `amount` is what's in a
+// serving, unrounded. `cells` are what's printed: one on a plain panel, or else one for each
+// column.
+pub data Row { name: Text, depth: Size, unit: Text, amount: Ratio, cells: List<Text> }
 
-// With no columns, the panel has just the amounts per serving.
 pub data Label {
   title: Text,
   serving: Text,
-  measure: Text? = none,
-  servings_per_pack: Text? = none,
-  columns: List<Column> = [],
+  measure: Text?,
+  servings_per_pack: Text?,
+  layout: Layout,
   rows: List<Row>,
   ingredients: List<Listed>,
 }
@@ -41,12 +34,11 @@ pub data Label {
 // A gap in the data that doesn't belong to any line.
 pub data Missing { message: Text }
 
-// The row has this exact amount, and prints it by this nutrient's own bands and unit.
+// The row has this nutrient's name and unit, and this exact amount.
 spec fn is_row(row: Row, nutrient: Entry<Nutrient>, exact: Fraction) -> Bool {
   row.name == nutrient.name
     and row.unit == nutrient.definition.unit
     and row.amount.value().equals(exact)
-    and nutrient.definition.bands.is_printed_as(row.amount, row.unit, row.printed)
 }
 
 // There's a row for each nutrient, in order, with the unrounded amount in so many grams of the
@@ -58,16 +50,19 @@ spec fn are_rows(rows: [Row], book: Book, dish: Dish, grams: Positive) -> Bool {
   }
 }
 
-// Each of the row's cells comes straight from the exact amount in a gram of the food.
+// A plain row prints its unrounded amount by its nutrient's own bands and unit. In a table, each
+// cell comes straight from the amount in a gram of the food.
 spec fn has_cells(
   row: Row,
   nutrient: Nutrient,
-  exact: Fraction,
+  per_gram: Ratio,
   portions: Portions,
-  columns: [Column],
+  layout: Layout,
 ) -> Bool {
-  row.cells.size == columns.size and any per_gram: Ratio {
-    per_gram.value().equals(exact) and every at, column in columns {
+  match layout {
+    :plain =>
+      row.cells.size == 1 and nutrient.bands.is_printed_as(row.amount, nutrient.unit, row.cells[0])
+    :table(columns) => row.cells.size == columns.size and every at, column in columns {
       is_cell(row.cells[at], column, nutrient, per_gram.value(), portions)
     }
   }
@@ -78,17 +73,14 @@ spec fn have_cells(
   book: Book,
   dish: Dish,
   portions: Portions,
-  columns: [Column],
+  layout: Layout,
 ) -> Bool {
   rows.size <= book.nutrients.size and every at, row in rows {
     nutrient = book.nutrients.entry_list()[at].value.definition
-    has_cells(
-      row,
-      nutrient,
-      cooking.content(dish.foods, dish.foods.size - 1, at),
-      portions,
-      columns,
-    )
+    any per_gram: Ratio {
+      per_gram.value().equals(cooking.content(dish.foods, dish.foods.size - 1, at))
+        and has_cells(row, nutrient, per_gram, portions, layout)
+    }
   }
 }
 
@@ -139,7 +131,7 @@ spec fn is_label_for(label: Label, book: Book, key: Text) -> Bool {
           book,
           dish,
           Portions { serving: serving.grams, pack: recipe.pack?.grams },
-          label.columns,
+          label.layout,
         )
         and batches_have_parts_within_wholes(book, dish)
         and ingredients.lists_ingredients(label.ingredients, dish, serving.grams)
@@ -169,11 +161,11 @@ spec fn is_accounted_for(label: Label, book: Book, key: Text) -> Bool {
 
 // Returns a label for each name, or if there are no names, for each recipe that has a serving size.
 // It returns all of them or fails, so that a missing label can't go unnoticed among the others.
-pub fn labels_for(book: Book, names: [Text], columns: [Column] = []) -> List<Label> {
+pub fn labels_for(book: Book, names: [Text], layout: Layout) -> List<Label> {
   claim if succeeds {
     keys = chosen_keys(book, names)
     result.size == keys.size and every at, label in result {
-      label.columns == columns
+      label.layout == layout
         and is_label_for(label, book, keys[at])
         and hides_nothing(label, book, keys[at])
     }
@@ -186,13 +178,13 @@ pub fn labels_for(book: Book, names: [Text], columns: [Column] = []) -> List<Lab
   for done, key in keys {
     invariant if found.is_empty() {
       labels.size == done and every at, label in labels {
-        label.columns == columns
+        label.layout == layout
           and is_label_for(label, book, keys[at])
           and hides_nothing(label, book, keys[at])
       }
     }
 
-    labels.push(label_for(book, key, columns)) catch problems { found.extend(problems.all) }
+    labels.push(label_for(book, key, layout)) catch problems { found.extend(problems.all) }
   }
 
   if not found.is_empty() {
@@ -234,11 +226,9 @@ fn chosen_keys(book: Book, names: [Text]) -> List<Text> {
   served
 }
 
-fn label_for(book: Book, key: Text, columns: [Column]) -> Label {
+fn label_for(book: Book, key: Text, layout: Layout) -> Label {
   claim if succeeds {
-    result.columns == columns
-      and is_label_for(result, book, key)
-      and hides_nothing(result, book, key)
+    result.layout == layout and is_label_for(result, book, key) and hides_nothing(result, book, key)
   }
 
   claim if fails problems { not problems.all.is_empty() }
@@ -253,7 +243,7 @@ fn label_for(book: Book, key: Text, columns: [Column]) -> Label {
   }
 
   var found = List<Problem>()
-  if columns.has(:pack) and recipe.pack is none {
+  if layout is :table(columns) and columns.has(:pack) and recipe.pack is none {
     found.push(entry.place.problem("'{entry.name}' needs a 'pack:' line for the pack column"))
   }
 
@@ -266,8 +256,8 @@ fn label_for(book: Book, key: Text, columns: [Column]) -> Label {
     serving: serving.text,
     measure: recipe.measure,
     servings_per_pack: recipe.pack.map(pack => servings.per_pack(pack.grams, serving.grams)),
-    columns,
-    rows: rows_for(book, dish, portions, columns),
+    layout,
+    rows: rows_for(book, dish, portions, layout),
     ingredients: ingredients.ingredient_list(dish, serving.grams),
   }
 
@@ -278,15 +268,15 @@ fn label_for(book: Book, key: Text, columns: [Column]) -> Label {
 }
 
 // Fails if any batch holds more of a nutrient than it weighs, or more of a part than of its whole.
-fn rows_for(book: Book, dish: Dish, portions: Portions, columns: [Column]) -> List<Row> {
+fn rows_for(book: Book, dish: Dish, portions: Portions, layout: Layout) -> List<Row> {
   claim if succeeds { are_rows(result, book, dish, portions.serving) }
-  claim if succeeds { have_cells(result, book, dish, portions, columns) }
+  claim if succeeds { have_cells(result, book, dish, portions, layout) }
   claim if succeeds { batches_have_parts_within_wholes(book, dish) }
   claim if fails problems { not problems.all.is_empty() }
 
   var rows = List<Row>(), found = List<Problem>()
   for position in 0..book.nutrients.size {
-    invariant rows.size == position and have_cells(rows, book, dish, portions, columns)
+    invariant rows.size == position and have_cells(rows, book, dish, portions, layout)
     invariant every at in 0..position {
       is_row(
         rows[at],
@@ -320,7 +310,7 @@ fn rows_for(book: Book, dish: Dish, portions: Portions, columns: [Column]) -> Li
       depth = rows[whole].depth + 1
     }
 
-    rows.push(row_for(nutrient, depth, per_gram[per_gram.size - 1], portions, columns))
+    rows.push(row_for(nutrient, depth, per_gram[per_gram.size - 1], portions, layout))
   }
 
   if not found.is_empty() { fail Problems { all: found } }
@@ -388,21 +378,17 @@ fn row_for(
   depth: Size,
   per_gram: Ratio,
   portions: Portions,
-  columns: [Column],
+  layout: Layout,
 ) -> Row {
   claim is_row(result, nutrient, per_gram.value().times(portions.serving.value()))
-  claim result.cells.size == columns.size and every at, column in columns {
-    is_cell(result.cells[at], column, nutrient.definition, per_gram.value(), portions)
-  }
+  claim has_cells(result, nutrient.definition, per_gram, portions, layout)
 
   unit = nutrient.definition.unit
   amount = per_gram.times(portions.serving)
-  Row {
-    name: nutrient.name,
-    depth,
-    unit,
-    amount,
-    printed: nutrient.definition.bands.describe(amount, unit),
-    cells: columns.map(column => column.cell(nutrient.definition, per_gram, portions)),
+  cells: List<Text> = match layout {
+    :plain => [nutrient.definition.bands.describe(amount, unit)]
+    :table(columns) => columns.map(column => column.cell(nutrient.definition, per_gram, portions))
   }
+
+  Row { name: nutrient.name, depth, unit, amount, cells }
 }

@@ -11,7 +11,7 @@ const pantry = """
   """
 
 fn labels(recipes: Str, names: List<Text> = []) -> List<Label> {
-  labels_for(Book.parse([SourceFile { name: "f", contents: "{recipes}\n{pantry}" }]), names)
+  labels_for(Book.parse([SourceFile { name: "f", contents: "{recipes}\n{pantry}" }]), names, :plain)
 }
 
 const soups = """
@@ -31,8 +31,8 @@ const soups = """
 
 test "0.1 and 0.2 make exactly 0.3, and an amount just below stays in the band below" {
   [soup, broth] = labels(soups) else panic("two recipes have a serving")
-  expect soup.rows[0].amount == exactly("0.3") and soup.rows[0].printed == "0.3 g"
-  expect broth.rows[0].amount == exactly("0.299") and broth.rows[0].printed == "trace"
+  expect soup.rows[0].amount == exactly("0.3") and soup.rows[0].cells == ["0.3 g"]
+  expect broth.rows[0].amount == exactly("0.299") and broth.rows[0].cells == ["trace"]
 }
 
 test "recipes can be chosen by name" {
@@ -41,7 +41,10 @@ test "recipes can be chosen by name" {
 }
 
 expect labels("") fails Missing { message: "no recipe has a 'serving:' line" }
-expect labels_for(Book.parse([]), []) fails Missing { message: "the files define no nutrient" }
+
+expect labels_for(Book.parse([]), [], :plain) fails Missing {
+  message: "the files define no nutrient",
+}
 
 fn problems_in(recipes: Str, names: List<Text> = []) -> List<Text> {
   _ = labels(recipes, names) catch Problems(found) {
@@ -112,9 +115,9 @@ test "names that look the same are the same, wherever they're written" {
       cooked weight: unchanged
       serving: 100 g
     """
-  [label] = labels_for(Book.parse([SourceFile { name: "f", contents: text }]), [names[7]])
+  [label] = labels_for(Book.parse([SourceFile { name: "f", contents: text }]), [names[7]], :plain)
     else panic("one was asked for")
-  expect label.rows.map(row => row.printed) == ["4 g"]
+  expect label.rows.flat_map(row => row.cells) == ["4 g"]
   expect label.ingredients == [Listed { name: names[1], grams: exactly("100") }]
 }
 
@@ -138,7 +141,11 @@ fn ash_problems(amount: Str, unit: Str, cooked: Str) -> List<Text> {
       keeps Ash: 50%
       serving: 1 g
     """
-  _ = labels_for(Book.parse([SourceFile { name: "f", contents: text }]), []) catch Problems(found) {
+  _ = labels_for(
+    Book.parse([SourceFile { name: "f", contents: text }]),
+    [],
+    :plain,
+  ) catch Problems(found) {
     return found.all.map(problem => problem.text())
   }
 
@@ -193,10 +200,10 @@ test "two units match just when they differ only in how mu is spelled" {
     """
   book = Book.parse([SourceFile { name: "f", contents: text }])
   if own_kind == typed_kind {
-    expect labels_for(book, [])[0].rows
-      == [Row { name: "D", unit: own, amount: exactly("2"), printed: "2 {own}" }]
+    expect labels_for(book, [], :plain)[0].rows
+      == [Row { name: "D", depth: 0, unit: own, amount: exactly("2"), cells: ["2 {own}"] }]
   } else {
-    expect labels_for(book, []) fails Problems { all: [problem] }
+    expect labels_for(book, [], :plain) fails Problems { all: [problem] }
       and problem.text() == "f:5: 'D' is measured in {own}, not {typed}"
   }
 }
@@ -236,7 +243,7 @@ fn pie(in_mince: Str, in_pie: Str, beef: [Str] = ["40", "20", "8", "4"]) -> Labe
       {in_pie}
     {fats}
     """
-  labels_for(Book.parse([SourceFile { name: "f", contents: text }]), [])[0]
+  labels_for(Book.parse([SourceFile { name: "f", contents: text }]), [], :plain)[0]
 }
 
 test "a part's loss counts once at each stage, and never reaches its whole or the other parts" {
@@ -248,7 +255,7 @@ test "a part's loss counts once at each stage, and never reaches its whole or th
     ("keeps Fat: 50%\n  keeps Saturated: 75%", "", "20 g, 15 g, 6 g, 2 g"),
     ("keeps Trans: 100%\n  keeps Fat: 50%", "", "20 g, 10 g, 4 g, 4 g"),
   )
-  expect pie(in_mince, in_pie).rows.map(row => row.printed).join(", ") == amounts
+  expect pie(in_mince, in_pie).rows.flat_map(row => row.cells).join(", ") == amounts
 }
 
 fn pie_problems(in_mince: Str, in_pie: Str, beef: [Str]) -> List<Text> {
@@ -293,8 +300,9 @@ test "only a label's own recipe needs a pack, and a gap there is reported with t
       serving: 1 g
     """
   book = Book.parse([SourceFile { name: "f", contents: "{recipes}\n{pantry}" }])
-  expect labels_for(book, ["soup"], [:pack, :serving])[0].rows[0].cells == ["1.0 g", "trace"]
-  expect labels_for(book, ["stew"], [:pack]) fails Problems { all: [no_pack, no_lard] }
+  expect labels_for(book, ["soup"], :table([:pack, :serving]))[0].rows[0].cells
+    == ["1.0 g", "trace"]
+  expect labels_for(book, ["stew"], :table([:pack])) fails Problems { all: [no_pack, no_lard] }
     and no_pack.text() == "f:10: 'stew' needs a 'pack:' line for the pack column"
     and no_lard.place.line == 12
 }

@@ -3,7 +3,7 @@ import cli
 import io
 import printf
 import ./book { Book, SourceFile }
-import ./columns { Column }
+import ./columns { Layout }
 import ./label { Missing }
 import ./panel
 import ./problems { Problems }
@@ -28,15 +28,16 @@ Options is cli.Cli {
 const expected_columns =
   "--columns takes serving, 100g, pack or daily, once each and separated by commas"
 
-fn chosen_columns(options: Options) -> List<Column> {
-  list = options.columns else return []
-  columns.parse_list(list) else fail cli.invalid(program, expected_columns)
+fn chosen_layout(options: Options) -> Layout {
+  list = options.columns else return :plain
+  chosen = columns.parse_list(list) else fail cli.invalid(program, expected_columns)
+  :table(chosen)
 }
 
-fn labels_text(options: Options, shown: [Column]) -> Text {
+fn labels_text(options: Options, layout: Layout) -> Text {
   files =
     options.files.map(file => SourceFile { name: file.text(), contents: io.read_text(file.path()) })
-  labels = label.labels_for(Book.parse(files), options.recipes, shown)
+  labels = label.labels_for(Book.parse(files), options.recipes, layout)
   labels
     .map(one => panel.draw(one) + if options.working { panel.draw_working(one) } else { "" })
     .join("\n")
@@ -49,8 +50,8 @@ fn report(exit_code: u8, messages: [Text]) -> u8 {
 
 fn main() -> u8 {
   options = cli.read<Options>(program) catch e { return cli.report(e) }
-  shown = chosen_columns(options) catch e { return cli.report(e) }
-  text = labels_text(options, shown) catch failure {
+  layout = chosen_layout(options) catch e { return cli.report(e) }
+  text = labels_text(options, layout) catch failure {
     return match failure {
       Problems(found) => report(1, found.all.map(problem => problem.text()))
       Missing(missing) => report(1, ["{program}: {missing.message}"])

@@ -1,6 +1,7 @@
 // These tests run the real main on a simulated machine.
 import tasks
 import server/scenarios { CommandResult, run_command, start_command, write_file }
+import ./columns { Column }
 import ./helpers { fat_section }
 
 const nutrients: Str = embed "../examples/nutrients.txt"
@@ -320,12 +321,12 @@ test "damaged input gives labels or problems, and never a panic or a hang" (
 ) {
   is_full = each(false, true)
   var input = if is_full { copy chili.bytes } else { concat([nutrients, pantry, lasagna]) }
-  shown = Column.all.filter(_ => is_full)
+  layout: Layout = if is_full { :table(Column.all) } else { :plain }
   index = Int(position) % input.size
   if new_byte is some(byte) { input[index] = byte } else { input.truncate(index) }
   files = [SourceFile { name: "f", contents: input.utf8_lossy() }]
   answers = tasks.isolated(limits: tasks.Limits { cpu: :total(1s), memory: 1 << 28 }, () => {
-    label.labels_for(Book.parse(files), [], shown).map(one => panel.draw(one)).size catch failure {
+    label.labels_for(Book.parse(files), [], layout).map(one => panel.draw(one)).size catch failure {
       match failure {
         Problems(found) => found.all.size
         Missing(_) => 1

@@ -171,7 +171,7 @@ pub fn expect_label(kitchen: Kitchen, food: Int, actual: Label) {
   lines.push("Amount per serving")
   for nutrient, amount in totals.amounts {
     expect amount.is_same_as(actual.rows[nutrient].amount)
-    expect actual.rows[nutrient].printed == printed(kitchen, nutrient, amount)
+    expect actual.rows[nutrient].cells == [printed(kitchen, nutrient, amount)]
     indent = "  ".repeat(kitchen.lineage(nutrient).size - 1)
     lines.push("{indent}{nutrient_names[nutrient]} {printed(kitchen, nutrient, amount)}")
   }
@@ -243,7 +243,7 @@ fn expect_every_label(generated: Kitchen, picked: [Column]) {
   kitchen = Kitchen { ..generated, flaws: [] }.without_slips()
   served = kitchen.written_order().filter(food => kitchen.serving(food) is not none)
   book = Book.parse(kitchen.files())
-  labels = label.labels_for(book, [])
+  labels = label.labels_for(book, [], :plain)
   expect labels.size == served.size
   for at, food in served { expect_label(kitchen, food, labels[at]) }
 
@@ -251,10 +251,10 @@ fn expect_every_label(generated: Kitchen, picked: [Column]) {
   if columns.is_empty() { return }
   for at, food in served {
     if columns.has(:pack) and kitchen.pack(food) is none {
-      expect label.labels_for(book, [name(food)], columns) fails Problems { all: [problem] }
+      expect label.labels_for(book, [name(food)], :table(columns)) fails Problems { all: [problem] }
         and problem.message == "'{name(food)}' needs a 'pack:' line for the pack column"
     } else {
-      drawn = panel.draw(label.labels_for(book, [name(food)], columns)[0])
+      drawn = panel.draw(label.labels_for(book, [name(food)], :table(columns))[0])
       expect_columns(kitchen, food, columns, drawn, panel.draw(labels[at]))
     }
   }
@@ -298,7 +298,7 @@ fn coarse(weight: Weight) -> Weight { Weight { ..weight, count: weight.count % 2
 
 // Each label as it's drawn, as far as its list of ingredients.
 fn panels(kitchen: Kitchen) -> List<Text> {
-  label.labels_for(Book.parse(kitchen.files()), [], [:serving, :hundred_grams, :daily])
+  label.labels_for(Book.parse(kitchen.files()), [], :table([:serving, :hundred_grams, :daily]))
     .map(one => "{panel.draw(one).cut_text("Ingredients:").0}")
 }
 

@@ -2,6 +2,7 @@
 import big { Nat }
 import unicode
 import unicode/wrapping
+import ./columns { Column }
 import ./label { Label, Row }
 import ./names { has_comma }
 import ./numbers { Numeral, round_to }
@@ -12,10 +13,11 @@ const min_width = 40
 // The panel widens to fit its longest row, so no name or amount is ever cut short.
 pub fn draw(label: Label) -> Text {
   servings = serving_lines(label)
-  rows = if label.columns.is_empty() { plain_rows(label) } else { rows_in_columns(label) }
-  var width = min_width
-  for line in servings { width = max(width, least_width(line)) }
-  for row in rows { width = max(width, least_width(row)) }
+  least = width_for(servings, at_least: min_width)
+  (width, body) = match label.layout {
+    :plain => plain_body(label.rows, least)
+    :table(columns) => table_body(label.rows, columns, least)
+  }
 
   // With commas between them, a name such as "flour, wheat" would read as two ingredients.
   separator = if label.ingredients.any(item => has_comma(item.name)) { "; " } else { ", " }
@@ -24,14 +26,7 @@ pub fn draw(label: Label) -> Text {
   lines.append(["=".repeat(width), "Nutrition Facts"])
   lines.append(servings.map(line => spread(line, width)))
   lines.push("-".repeat(width))
-  if label.columns.is_empty() {
-    lines.push("Amount per serving")
-    lines.append(rows.map(row => spread(row, width)))
-  } else {
-    // The last cells may be blank.
-    lines.append(rows.map(row => "{spread(row, width).trim_end()}"))
-  }
-
+  lines.append(body)
   lines.push("=".repeat(width))
   lines.append(wrap("Ingredients: {names}", width))
   lines.join("\n") + "\n"
@@ -47,21 +42,36 @@ fn serving_lines(label: Label) -> List<Sides> {
   lines
 }
 
-fn plain_rows(label: Label) -> List<Sides> {
-  label.rows.map(row => (indented_name(row), row.printed))
+// The panel's width, and its lines about nutrients.
+type Body = (Int, List<Text>)
+
+fn plain_body(rows: [Row], at_least: Int) -> Body {
+  sides: List<Sides> = rows.map(row => (indented_name(row), row.cells[0]))
+  width = width_for(sides, at_least)
+  var lines: List<Text> = ["Amount per serving"]
+  for line in sides { lines.push(spread(line, width)) }
+  (width, lines)
+}
+
+fn table_body(rows: [Row], columns: [Column], at_least: Int) -> Body {
+  sides = rows_in_columns(rows, columns)
+  width = width_for(sides, at_least)
+
+  // The last cells may be blank.
+  (width, sides.map(line => "{spread(line, width).trim_end()}"))
 }
 
 // Returns the headings and then the rows. Their right sides are all as wide as each other.
-fn rows_in_columns(label: Label) -> List<Sides> {
-  headings: List<Text> = label.columns.map(column => column.heading)
+fn rows_in_columns(rows: [Row], columns: [Column]) -> List<Sides> {
+  headings: List<Text> = columns.map(column => column.heading)
   var widths = headings.map(heading => unicode.display_width(heading))
-  for row in label.rows {
+  for row in rows {
     for at, cell in row.cells { widths[at] = max(widths[at], unicode.display_width(cell)) }
   }
 
-  var rows: List<Sides> = [("", aligned(headings, widths))]
-  for row in label.rows { rows.push((indented_name(row), aligned(row.cells, widths))) }
-  rows
+  var lines: List<Sides> = [("", aligned(headings, widths))]
+  for row in rows { lines.push((indented_name(row), aligned(row.cells, widths))) }
+  lines
 }
 
 fn aligned(cells: [Text], widths: [Int]) -> Text {
@@ -70,8 +80,14 @@ fn aligned(cells: [Text], widths: [Int]) -> Text {
 
 fn indented_name(row: Row) -> Text { "  ".repeat(row.depth) + row.name }
 
-fn least_width(row: Sides) -> Int {
-  unicode.display_width(row.0) + 2 + unicode.display_width(row.1)
+// Returns a width that leaves two spaces or more between the sides of each line.
+fn width_for(lines: [Sides], at_least: Int) -> Int {
+  var width = at_least
+  for (left, right) in lines {
+    width = max(width, unicode.display_width(left) + 2 + unicode.display_width(right))
+  }
+
+  width
 }
 
 fn spread(row: Sides, width: Int) -> Text {

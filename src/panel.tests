@@ -5,18 +5,29 @@ import ./ingredients { Listed }
 import ./label { labels_for }
 import ./problems { Problems }
 
+fn empty_label(title: Str, serving: Str) -> Label {
+  Label {
+    title,
+    serving,
+    measure: none,
+    servings_per_pack: none,
+    layout: :plain,
+    rows: [],
+    ingredients: [],
+  }
+}
+
+fn row_of(name: Str, cells: List<Text>, depth: Size = 0) -> Row {
+  Row { name, depth, unit: "g", amount: exactly("1"), cells }
+}
+
 test "the panel widens for a long row, lines up wide characters and wraps the ingredients" {
-  amount = exactly("1")
   label = Label {
-    title: "Miso soup",
-    serving: "8 oz",
-    rows: [
-      Row { name: "食塩", unit: "g", amount, printed: "1.0 g" },
-      Row { name: "Fiber", unit: "g", amount, printed: "not a significant source of any fiber" },
-    ],
+    ..empty_label("Miso soup", "8 oz"),
+    rows: [row_of("食塩", ["1.0 g"]), row_of("Fiber", ["not a significant source of any fiber"])],
     ingredients: ["water", "white miso", "silken tofu", "spring onions"].map(name => Listed {
       name,
-      grams: amount,
+      grams: exactly("1"),
     }),
   }
 
@@ -38,7 +49,7 @@ test "the panel widens for a long row, lines up wide characters and wraps the in
 
 test "semicolons separate the ingredients if a name has a comma" {
   ingredients = ["flour, wheat", "salt"].map(name => Listed { name, grams: exactly("1") })
-  label = Label { title: "Dough", serving: "2 g", rows: [], ingredients }
+  label = Label { ..empty_label("Dough", "2 g"), ingredients }
   expect draw(label).ends_with("\nIngredients: flour, wheat; salt\n")
 }
 
@@ -85,7 +96,8 @@ test "a list reads as just the ingredients that went in, or else a name is refus
     return
   }
 
-  (_, some(list)) = draw(labels_for(book, [])[0]).cut_text("Ingredients: ") else panic("no list")
+  (_, some(list)) =
+    draw(labels_for(book, [], :plain)[0]).cut_text("Ingredients: ") else panic("no list")
   expect list.contains(";") == (names[0] == "milk, whole" or commas.has(mark))
   var seen = list.replace("\n", " "), meant = names.join("\n")
   for semicolon in semicolons { seen = seen.replace(semicolon, ";") }
@@ -100,7 +112,7 @@ test "a list reads as just the ingredients that went in, or else a name is refus
 
 test "a measure comes before the serving's weight, and widens the panel" {
   measure = "2 level scoops, with syrup"
-  label = Label { title: "Sundae", serving: "4 oz", measure, rows: [], ingredients: [] }
+  label = Label { ..empty_label("Sundae", "4 oz"), measure }
   expect draw(label).lines()[3..5].join("\n") == """
     Serving size  2 level scoops, with syrup (4 oz)
     -----------------------------------------------
@@ -109,7 +121,7 @@ test "a measure comes before the serving's weight, and widens the panel" {
 
 test "the servings per pack are laid out like the serving size, and widen the panel too" {
   servings_per_pack = "about 1000000000000000000.5"
-  label = Label { title: "Salt", serving: "1 mg", servings_per_pack, rows: [], ingredients: [] }
+  label = Label { ..empty_label("Salt", "1 mg"), servings_per_pack }
   expect draw(label).lines()[3..6].join("\n") == """
     Serving size                              1 mg
     Servings per pack  about 1000000000000000000.5
@@ -118,19 +130,12 @@ test "the servings per pack are laid out like the serving size, and widen the pa
 }
 
 test "a part is indented, which can widen the panel, but not in the working" {
-  amount = exactly("1")
   rows: List<Row> = [
-    Row { name: "Fat", unit: "g", amount, printed: "1 g" },
-    Row { name: "Unsaturated", depth: 1, unit: "g", amount, printed: "1 g" },
-    Row {
-      name: "Omega-3",
-      depth: 2,
-      unit: "g",
-      amount,
-      printed: "too little to be worth a mention",
-    },
+    row_of("Fat", ["1 g"]),
+    row_of("Unsaturated", ["1 g"], depth: 1),
+    row_of("Omega-3", ["too little to be worth a mention"], depth: 2),
   ]
-  label = Label { title: "Oil", serving: "1 g", rows, ingredients: [] }
+  label = Label { ..empty_label("Oil", "1 g"), rows }
   expect draw(label).lines()[6..9].join("\n") == """
     Fat                                       1 g
       Unsaturated                             1 g
@@ -139,18 +144,13 @@ test "a part is indented, which can widen the panel, but not in the working" {
   expect draw_working(label).contains("\n  Omega-3      1.0000  g\n")
 }
 
-fn row_of(name: Str, cells: List<Text>, depth: Size = 0) -> Row {
-  printed = "a wording for the serving, which is in none of these columns"
-  Row { name, depth, unit: "g", amount: exactly("1"), printed, cells }
-}
-
 test "a column is as wide as its widest cell, and the first is two spaces from the longest name" {
   rows: List<Row> = [
     row_of("Fat", ["ごくわずかです", "1 g"]),
     row_of("Monounsaturates", ["2 g", "trace "], depth: 1),
   ]
   columns: List<Column> = [:pack, :hundred_grams]
-  expect draw(Label { title: "Oil", serving: "1 g", columns, rows, ingredients: [] })
+  expect draw(Label { ..empty_label("Oil", "1 g"), layout: :table(columns), rows })
       .lines()[4..8]
       .join("\n")
     == """

@@ -19,7 +19,7 @@ fn mix_of(names: [Text]) -> Label {
     text += "ingredient sack {at}\n listed as: {name}\n Fat: 0 g\n"
   }
 
-  labels_for(book_of(text), [])[0]
+  labels_for(book_of(text), [], :plain)[0]
 }
 
 // In a name, each of these counts as the first in its group, and as nothing in another group.
@@ -103,9 +103,9 @@ test "any spelling of a name finds its heading, and can't define it again" (word
       keeps {used}: 50%
       serving: 100 g
     """
-  label = labels_for(book_of(text), ["{used} pie"])[0]
+  label = labels_for(book_of(text), ["{used} pie"], :plain)[0]
   expect label.title == "{defined} pie" and label.ingredients[0].name == defined
-  expect label.rows.map(row => "{row.name} {row.printed}") == ["{defined} 4 g", "Part 2 g"]
+  expect label.rows.map(row => "{row.name} {row.cells[0]}") == ["{defined} 4 g", "Part 2 g"]
   expect problems_in("{text}\nrecipe {used}") == ["f:16: '{used}' is already defined at f:1"]
 }
 
@@ -206,7 +206,8 @@ test "a note is the one mistake at the end of any line, and changes nothing on i
     == ["f:{number}: {needs_its_own_line}"]
 
   moved = with_line(number, line => "{line}\n{note}")
-  expect labels_for(book_of(moved), []) == labels_for(book_of(every_kind_of_line), [])
+  expect labels_for(book_of(moved), [], :plain)
+    == labels_for(book_of(every_kind_of_line), [], :plain)
 }
 
 test "a word is refused just when all that can be seen of it is # signs" {
@@ -217,6 +218,7 @@ test "a word is refused just when all that can be seen of it is # signs" {
   if word.replace("\u{ad}", "") is "#" | "##" | "###" {
     expect problems_in(text) == ["f:12: {needs_its_own_line}"]
   } else {
-    expect labels_for(book_of(text), [])[0].ingredients[0].name == name.words().list().join(" ")
+    expect labels_for(book_of(text), [], :plain)[0].ingredients[0].name
+      == name.words().list().join(" ")
   }
 }

@@ -59,6 +59,15 @@ pub spec fn are_contents(per_gram: [Ratio], dish: Dish, nutrient: Size) -> Bool 
     and every at, amount in per_gram { amount.value().equals(content(dish.foods, at, nutrient)) }
 }
 
+// Each of these is its nutrient's exact amount in a gram of the food that's served.
+pub spec fn are_finished_contents(per_gram: [Ratio], dish: Dish) -> Bool {
+  every nutrient: Size {
+    if nutrient < per_gram.size {
+      per_gram[nutrient].value().equals(content(dish.foods, dish.foods.size - 1, nutrient))
+    }
+  }
+}
+
 // Returns the exact amount of a nutrient in a gram of each of the dish's foods.
 pub fn amounts_per_gram(dish: Dish, nutrient: Size) -> List<Ratio> {
   claim are_contents(result, dish, nutrient)

@@ -1,6 +1,7 @@
 // Works out what each label says.
 part proofs/label
 
+import ./batches
 import ./book { Book, Entry }
 import ./columns { Layout, Portions, is_cell }
 import ./cooking
@@ -8,9 +9,9 @@ import ./dish { Dish }
 import ./foods { Pack }
 import ./ingredients { Listed }
 import ./names { key_of }
-import ./numbers { fits_in, fits_in_a_gram, outweighs_a_gram }
+import ./numbers { fits_in }
 import ./nutrient { Nutrient }
-import ./problems { Problem, Problems, overfull, part_over_whole }
+import ./problems { Problem, Problems }
 import ./ratio { Fraction, Positive, Ratio }
 import ./resolve
 import ./servings
@@ -42,11 +43,10 @@ spec fn is_row(row: Row, nutrient: Entry<Nutrient>, exact: Fraction) -> Bool {
 }
 
 // There's a row for each nutrient, in order, with the unrounded amount in so many grams of the
-// dish. None of the dish's batches holds more of that nutrient than it weighs.
-spec fn are_rows(rows: [Row], book: Book, dish: Dish, grams: Positive) -> Bool {
+// dish.
+spec fn have_amounts(rows: [Row], book: Book, dish: Dish, grams: Positive) -> Bool {
   rows.size == book.nutrients.size and every at, nutrient in book.nutrients.entry_list() {
     is_row(rows[at], nutrient.value, cooking.serving_content(dish, at, grams))
-      and cooking.fits_every_batch(dish, at, nutrient.value.definition.unit)
   }
 }
 
@@ -68,6 +68,22 @@ spec fn has_cells(
   }
 }
 
+// There's a row for each nutrient, in order, which comes from that nutrient's amount in a gram.
+spec fn are_rows(
+  rows: [Row],
+  book: Book,
+  per_gram: [Ratio],
+  portions: Portions,
+  layout: Layout,
+) -> Bool {
+  rows.size == book.nutrients.size
+    and per_gram.size == rows.size
+    and every at, nutrient in book.nutrients.entry_list() {
+      is_row(rows[at], nutrient.value, per_gram[at].value().times(portions.serving.value()))
+        and has_cells(rows[at], nutrient.value.definition, per_gram[at], portions, layout)
+    }
+}
+
 spec fn have_cells(
   rows: [Row],
   book: Book,
@@ -80,16 +96,6 @@ spec fn have_cells(
     any per_gram: Ratio {
       per_gram.value().equals(cooking.content(dish.foods, dish.foods.size - 1, at))
         and has_cells(row, nutrient, per_gram, portions, layout)
-    }
-  }
-}
-
-spec fn batches_have_parts_within_wholes(book: Book, dish: Dish) -> Bool {
-  every part in 0..book.nutrients.size {
-    every whole in 0..book.nutrients.size {
-      if written.is_part_of(book, part, whole) {
-        cooking.is_within_whole_in_batches(dish, part, whole)
-      }
     }
   }
 }
@@ -125,7 +131,7 @@ spec fn is_label_for(label: Label, book: Book, key: Text) -> Bool {
     and ingredients.is_heaviest_first(label.ingredients)
     and any dish: Dish {
       written.is_dish(dish, book, key)
-        and are_rows(label.rows, book, dish, serving.grams)
+        and have_amounts(label.rows, book, dish, serving.grams)
         and have_cells(
           label.rows,
           book,
@@ -133,7 +139,7 @@ spec fn is_label_for(label: Label, book: Book, key: Text) -> Bool {
           Portions { serving: serving.grams, pack: recipe.pack?.grams },
           label.layout,
         )
-        and batches_have_parts_within_wholes(book, dish)
+        and batches.are_possible(book, dish)
         and ingredients.lists_ingredients(label.ingredients, dish, serving.grams)
     }
 }
@@ -250,6 +256,7 @@ fn label_for(book: Book, key: Text, layout: Layout) -> Label {
   dish = resolve.dish_for(book, key) catch problems { fail Problems { all: found + problems.all } }
   if not found.is_empty() { fail Problems { all: found } }
 
+  per_gram = batches.checked_amounts(book, dish)
   portions = Portions { serving: serving.grams, pack: recipe.pack?.grams }
   label = Label {
     title: entry.name,
@@ -257,120 +264,29 @@ fn label_for(book: Book, key: Text, layout: Layout) -> Label {
     measure: recipe.measure,
     servings_per_pack: recipe.pack.map(pack => servings.per_pack(pack.grams, serving.grams)),
     layout,
-    rows: rows_for(book, dish, portions, layout),
+    rows: rows_for(book, per_gram, portions, layout),
     ingredients: ingredients.ingredient_list(dish, serving.grams),
   }
 
+  proof rows_match_the_dish(label.rows, book, dish, per_gram, portions, layout)
   proof rows_fit_in_the_serving(label.rows, dish, serving.grams, book, key)
   proof rows_are_within_their_wholes(label.rows, dish, serving.grams, book, key)
   proof label_hides_nothing(label, dish, serving.grams, book, key)
   label
 }
 
-// Fails if any batch holds more of a nutrient than it weighs, or more of a part than of its whole.
-fn rows_for(book: Book, dish: Dish, portions: Portions, layout: Layout) -> List<Row> {
-  claim if succeeds { are_rows(result, book, dish, portions.serving) }
-  claim if succeeds { have_cells(result, book, dish, portions, layout) }
-  claim if succeeds { batches_have_parts_within_wholes(book, dish) }
-  claim if fails problems { not problems.all.is_empty() }
+// Makes the rows from the amount of each nutrient in a gram of the finished dish.
+fn rows_for(book: Book, per_gram: [Ratio], portions: Portions, layout: Layout) -> List<Row> {
+  require per_gram.size == book.nutrients.size
+  claim are_rows(result, book, per_gram, portions, layout)
 
-  var rows = List<Row>(), found = List<Problem>()
-  for position in 0..book.nutrients.size {
-    invariant rows.size == position and have_cells(rows, book, dish, portions, layout)
-    invariant every at in 0..position {
-      is_row(
-        rows[at],
-        book.nutrients.entry_list()[at].value,
-        cooking.serving_content(dish, at, portions.serving),
-      )
-    }
-
-    invariant if found.is_empty() {
-      every at in 0..position {
-        cooking.fits_every_batch(dish, at, book.nutrients.entry_list()[at].value.definition.unit)
-      }
-    }
-
-    invariant if found.is_empty() {
-      every part in 0..position {
-        every whole in 0..book.nutrients.size {
-          if written.is_part_of(book, part, whole) {
-            cooking.is_within_whole_in_batches(dish, part, whole)
-          }
-        }
-      }
-    }
-
-    nutrient = book.nutrients.value_at(position)
-    per_gram = cooking.amounts_per_gram(dish, position)
-    check_weights(dish, position, nutrient, per_gram, edit found)
-    var depth: Size = 0
-    if book.whole_of(position) is some(whole) {
-      check_part(book, dish, position, whole, per_gram, edit found)
-      depth = rows[whole].depth + 1
-    }
-
-    rows.push(row_for(nutrient, depth, per_gram[per_gram.size - 1], portions, layout))
+  var rows = List<Row>()
+  for position, amount in per_gram {
+    depth: Size = if book.whole_of(position) is some(whole) { rows[whole].depth + 1 } else { 0 }
+    rows.push(row_for(book.nutrients.value_at(position), depth, amount, portions, layout))
   }
 
-  if not found.is_empty() { fail Problems { all: found } }
   rows
-}
-
-// Reports each batch that holds more of the nutrient at this position than it weighs.
-fn check_weights(
-  dish: Dish,
-  position: Size,
-  nutrient: Entry<Nutrient>,
-  per_gram: [Ratio],
-  edit found: List<Problem>,
-) {
-  proved require cooking.are_contents(per_gram, dish, position)
-  claim found.size >= old found.size
-  claim if found.size == old found.size {
-    cooking.fits_every_batch(dish, position, nutrient.definition.unit)
-  }
-
-  unit = nutrient.definition.unit
-  for at, food in dish.foods {
-    proof numbers.fit_is_exact(
-      per_gram[at].value(),
-      cooking.content(dish.foods, at, position),
-      unit,
-    )
-    if food.source is :made(batch) and outweighs_a_gram(per_gram[at], unit) {
-      found.push(batch.cooked_at.problem(overfull(food.name, nutrient.name)))
-    }
-  }
-}
-
-// Reports each batch that holds more of this part than of its whole.
-fn check_part(
-  book: Book,
-  dish: Dish,
-  part: Size,
-  whole: Size,
-  per_gram: [Ratio],
-  edit found: List<Problem>,
-) {
-  proved require cooking.are_contents(per_gram, dish, part)
-  claim found.size >= old found.size
-  claim if found.size == old found.size { cooking.is_within_whole_in_batches(dish, part, whole) }
-
-  // The whole is worked out again, since keeping every nutrient's long fractions takes much memory.
-  limits = cooking.amounts_per_gram(dish, whole)
-  names = (book.nutrients.value_at(part).name[..], book.nutrients.value_at(whole).name[..])
-  for at, food in dish.foods {
-    proof ratio.order_is_exact(
-      limits[at].value(),
-      cooking.content(dish.foods, at, whole),
-      per_gram[at].value(),
-      cooking.content(dish.foods, at, part),
-    )
-    if food.source is :made(batch) and limits[at].is_below(per_gram[at]) {
-      found.push(batch.cooked_at.problem(part_over_whole(food.name, names.0, names.1)))
-    }
-  }
 }
 
 fn row_for(

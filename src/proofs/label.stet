@@ -60,10 +60,26 @@ proof fn label_hides_nothing(label: Label, dish: Dish, grams: Positive, book: Bo
   }
 }
 
+// The code's amounts are reduced, and the claim's aren't.
+proof fn rows_match_the_dish(
+  rows: [Row],
+  book: Book,
+  dish: Dish,
+  per_gram: [Ratio],
+  portions: Portions,
+  layout: Layout,
+) {
+  require are_rows(rows, book, per_gram, portions, layout),
+    cooking.are_finished_contents(per_gram, dish)
+  claim have_amounts(rows, book, dish, portions.serving)
+  claim have_cells(rows, book, dish, portions, layout)
+}
+
 // What's served is the dish's last batch.
 proof fn rows_fit_in_the_serving(rows: [Row], dish: Dish, grams: Positive, book: Book, key: Text) {
-  require written.is_dish(dish, book, key), are_rows(rows, book, dish, grams)
+  require written.is_dish(dish, book, key), have_amounts(rows, book, dish, grams)
   require book.foods.get(key) is some(entry) and entry.definition is :recipe(_)
+  require batches.are_possible(book, dish)
   claim every row in rows { fits_in(row.amount.value(), row.unit, grams.value()) }
 
   last = dish.foods.size - 1
@@ -81,9 +97,9 @@ proof fn rows_are_within_their_wholes(
   book: Book,
   key: Text,
 ) {
-  require written.is_dish(dish, book, key), are_rows(rows, book, dish, grams)
+  require written.is_dish(dish, book, key), have_amounts(rows, book, dish, grams)
   require book.foods.get(key) is some(entry) and entry.definition is :recipe(_)
-  require batches_have_parts_within_wholes(book, dish)
+  require batches.are_possible(book, dish)
   claim shows_no_part_over_its_whole(rows, book)
 
   last = dish.foods.size - 1

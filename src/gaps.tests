@@ -2,9 +2,9 @@
 // depends on has to be reported at its own line, and the others mustn't change any label.
 import ./book { Book, SourceFile }
 import ./kitchen { Kitchen, Measure, Weight, name, nutrient_names }
-import ./label { Missing }
+import ./label
 import ./model { expect_label, is_over_its_whole, is_overfull }
-import ./problems { Problem, Problems }
+import ./problems { Missing, Problem, Problems }
 
 // The foods that these lead to in one step or more.
 fn used_by(kitchen: Kitchen, foods: [Int]) -> Set<Int> {

@@ -4,9 +4,9 @@ import io
 import printf
 import ./book { Book, SourceFile }
 import ./columns { Layout }
-import ./label { Missing }
+import ./label
 import ./panel
-import ./problems { Problems }
+import ./problems { Missing, Problems }
 
 const program = "nutrition-panel"
 

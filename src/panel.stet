@@ -3,10 +3,11 @@ import big { Nat }
 import unicode
 import unicode/wrapping
 import ./columns { Column }
-import ./label { Label, Row }
+import ./label { Label }
 import ./names { has_comma }
 import ./numbers { Numeral, round_to }
 import ./ratio { Ratio }
+import ./row { Row }
 
 const min_width = 40
 

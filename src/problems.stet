@@ -13,6 +13,9 @@ pub fn Place.problem(self, message: Str) -> Problem { Problem { place: self, mes
 // A failure that has all the problems that were found, so that they can be mended in one go.
 pub data Problems { all: List<Problem> }
 
+// A gap in the data that doesn't belong to any line.
+pub data Missing { message: Text }
+
 // This mistake can be in a daily value, in a part's unit or in an ingredient's value. The nutrient
 // needs no name inside its own section.
 pub fn wrong_unit(nutrient: Str?, unit: Str, given: Str) -> Text {

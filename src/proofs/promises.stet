@@ -1,4 +1,4 @@
-part of label
+part of promises
 
 // Each step along a chain leads to an earlier food of the dish, so it can't come back.
 proof fn chain_goes_down(dish: Dish, book: Book, key: Text, chain: [Text]) {
@@ -45,7 +45,7 @@ proof fn chain_is_harmless(
   chain_goes_down(dish, book, key, chain)
 }
 
-proof fn label_hides_nothing(label: Label, dish: Dish, grams: Positive, book: Book, key: Text) {
+pub proof fn label_hides_nothing(label: Label, dish: Dish, grams: Positive, book: Book, key: Text) {
   require written.is_dish(dish, book, key),
     ingredients.lists_ingredients(label.ingredients, dish, grams)
   claim hides_nothing(label, book, key)
@@ -61,7 +61,7 @@ proof fn label_hides_nothing(label: Label, dish: Dish, grams: Positive, book: Bo
 }
 
 // The code's amounts are reduced, and the claim's aren't.
-proof fn rows_match_the_dish(
+pub proof fn rows_match_the_dish(
   rows: [Row],
   book: Book,
   dish: Dish,
@@ -76,7 +76,13 @@ proof fn rows_match_the_dish(
 }
 
 // What's served is the dish's last batch.
-proof fn rows_fit_in_the_serving(rows: [Row], dish: Dish, grams: Positive, book: Book, key: Text) {
+pub proof fn rows_fit_in_the_serving(
+  rows: [Row],
+  dish: Dish,
+  grams: Positive,
+  book: Book,
+  key: Text,
+) {
   require written.is_dish(dish, book, key), have_amounts(rows, book, dish, grams)
   require book.foods.get(key) is some(entry) and entry.definition is :recipe(_)
   require batches.are_possible(book, dish)
@@ -90,7 +96,7 @@ proof fn rows_fit_in_the_serving(rows: [Row], dish: Dish, grams: Positive, book:
   }
 }
 
-proof fn rows_are_within_their_wholes(
+pub proof fn rows_are_within_their_wholes(
   rows: [Row],
   dish: Dish,
   grams: Positive,

@@ -19,6 +19,8 @@ import ./written
 
 // All that the label says is about the recipe with this key, as it's written.
 pub spec fn is_label_for(label: Label, book: Book, key: Text) -> Bool {
+  opaque  // `labels_for` only passes this on, and its proof gets lost if it looks inside.
+
   entry = book.foods.get(key) else return false
   :recipe(recipe) = entry.definition else return false
   serving = recipe.serving else return false

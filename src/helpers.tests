@@ -42,3 +42,15 @@ pub fn section_of(lines: [Str]) -> Section {
 pub fn fat_section(step: Str = "1") -> Text {
   "nutrient Fat\n  unit: g\n  otherwise: round to {step}"
 }
+
+pub const small_pantry = """
+  {fat_section()}
+  ingredient oil
+    Fat: 100 g
+  ingredient oats
+    Fat: 7 g
+  ingredient peanuts
+    Fat: 50 g
+  ingredient water
+    Fat: 0 g
+  """

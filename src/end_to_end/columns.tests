@@ -169,3 +169,65 @@ test "no column can be named twice" with scenarios {
   repeated = run_on(book, "--columns serving,100g,serving")
   expect repeated.exit_code == 2 and repeated.stdout == ""
 }
+
+const roll = """
+  nutrient Fiber
+    unit: g
+    under 1: print "none"
+    up to 2: print "a little "
+    otherwise: round to 1
+  nutrient Sodium
+    unit: mg
+    under 139: round to 5
+    otherwise: round to 100
+  ingredient bread
+    Fiber: 2 g
+    Sodium: 276 mg
+  recipe Roll
+    500 g bread
+    cooked weight: unchanged
+    serving: 50 g
+  """
+
+test "without columns, a wording keeps its last space, and an amount may round past its band"
+    with scenarios {
+  printed = """
+    Roll
+    ========================================
+    Nutrition Facts
+    Serving size                        50 g
+    ----------------------------------------
+    Amount per serving
+    Fiber                          a little\u{20}
+    Sodium                            140 mg
+    ========================================
+    Ingredients: bread
+
+    """
+  expect run_on(roll) == CommandResult { stdout: printed }
+}
+
+test "the last --columns counts, and no line of its table ends in a space" with scenarios {
+  printed = """
+    Roll
+    ========================================
+    Nutrition Facts
+    Serving size                        50 g
+    ----------------------------------------
+                                   Per 100 g
+    Fiber                          a little
+    Sodium                            300 mg
+    ========================================
+    Ingredients: bread
+
+    In a serving, before rounding:
+      Fiber     1.0000  g
+      Sodium  138.0000  mg
+
+    Weight going into a serving:
+      bread  50.0000  g
+
+    """
+  expect run_on(roll, "--columns pack --columns 100g --working")
+    == CommandResult { stdout: printed }
+}

@@ -1,4 +1,4 @@
-// Commas and semicolons in an ingredient's name.
+// Commas, semicolons and colons, in names and other text.
 import server/scenarios { CommandResult }
 import /src/helpers { fat_section, small_pantry }
 import /src/main { run_on }
@@ -92,4 +92,40 @@ test "a full-width semicolon in a name is refused" with scenarios {
     """
   message = "an ingredient's name can't have a semicolon, which would split the list"
   expect run_on(book) == refused("book.txt:12: {message}")
+}
+
+test "names, wordings and measures may have colons, in a file with tabs and CR LF" with scenarios {
+  book = """
+    \u{feff}nutrient 18:3 acids
+    \tunit : g
+    \tunder 0.1: print "none: really"
+    \totherwise : round to 0.01
+    nutrient listed as
+    \tunit: mg
+    \tunder 5: print "low: under 5"
+    \totherwise: round to 1
+    ingredient mix: seeds
+    \t18:3 acids: 9 g
+    \tListed as: 4 mg
+    recipe Sprinkle
+    \t200g   mix: seeds
+    \tcooked weight : 160 g
+    \tkeeps 18:3 acids: 0.5
+    \tmeasure: 2 scoops: level
+    \tserving: 20 g
+    """
+  printed = """
+    Sprinkle
+    ========================================
+    Nutrition Facts
+    Serving size      2 scoops: level (20 g)
+    ----------------------------------------
+    Amount per serving
+    18:3 acids                        1.13 g
+    listed as                   low: under 5
+    ========================================
+    Ingredients: mix: seeds
+
+    """
+  expect run_on("{book}\n".replace("\n", "\r\n")) == CommandResult { stdout: printed }
 }

@@ -1,7 +1,8 @@
 import big { Nat }
+import ./book { Book, SourceFile }
 import ./dish { Batch, Component, Food }
 import ./numbers { Numeral }
-import ./problems { Place }
+import ./problems { Missing, Place, Problem, Problems }
 import ./ratio { Ratio }
 import ./sections { Line, Section }
 
@@ -54,3 +55,19 @@ pub const small_pantry = """
   ingredient water
     Fat: 0 g
   """
+
+// What a file named f defines, if it has this text.
+pub fn book_of(text: Str) -> Book { Book.parse([SourceFile { name: "f", contents: text }]) }
+
+// Returns the problems that the attempt fails with, as they're printed. It's empty on success.
+pub fn problems_in<T>(attempt: fn() -> T fails Problem | Problems | Missing) -> List<Text> {
+  _ = attempt() catch failure {
+    return match failure {
+      Problem(problem) => [problem.text()]
+      Problems(found) => found.all.map(problem => problem.text())
+      Missing(missing) => fail missing
+    }
+  }
+
+  []
+}

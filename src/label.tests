@@ -1,5 +1,4 @@
-import ./book { SourceFile }
-import ./helpers { exactly, fat_section }
+import ./helpers { book_of, exactly, fat_section, problems_in }
 
 const pantry = """
   nutrient Salt
@@ -11,7 +10,7 @@ const pantry = """
   """
 
 fn labels(recipes: Str, names: List<Text> = []) -> List<Label> {
-  labels_for(Book.parse([SourceFile { name: "f", contents: "{recipes}\n{pantry}" }]), names, :plain)
+  labels_for(book_of("{recipes}\n{pantry}"), names, :plain)
 }
 
 const soups = """
@@ -46,16 +45,8 @@ expect labels_for(Book.parse([]), [], :plain) fails Missing {
   message: "the files define no nutrient",
 }
 
-fn problems_in(recipes: Str, names: List<Text> = []) -> List<Text> {
-  _ = labels(recipes, names) catch Problems(found) {
-    return found.all.map(problem => problem.text())
-  }
-
-  []
-}
-
 test "only a recipe with a serving size has a label" {
-  expect problems_in(soups, ["stock", "base"]) == [
+  expect problems_in(() => labels(soups, ["stock", "base"])) == [
     "f:6: 'base' needs a 'serving:' line for a label",
     "f:17: 'stock' is an ingredient, not a recipe",
   ]
@@ -63,7 +54,7 @@ test "only a recipe with a serving size has a label" {
 
 test "a problem that holds up several labels is reported once" {
   rest = "  cooked weight: 1 g\n  serving: 1 g\n"
-  expect problems_in("recipe a\n  1 g b\n{rest}recipe b\n  1 g a\n{rest}")
+  expect problems_in(() => labels("recipe a\n  1 g b\n{rest}recipe b\n  1 g a\n{rest}"))
     == ["f:1: circular recipe: a -> b -> a"]
 }
 
@@ -77,7 +68,7 @@ test "an ingredient isn't listed twice because one copy of its name has a soft h
       cooked weight: unchanged
       serving: 60 g
     """
-  expect problems_in(recipes) == ["f:12: 'stock' is already defined at f:1"]
+  expect problems_in(() => labels(recipes)) == ["f:12: 'stock' is already defined at f:1"]
 }
 
 // Soft hyphen, zero-width space, joiners, byte-order mark, variation selector and tag.
@@ -115,19 +106,19 @@ test "names that look the same are the same, wherever they're written" {
       cooked weight: unchanged
       serving: 100 g
     """
-  [label] = labels_for(Book.parse([SourceFile { name: "f", contents: text }]), [names[7]], :plain)
-    else panic("one was asked for")
+  [label] = labels_for(book_of(text), [names[7]], :plain) else panic("one was asked for")
   expect label.rows.flat_map(row => row.cells) == ["4 g"]
   expect label.ingredients == [Listed { name: names[1], grams: exactly("100") }]
 }
 
 test "so a name can't be defined again in a disguise" {
   name = each_disguise("stock")
-  expect problems_in("ingredient {name}") == ["f:6: 'stock' is already defined at f:1"]
+  expect problems_in(() => labels("ingredient {name}"))
+    == ["f:6: 'stock' is already defined at f:1"]
 }
 
-// Returns what's wrong with a label for 2 lb of a stock that has so much ash in each pound.
-fn ash_problems(amount: Str, unit: Str, cooked: Str) -> List<Text> {
+// A label for 2 lb of a stock that has so much ash in each pound.
+fn ashy_soup(amount: Str, unit: Str, cooked: Str) -> Label {
   text = """
     nutrient Ash
       unit: {unit}
@@ -141,15 +132,7 @@ fn ash_problems(amount: Str, unit: Str, cooked: Str) -> List<Text> {
       keeps Ash: 50%
       serving: 1 g
     """
-  _ = labels_for(
-    Book.parse([SourceFile { name: "f", contents: text }]),
-    [],
-    :plain,
-  ) catch Problems(found) {
-    return found.all.map(problem => problem.text())
-  }
-
-  []
+  labels_for(book_of(text), [], :plain)[0]
 }
 
 test "a food may be all one nutrient and no more, in each unit of weight" {
@@ -160,16 +143,16 @@ test "a food may be all one nutrient and no more, in each unit of weight" {
     ("16.0", "oz"),
     ("1.0", "lb"),
   )
-  expect ash_problems(pound, unit, "1 lb") == []
-  expect ash_problems("{pound}00000000000000000001", unit, "2 lb")
+  expect problems_in(() => ashy_soup(pound, unit, "1 lb")) == []
+  expect problems_in(() => ashy_soup("{pound}00000000000000000001", unit, "2 lb"))
     == ["f:6: 'stock' would hold more 'Ash' than it weighs"]
-  expect ash_problems(pound, unit, "0.99999999999999999999 lb")
+  expect problems_in(() => ashy_soup(pound, unit, "0.99999999999999999999 lb"))
     == ["f:9: 'soup' would hold more 'Ash' than it weighs"]
 }
 
 test "no other unit has that limit" {
   unit = each("kcal", "IU", "\u{b5}g", "mcg", "G", "grams", "mg NE")
-  expect ash_problems("999999999999", unit, "1 oz") == []
+  expect problems_in(() => ashy_soup("999999999999", unit, "1 oz")) == []
 }
 
 test "two units match just when they differ only in how mu is spelled" {
@@ -198,7 +181,7 @@ test "two units match just when they differ only in how mu is spelled" {
       cooked weight: unchanged
       serving: 100 g
     """
-  book = Book.parse([SourceFile { name: "f", contents: text }])
+  book = book_of(text)
   if own_kind == typed_kind {
     expect labels_for(book, [], :plain)[0].rows
       == [Row { name: "D", depth: 0, unit: own, amount: exactly("2"), cells: ["2 {own}"] }]
@@ -243,7 +226,7 @@ fn pie(in_mince: Str, in_pie: Str, beef: [Str] = ["40", "20", "8", "4"]) -> Labe
       {in_pie}
     {fats}
     """
-  labels_for(Book.parse([SourceFile { name: "f", contents: text }]), [], :plain)[0]
+  labels_for(book_of(text), [], :plain)[0]
 }
 
 test "a part's loss counts once at each stage, and never reaches its whole or the other parts" {
@@ -258,27 +241,22 @@ test "a part's loss counts once at each stage, and never reaches its whole or th
   expect pie(in_mince, in_pie).rows.flat_map(row => row.cells).join(", ") == amounts
 }
 
-fn pie_problems(in_mince: Str, in_pie: Str, beef: [Str]) -> List<Text> {
-  _ = pie(in_mince, in_pie, beef) catch Problems(found) {
-    return found.all.map(problem => problem.text())
-  }
-
-  []
-}
-
 test "a part may equal its whole, and parts aren't added together" {
-  expect pie_problems("", "", ["40", "40", "40", "40"]) == []
-  expect pie_problems("keeps Fat: 50%\n  keeps Saturated: 100%", "", ["40", "20", "8", "40"]) == []
+  expect problems_in(() => pie("", "", ["40", "40", "40", "40"])) == []
+  expect problems_in(() => pie("keeps Fat: 50%\n  keeps Saturated: 100%", "", [
+    "40", "20", "8", "40",
+  ])) == []
 }
 
 test "an ingredient can't have the least bit more, even if cooking then takes it away" {
-  expect pie_problems("keeps Stearic: 0%", "", ["40", "20", "20.00000000000000000001", "4"])
-    == ["f:4: 'beef' would hold more 'Stearic' than 'Saturated', which it's a part of"]
+  expect problems_in(() => pie("keeps Stearic: 0%", "", [
+    "40", "20", "20.00000000000000000001", "4",
+  ])) == ["f:4: 'beef' would hold more 'Stearic' than 'Saturated', which it's a part of"]
 }
 
 test "nor can a batch" {
   in_mince = "keeps Fat: 49.99999999999999999999%\n  keeps Saturated: 100%"
-  expect pie_problems(in_mince, "keeps Saturated: 50%", ["40", "20", "8", "4"])
+  expect problems_in(() => pie(in_mince, "keeps Saturated: 50%", ["40", "20", "8", "4"]))
     == ["f:8: 'mince' would hold more 'Saturated' than 'Fat', which it's a part of"]
 }
 
@@ -299,7 +277,7 @@ test "only a label's own recipe needs a pack, and a gap there is reported with t
       cooked weight: unchanged
       serving: 1 g
     """
-  book = Book.parse([SourceFile { name: "f", contents: "{recipes}\n{pantry}" }])
+  book = book_of("{recipes}\n{pantry}")
   expect labels_for(book, ["soup"], :table([:pack, :serving]))[0].rows[0].cells
     == ["1.0 g", "trace"]
   expect labels_for(book, ["stew"], :table([:pack])) fails Problems { all: [no_pack, no_lard] }

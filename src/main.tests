@@ -3,6 +3,7 @@
 import tasks
 import server/scenarios { CommandResult, run_command, start_command, write_file }
 import ./columns { Column }
+import ./helpers { book_of }
 
 const nutrients: Str = embed "../examples/nutrients.txt"
 const pantry: Str = embed "../examples/pantry.txt"
@@ -154,9 +155,9 @@ test "damaged input gives labels or problems, and never a panic or a hang" (
   layout: Layout = if is_full { :table(Column.all) } else { :plain }
   index = Int(position) % input.size
   if new_byte is some(byte) { input[index] = byte } else { input.truncate(index) }
-  files = [SourceFile { name: "f", contents: input.utf8_lossy() }]
+  text = input.utf8_lossy()
   answers = tasks.isolated(limits: tasks.Limits { cpu: :total(1s), memory: 1 << 28 }, () => {
-    label.labels_for(Book.parse(files), [], layout).map(one => panel.draw(one)).size catch failure {
+    label.labels_for(book_of(text), [], layout).map(one => panel.draw(one)).size catch failure {
       match failure {
         Problems(found) => found.all.size
         Missing(_) => 1

@@ -1,6 +1,5 @@
-import ./book { Book, SourceFile }
 import ./columns { Column }
-import ./helpers { exactly, fat_section }
+import ./helpers { book_of, exactly, fat_section }
 import ./ingredients { Listed }
 import ./label { labels_for }
 import ./problems { Problems }
@@ -90,7 +89,7 @@ test "a list reads as just the ingredients that went in, or else a name is refus
       cooked weight: unchanged
       serving: 1 g
     """
-  book = Book.parse([SourceFile { name: "f", contents: text }]) catch Problems(found) {
+  book = book_of(text) catch Problems(found) {
     line = if is_listed { 2 } else { 1 }
     expect semicolons.has(mark) and found.all.map(problem => problem.place.line) == [line]
     return

@@ -1,5 +1,5 @@
 import ./book { SourceFile }
-import ./helpers { exactly, fat_section }
+import ./helpers { exactly, fat_section, problems_in }
 
 const pantry = """
   {fat_section()}
@@ -14,11 +14,6 @@ fn pie(recipes: Str) -> Dish {
     SourceFile { name: "f", contents: recipes },
   ]
   dish_for(Book.parse(files), "pie")
-}
-
-fn problems_in(recipes: Str) -> List<Text> {
-  _ = pie(recipes) catch found { return found.all.map(problem => problem.text()) }
-  []
 }
 
 fn recipe(name: Str, components: [Str]) -> Text {
@@ -49,7 +44,7 @@ test "missing data is reported all at once, and never taken for zero" {
     ingredient ghee
       Fat: 99 mg
     """
-  expect problems_in(recipes).sorted() == [
+  expect problems_in(() => pie(recipes)).sorted() == [
     "f:11: 'Fat' is measured in g, not mg",
     "f:1: 'pie' needs 'cooked weight:', with a weight or 'unchanged'",
     "f:3: there's no ingredient or recipe named 'suet'",
@@ -61,17 +56,20 @@ test "missing data is reported all at once, and never taken for zero" {
 }
 
 test "a circle is spelled out" {
-  expect problems_in(recipe("pie", ["oil", "pie"])) == ["f:1: circular recipe: pie -> pie"]
+  expect problems_in(() => pie(recipe("pie", ["oil", "pie"])))
+    == ["f:1: circular recipe: pie -> pie"]
   recipes = recipe("pie", ["stock"])
     + recipe("stock", ["soup"])
     + recipe("soup", ["gravy"])
     + recipe("gravy", ["stock"])
-  expect problems_in(recipes) == ["f:10: circular recipe: gravy -> stock -> soup -> gravy"]
+  expect problems_in(() => pie(recipes))
+    == ["f:10: circular recipe: gravy -> stock -> soup -> gravy"]
 }
 
 test "gaps and circles in foods that aren't used don't matter" {
-  expect problems_in(recipe("pie", ["oil"]) + recipe("loop", ["loop", "x"]) + "ingredient lard")
-    == []
+  expect problems_in(
+    () => pie(recipe("pie", ["oil"]) + recipe("loop", ["loop", "x"]) + "ingredient lard")
+  ) == []
 }
 
 test "a cooked weight may be just 50 times what went in, or a fiftieth of it, in any unit" {
@@ -90,8 +88,8 @@ test "a cooked weight may be just 50 times what went in, or a fiftieth of it, in
       {components.1} water
       cooked weight:
     """
-  expect problems_in("{start} {at_limit}") == []
-  expect problems_in("{start} {past_limit}") is [problem]
+  expect problems_in(() => pie("{start} {at_limit}")) == []
+  expect problems_in(() => pie("{start} {past_limit}")) is [problem]
     and problem.starts_with("f:6: a cooked weight of {past_limit} is ")
 }
 
@@ -104,7 +102,7 @@ test "a greater change can be written as two recipes" {
       10 g oil
       cooked weight: 500 g
     """
-  expect problems_in(recipes) == []
+  expect problems_in(() => pie(recipes)) == []
 }
 
 test "a slip is reported along with missing data" {
@@ -116,7 +114,7 @@ test "a slip is reported along with missing data" {
     ingredient lard
       Fat: 810 g
     """
-  expect problems_in(recipes).sorted() == [
+  expect problems_in(() => pie(recipes)).sorted() == [
     "f:3: there's no ingredient or recipe named 'suet'",
     "f:4: a cooked weight of 1 mg is less than 1/50 of the 453.59337 g that went in",
     "f:6: 'lard' would hold more 'Fat' than it weighs",

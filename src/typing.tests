@@ -1,15 +1,6 @@
 // Tries the many ways that people type one thing, from a file's text to its label.
-import ./book { Book, SourceFile }
-import ./helpers { exactly, fat_section }
+import ./helpers { book_of, exactly, fat_section, problems_in }
 import ./label { Label, labels_for }
-import ./problems { Problems }
-
-fn book_of(text: Str) -> Book { Book.parse([SourceFile { name: "f", contents: text }]) }
-
-fn problems_in(text: Str) -> List<Text> {
-  _ = book_of(text) catch Problems(found) { return found.all.map(problem => problem.text()) }
-  []
-}
 
 // The label for a serving that has a gram of an ingredient with each of these listed names.
 fn mix_of(names: [Text]) -> Label {
@@ -106,7 +97,8 @@ test "any spelling of a name finds its heading, and can't define it again" (word
   label = labels_for(book_of(text), ["{used} pie"], :plain)[0]
   expect label.title == "{defined} pie" and label.ingredients[0].name == defined
   expect label.rows.map(row => "{row.name} {row.cells[0]}") == ["{defined} 4 g", "Part 2 g"]
-  expect problems_in("{text}\nrecipe {used}") == ["f:16: '{used}' is already defined at f:1"]
+  expect problems_in(() => book_of("{text}\nrecipe {used}"))
+    == ["f:16: '{used}' is already defined at f:1"]
 }
 
 // Numbers above zero, with each count of digits on either side of the point.
@@ -128,12 +120,14 @@ test "a weight is refused just when it could mean thousands of g or mg, wherever
   (number, unit) = (each(typed_numbers()), each("mg", "g", "kg", "oz", "lb"))
   weight = "{number}{each("", " ")}{unit}"
   problems = problems_in(
-    each(
-      "recipe stew\n {weight} beef",
-      "recipe stew\n cooked weight: {weight}",
-      "recipe stew\n serving: {weight}",
-      "recipe stew\n pack: {weight}",
-      "ingredient beef\n per: {weight}",
+    () => book_of(
+      each(
+        "recipe stew\n {weight} beef",
+        "recipe stew\n cooked weight: {weight}",
+        "recipe stew\n serving: {weight}",
+        "recipe stew\n pack: {weight}",
+        "ingredient beef\n per: {weight}",
+      )
     )
   )
   if reads_as_thousands(number) and unit is "mg" | "g" {
@@ -160,7 +154,7 @@ test "no other number is refused for its three places" {
       measure: {number} {unit}
       keeps Salt: 1.000
     """
-  expect problems_in(text) == []
+  expect problems_in(() => book_of(text)) == []
 }
 
 const every_kind_of_line = """
@@ -202,7 +196,7 @@ test "a note is the one mistake at the end of any line, and changes nothing on i
   number = each(1..=every_kind_of_line.lines().size)
   (space, signs) = (each(" ", "\t", "\u{a0}", "\u{3000}"), each("#", "###", "#\u{200b}"))
   note = "{space}{signs}{space}{each("", "ask the mill", `was "trace"`, "was: 2 g # or 3")}"
-  expect problems_in(with_line(number, line => "{line}{note}"))
+  expect problems_in(() => book_of(with_line(number, line => "{line}{note}")))
     == ["f:{number}: {needs_its_own_line}"]
 
   moved = with_line(number, line => "{line}\n{note}")
@@ -216,7 +210,7 @@ test "a word is refused just when all that can be seen of it is # signs" {
   name = "Red {word}{each("", " lake")}"
   text = with_line(12, _ => "  listed as: {name}")
   if word.replace("\u{ad}", "") is "#" | "##" | "###" {
-    expect problems_in(text) == ["f:12: {needs_its_own_line}"]
+    expect problems_in(() => book_of(text)) == ["f:12: {needs_its_own_line}"]
   } else {
     expect labels_for(book_of(text), [], :plain)[0].ingredients[0].name
       == name.words().list().join(" ")

@@ -15,7 +15,7 @@ test "a name can't be defined twice, even in another case or another file" {
     == ["b:2: 'CRE\u{300}ME' is already defined at a:1"]
 }
 
-test "nor can a nutrient, or its second set of bands would replace the first" {
+test "a nutrient can't be defined twice, or its second set of bands would replace the first" {
   bands = "\n unit: g\n otherwise: round to 1"
   expect problems_in(() => parsed("nutrient Trans fat{bands}", "nutrient  trans \t FAT{bands}"))
     == ["b:1: 'trans FAT' is already defined at a:1"]

@@ -58,65 +58,6 @@ test "a problem that holds up several labels is reported once" {
     == ["f:1: circular recipe: a -> b -> a"]
 }
 
-test "an ingredient isn't listed twice because one copy of its name has a soft hyphen" {
-  recipes = """
-    ingredient sto\u{ad}ck
-      Salt: 0.1 g
-    recipe soup
-      30 g stock
-      30 g sto\u{ad}ck
-      cooked weight: unchanged
-      serving: 60 g
-    """
-  expect problems_in(() => labels(recipes)) == ["f:12: 'stock' is already defined at f:1"]
-}
-
-// Soft hyphen, zero-width space, joiners, byte-order mark, variation selector and tag.
-const invisibles: [Str] = [
-  "\u{ad}",
-  "\u{200b}",
-  "\u{200c}",
-  "\u{200d}",
-  "\u{2060}",
-  "\u{feff}",
-  "\u{fe0f}",
-  "\u{e0020}",
-]
-
-// The name as it is, with an invisible character anywhere in it.
-fn each_disguise(name: Str) -> Text {
-  at = each(0..=name.size)
-  "{name[..at]}{each(invisibles)}{name[at..]}"
-}
-
-test "names that look the same are the same, wherever they're written" {
-  var names = ["A b", "A b", "A b", "A b", "A b", "A b", "C d", "C d"].map(name => "{name}")
-  changed = each(0..names.size)
-  names[changed] = each_disguise(names[changed])
-  text = """
-    nutrient {names[0]}
-      unit: g
-      otherwise: round to 1
-    ingredient {names[1]}
-      {names[2]}: 8 g
-    recipe {names[6]}
-      30 g {names[3]}
-      70 g {names[4]}
-      keeps {names[5]}: 50%
-      cooked weight: unchanged
-      serving: 100 g
-    """
-  [label] = labels_for(book_of(text), [names[7]], :plain) else panic("one was asked for")
-  expect label.rows.flat_map(row => row.cells) == ["4 g"]
-  expect label.ingredients == [Listed { name: names[1], grams: exactly("100") }]
-}
-
-test "so a name can't be defined again in a disguise" {
-  name = each_disguise("stock")
-  expect problems_in(() => labels("ingredient {name}"))
-    == ["f:6: 'stock' is already defined at f:1"]
-}
-
 // A label for 2 lb of a stock that has so much ash in each pound.
 fn ashy_soup(amount: Str, unit: Str, cooked: Str) -> Label {
   text = """
@@ -150,45 +91,9 @@ test "a food may be all one nutrient and no more, in each unit of weight" {
     == ["f:9: 'soup' would hold more 'Ash' than it weighs"]
 }
 
-test "no other unit has that limit" {
+test "a nutrient that isn't in mg, g, kg, oz or lb isn't limited by its food's weight" {
   unit = each("kcal", "IU", "\u{b5}g", "mcg", "G", "grams", "mg NE")
   expect problems_in(() => ashy_soup("999999999999", unit, "1 oz")) == []
-}
-
-test "two units match just when they differ only in how mu is spelled" {
-  // Each has the same number as the units that it matches. The last is a capital mu.
-  units: [(Str, Int)] = [
-    ("\u{b5}g", 0),
-    ("\u{3bc}g", 0),
-    ("\u{b5}g/\u{b5}l", 1),
-    ("\u{3bc}g/\u{b5}l", 1),
-    ("\u{3bc}g/\u{3bc}l", 1),
-    ("ug", 2),
-    ("mg", 3),
-    ("Mg", 4),
-    ("\u{b5}G", 5),
-    ("\u{39c}g", 6),
-  ]
-  ((own, own_kind), (typed, typed_kind)) = (each(units), each(units))
-  text = """
-    nutrient D
-      unit: {own}
-      otherwise: round to 1
-    ingredient milk
-      D: 2 {typed}
-    recipe cup
-      1 g milk
-      cooked weight: unchanged
-      serving: 100 g
-    """
-  book = book_of(text)
-  if own_kind == typed_kind {
-    expect labels_for(book, [], :plain)[0].rows
-      == [Row { name: "D", depth: 0, unit: own, amount: exactly("2"), cells: ["2 {own}"] }]
-  } else {
-    expect labels_for(book, [], :plain) fails Problems { all: [problem] }
-      and problem.text() == "f:5: 'D' is measured in {own}, not {typed}"
-  }
 }
 
 const fats = """
@@ -248,13 +153,13 @@ test "a part may equal its whole, and parts aren't added together" {
   ])) == []
 }
 
-test "an ingredient can't have the least bit more, even if cooking then takes it away" {
+test "an ingredient's part can't be the least bit over its whole, even if it's cooked away" {
   expect problems_in(() => pie("keeps Stearic: 0%", "", [
     "40", "20", "20.00000000000000000001", "4",
   ])) == ["f:4: 'beef' would hold more 'Stearic' than 'Saturated', which it's a part of"]
 }
 
-test "nor can a batch" {
+test "a batch can't have the least bit more of a part than of its whole" {
   in_mince = "keeps Fat: 49.99999999999999999999%\n  keeps Saturated: 100%"
   expect problems_in(() => pie(in_mince, "keeps Saturated: 50%", ["40", "20", "8", "4"]))
     == ["f:8: 'mince' would hold more 'Saturated' than 'Fat', which it's a part of"]

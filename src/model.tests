@@ -266,7 +266,10 @@ test "every label agrees with the model" (kitchen: Kitchen, columns: List<Column
 
 // With only these few numbers, weights often tie, and amounts often land exactly on the edge of a
 // band or halfway between two steps.
-test "so does one whose weights are all 1 g or 2 g" (generated: Kitchen, columns: List<Column>) {
+test "a label whose weights are all 1 g or 2 g agrees with the model" (
+  generated: Kitchen,
+  columns: List<Column>,
+) {
   var kitchen = Kitchen {
     ..generated,
     mixes_units: false,

@@ -50,7 +50,7 @@ test "what a nutrient is a part of can be anywhere in its section, but only once
 expect problems_in(() => nutrient_of(["part of:"]))
   == ["f:2: expected a nutrient, as in 'part of: Fat'"]
 
-test "a daily value can be anywhere too, and only once, however mu is spelled" {
+test "a daily value can be anywhere in its section, but only once, however mu is spelled" {
   var lines: List<Str> = ["unit: \u{b5}g", "under 1: round to 0.1", "otherwise: round to 1"]
   lines.insert(each(0..=3), each("daily value: 2.5 \u{b5}g", "daily value : 2.50\u{3bc}g"))
   expect nutrient_of(lines).daily_value == exactly("2.5")

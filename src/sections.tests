@@ -19,7 +19,7 @@ test "a control character or a direction mark is refused, even if it's whitespac
   expect outline("recipe toast{mark}  5 g butter") == "f:1: this line has a control character"
 }
 
-test "a comment may have one, unless it could end a line" {
+test "a comment may have a control character, unless it could end a line" {
   expect outline("# a{each("\u{0}", "\u{202e}")}b\nc") == "c[]"
   expect outline("# a{each(line_ends[2..])}b\nc") == "f:1: this line has a control character"
 }

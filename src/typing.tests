@@ -1,6 +1,9 @@
 // Tries the many ways that people type one thing, from a file's text to its label.
 import ./helpers { book_of, exactly, fat_section, problems_in }
+import ./ingredients { Listed }
 import ./label { Label, labels_for }
+import ./problems { Problems }
+import ./row { Row }
 
 // The label for a serving that has a gram of an ingredient with each of these listed names.
 fn mix_of(names: [Text]) -> Label {
@@ -101,6 +104,103 @@ test "any spelling of a name finds its heading, and can't define it again" (word
     == ["f:16: '{used}' is already defined at f:1"]
 }
 
+// Soft hyphen, zero-width space, joiners, byte-order mark, variation selector and tag.
+const invisibles: [Str] = [
+  "\u{ad}",
+  "\u{200b}",
+  "\u{200c}",
+  "\u{200d}",
+  "\u{2060}",
+  "\u{feff}",
+  "\u{fe0f}",
+  "\u{e0020}",
+]
+
+// The name as it is, with an invisible character anywhere in it.
+fn each_disguise(name: Str) -> Text {
+  at = each(0..=name.size)
+  "{name[..at]}{each(invisibles)}{name[at..]}"
+}
+
+test "names that look the same are the same, wherever they're written" {
+  var names = ["A b", "A b", "A b", "A b", "A b", "A b", "C d", "C d"].map(name => "{name}")
+  changed = each(0..names.size)
+  names[changed] = each_disguise(names[changed])
+  text = """
+    nutrient {names[0]}
+      unit: g
+      otherwise: round to 1
+    ingredient {names[1]}
+      {names[2]}: 8 g
+    recipe {names[6]}
+      30 g {names[3]}
+      70 g {names[4]}
+      keeps {names[5]}: 50%
+      cooked weight: unchanged
+      serving: 100 g
+    """
+  [label] = labels_for(book_of(text), [names[7]], :plain) else panic("one was asked for")
+  expect label.rows.flat_map(row => row.cells) == ["4 g"]
+  expect label.ingredients == [Listed { name: names[1], grams: exactly("100") }]
+}
+
+test "an invisible character doesn't let a name be defined again" {
+  name = each_disguise("stock")
+  expect problems_in(() => book_of("ingredient {name}\ningredient stock"))
+    == ["f:2: 'stock' is already defined at f:1"]
+}
+
+test "an ingredient isn't listed twice because one copy of its name has a soft hyphen" {
+  text = """
+    ingredient sto\u{ad}ck
+      Salt: 0.1 g
+    recipe soup
+      30 g stock
+      30 g sto\u{ad}ck
+      cooked weight: unchanged
+      serving: 60 g
+    ingredient stock
+      Salt: 0.1 g
+    """
+  expect problems_in(() => book_of(text)) == ["f:8: 'stock' is already defined at f:1"]
+}
+
+test "two units match just when they differ only in how mu is spelled" {
+  // Each has the same number as the units that it matches. The last is a capital mu.
+  units: [(Str, Int)] = [
+    ("\u{b5}g", 0),
+    ("\u{3bc}g", 0),
+    ("\u{b5}g/\u{b5}l", 1),
+    ("\u{3bc}g/\u{b5}l", 1),
+    ("\u{3bc}g/\u{3bc}l", 1),
+    ("ug", 2),
+    ("mg", 3),
+    ("Mg", 4),
+    ("\u{b5}G", 5),
+    ("\u{39c}g", 6),
+  ]
+  ((own, own_kind), (typed, typed_kind)) = (each(units), each(units))
+  text = """
+    nutrient D
+      unit: {own}
+      otherwise: round to 1
+    ingredient milk
+      D: 2 {typed}
+    recipe cup
+      1 g milk
+      cooked weight: unchanged
+      serving: 100 g
+    """
+  book = book_of(text)
+  if own_kind == typed_kind {
+    expect labels_for(book, [], :plain)[0].rows
+      == [Row { name: "D", depth: 0, unit: own, amount: exactly("2"), cells: ["2 {own}"] }]
+  } else {
+    expect labels_for(book, [], :plain) fails Problems { all: [problem] }
+      and problem.text() == "f:5: 'D' is measured in {own}, not {typed}"
+  }
+}
+
 // Numbers above zero, with each count of digits on either side of the point.
 fn typed_numbers() -> List<Text> {
   wholes: [Str] = ["0", "1", "9", "00", "01", "10", "99", "012", "100", "1200"]
@@ -138,7 +238,7 @@ test "a weight is refused just when it could mean thousands of g or mg, wherever
   }
 }
 
-test "no other number is refused for its three places" {
+test "only a weight is refused for its three places" {
   (number, unit) = (each(typed_numbers()), each("mg", "g"))
   text = """
     nutrient Salt

@@ -1,7 +1,7 @@
 // Plants missing data, unknown names, circles and slips in generated recipes. Each one that a label
 // depends on has to be reported at its own line, and the others mustn't change any label.
 import ./book { Book, SourceFile }
-import ./kitchen { Kitchen, Measure, Weight, name, nutrient_names }
+import ./kitchen { Kitchen, Weight, WeightUnit, is_raw, name, nutrient_count, nutrient_names }
 import ./label
 import ./model { expect_label, is_over_its_whole, is_overfull }
 import ./problems { Missing, Problem, Problems }
@@ -22,9 +22,9 @@ fn used_by(kitchen: Kitchen, foods: [Int]) -> Set<Int> {
 fn gaps_in(kitchen: Kitchen, food: Int) -> List<(Text, Text)> {
   var gaps = List<(Text, Text)>()
   if kitchen.has(food, :undefined) { return gaps }
-  heading = "{if food < 3 { "ingredient" } else { "recipe" }} {name(food)}"
+  heading = "{if is_raw(food) { "ingredient" } else { "recipe" }} {name(food)}"
   if kitchen.has(food, :unknown_nutrient) {
-    line = if food < 3 { "zinc: 1 mg" } else { "keeps zinc: 1" }
+    line = if is_raw(food) { "zinc: 1 mg" } else { "keeps zinc: 1" }
     gaps.push((line, "there's no nutrient named 'zinc'"))
   }
 
@@ -35,12 +35,13 @@ fn gaps_in(kitchen: Kitchen, food: Int) -> List<(Text, Text)> {
     gaps.push((line, "there's no ingredient or recipe named '{used}'"))
   }
 
-  if food < 3 {
+  if is_raw(food) {
     for at, nutrient in nutrient_names {
       if kitchen.has(food, :no_value(at)) {
         gaps.push((heading, "'{name(food)}' has no value for '{nutrient}'"))
       } else if kitchen.has(food, :wrong_unit(at)) {
-        message = "'{nutrient}' is measured in {kitchen.unit(at)}, not {kitchen.wrong_unit(at)}"
+        message =
+          "'{nutrient}' is measured in {kitchen.nutrient_unit(at)}, not {kitchen.wrong_unit(at)}"
         gaps.push((kitchen.value_line(food, at), message))
       } else if is_overfull(kitchen, food, at) {
         gaps.push((kitchen.value_line(food, at), overfull_message(food, at)))
@@ -93,8 +94,9 @@ fn needed_for(kitchen: Kitchen, foods: [Int]) -> Set<Int> {
 
 fn is_in_circle(kitchen: Kitchen, food: Int) -> Bool { used_by(kitchen, [food]).has(food) }
 
+// Finds each batch that has more of a nutrient than it weighs, or more of a part than of its whole.
 // A label's batches are only worked out if nothing else is wrong with it.
-fn overfull_batches(kitchen: Kitchen, asked: [Int]) -> List<(Text, Text)> {
+fn impossible_batches(kitchen: Kitchen, asked: [Int]) -> List<(Text, Text)> {
   sound = asked.filter(label => {
     needed_for(kitchen, [label])
       .all(food => gaps_in(kitchen, food).is_empty() and not is_in_circle(kitchen, food))
@@ -102,14 +104,13 @@ fn overfull_batches(kitchen: Kitchen, asked: [Int]) -> List<(Text, Text)> {
 
   var slips = List<(Text, Text)>()
   for food in needed_for(kitchen, sound) {
-    for nutrient in 0..3 {
-      if food >= 3 and is_overfull(kitchen, food, nutrient) {
+    if is_raw(food) { continue }
+    for nutrient in 0..nutrient_count {
+      if is_overfull(kitchen, food, nutrient) {
         slips.push((kitchen.cooked_line(food), overfull_message(food, nutrient)))
       }
 
-      if food >= 3
-          and kitchen.whole(nutrient) is some(whole)
-          and is_over_its_whole(kitchen, food, nutrient) {
+      if kitchen.whole(nutrient) is some(whole) and is_over_its_whole(kitchen, food, nutrient) {
         slips.push((kitchen.cooked_line(food), part_message(food, nutrient, whole)))
       }
     }
@@ -138,7 +139,7 @@ fn expect_circle(kitchen: Kitchen, needed: Set<Int>, line: Str, names: Str) {
 // Asks for these foods' labels by these names, and expects all of them, or else just what's wrong.
 fn expect_outcome(kitchen: Kitchen, asked: [Int], names: [Text]) {
   needed = needed_for(kitchen, asked)
-  gaps = needed.keys().flat_map(food => gaps_in(kitchen, food)) + overfull_batches(kitchen, asked)
+  gaps = needed.keys().flat_map(food => gaps_in(kitchen, food)) + impossible_batches(kitchen, asked)
   is_circular = needed.any(food => is_in_circle(kitchen, food))
 
   files = kitchen.files()
@@ -192,12 +193,12 @@ test "a label that's asked for by name only depends on its own components" (gene
 // exactly on it.
 test "a batch is refused just when it holds more of a nutrient than it weighs" (
   generated: Kitchen,
-  measure: Measure,
+  unit: WeightUnit,
 ) {
   var kitchen = Kitchen { ..generated, flaws: [] }.without_slips()
-  per = Weight { count: 2, measure }
-  unit = kitchen.measure(per)
-  for edit scale in kitchen.scales { scale.unit = unit }
+  per = Weight { count: 2, unit }
+  written_unit = kitchen.weight_unit(per)
+  for edit scale in kitchen.scales { scale.unit = written_unit }
   for edit raw in kitchen.raws {
     raw.per = per
     for edit value in raw.values { value %= 3 }

@@ -1,21 +1,27 @@
 // A small set of nutrients, ingredients and recipes that a test can generate, and write as files.
 import ./book { SourceFile }
 
+pub const nutrient_count = 3
+pub const nutrient_names: [Str; nutrient_count] = ["fat", "Iron", "trace oils"]
+
+pub const raw_count = 3
+const raw_names: [Str; raw_count] = ["Oil", "beans", "rice"]
+
 pub type Count = Int where 1 <= it <= 12
-pub type NutrientNumber = Int where 0 <= it <= 2
+pub type NutrientNumber = Int where 0 <= it < nutrient_count
 pub type Percent = Int where 0 <= it <= 100
 
 // One of these weighs `top` / `bottom` grams.
-pub table Measure | top: Int   | bottom: Int {
-  g               | 1          | 1
-  tenths          | 1          | 10
-  mg              | 1          | 1000
-  kg              | 1000       | 1
-  oz              | 45_359_237 | 1_600_000
-  lb              | 45_359_237 | 100_000
+pub table WeightUnit | top: Int   | bottom: Int {
+  g                  | 1          | 1
+  tenths             | 1          | 10
+  mg                 | 1          | 1000
+  kg                 | 1000       | 1
+  oz                 | 45_359_237 | 1_600_000
+  lb                 | 45_359_237 | 100_000
 }
 
-pub data Weight { count: Count, measure: Measure }
+pub data Weight { count: Count, unit: WeightUnit }
 
 // A band ends `rise` halves above the one before it. With no step, it prints a wording.
 pub data Band { rise: Count, is_included: Bool, step: Step? }
@@ -30,10 +36,10 @@ pub table Step | text: Str | hundredths: Int | places: Size {
 
 pub type Bands = List<Band> where it.size <= 3
 
-// A nutrient's unit is a measure, or else one that the program doesn't take for a weight. A
+// A nutrient's unit is a WeightUnit, or else one that the program doesn't take for a weight. A
 // part has its whole's unit instead. The last nutrient is a part of the first if it `is_outer`.
 pub data Scale {
-  unit: Measure?,
+  unit: WeightUnit?,
   bands: Bands,
   otherwise: Step?,
   is_part: Bool,
@@ -56,15 +62,15 @@ pub table Listing    | words: Str {
 }
 
 // A raw ingredient, with a value for each nutrient.
-pub data Raw { per: Weight?, values: [u8; 3], listing: Listing? }
+pub data Raw { per: Weight?, values: [u8; nutrient_count], listing: Listing? }
 
 // A component picks any raw ingredient or earlier stage. With no cooked weight, it's unchanged.
 pub data Stage {
   components: Components,
   cooked: Weight?,
-  kept: [Percent?; 3],
+  kept: [Percent?; nutrient_count],
   serving: Weight?,
-  has_measure: Bool,
+  has_measure: Bool,  // whether it has a `measure:` line
   pack: Weight?,
 }
 
@@ -85,10 +91,10 @@ pub type Flaw =
 // Each flaw picks the food that has it.
 pub type Flaws = List<(u8, Flaw)> where it.size <= 4
 
-// Foods are numbered with the three raw ingredients first.
+// Foods are numbered with the raw ingredients first.
 pub data Kitchen {
-  scales: [Scale; 3],
-  raws: [Raw; 3],
+  scales: [Scale; nutrient_count],
+  raws: [Raw; raw_count],
   stages: Stages,
   last_serving: Weight,  // for the last stage, if it has none of its own
   mixes_units: Bool,     // If not, every weight is in whole grams.
@@ -96,16 +102,18 @@ pub data Kitchen {
   flaws: Flaws,
 }
 
-pub const nutrient_names: List<Text> = ["fat", "Iron", "trace oils"]
+pub fn is_raw(food: Int) -> Bool { food < raw_count }
 
 pub fn name(food: Int) -> Text {
-  if food < 3 { ["Oil", "beans", "rice"][food] } else { "stage {food}" }
+  if is_raw(food) { raw_names[food] } else { "stage {food}" }
 }
 
-pub fn Kitchen.food_count(self) -> Int { @stages.size + 3 }
+pub fn Kitchen.food_count(self) -> Int { raw_count + @stages.size }
 
-pub fn Kitchen.measure(self, weight: Weight) -> Measure {
-  if @mixes_units { weight.measure } else { :g }
+pub fn Kitchen.stage(self, food: Int) -> read Stage { @stages[food - raw_count] }
+
+pub fn Kitchen.weight_unit(self, weight: Weight) -> WeightUnit {
+  if @mixes_units { weight.unit } else { :g }
 }
 
 pub fn Kitchen.whole(self, nutrient: Int) -> Int? {
@@ -125,24 +133,24 @@ pub fn Kitchen.outermost(self, nutrient: Int) -> Int {
 
 // The nearest `keeps` line counts, going outward from the nutrient.
 pub fn Kitchen.percent_kept(self, food: Int, nutrient: Int) -> Percent {
-  @lineage(nutrient).filter_map(one => @stages[food - 3].kept[one]).first() else 100
+  @lineage(nutrient).filter_map(one => @stage(food).kept[one]).first() else 100
 }
 
-pub fn Kitchen.unit(self, nutrient: Int) -> Text {
+pub fn Kitchen.nutrient_unit(self, nutrient: Int) -> Text {
   match @scales[@outermost(nutrient)].unit {
     some(:tenths) => "dg"
-    some(measure) => measure.name
+    some(unit) => unit.name
     none => ["kcal", "\u{b5}g", "IU"][@outermost(nutrient)]
   }
 }
 
 pub fn Kitchen.wrong_unit(self, nutrient: Int) -> Text {
-  if @unit(nutrient) == "g" { "mg" } else { "g" }
+  if @nutrient_unit(nutrient) == "g" { "mg" } else { "g" }
 }
 
 pub fn Kitchen.nanograms(self, weight: Weight) -> Int {
-  measure = @measure(weight)
-  weight.count * (measure.top * 1_000_000_000 / measure.bottom)
+  unit = @weight_unit(weight)
+  weight.count * (unit.top * 1_000_000_000 / unit.bottom)
 }
 
 fn Kitchen.flaws_of(self, food: Int) -> List<Flaw> {
@@ -152,11 +160,11 @@ fn Kitchen.flaws_of(self, food: Int) -> List<Flaw> {
 pub fn Kitchen.has(self, food: Int, flaw: Flaw) -> Bool { @flaws_of(food).has(flaw) }
 
 pub fn Kitchen.components(self, food: Int) -> List<(Int, Weight)> {
-  if food < 3 or @has(food, :undefined) or @has(food, :no_components) { return [] }
-  var components = @stages[food - 3].components.map(((pick, weight)) => (Int(pick) % food, weight))
+  if is_raw(food) or @has(food, :undefined) or @has(food, :no_components) { return [] }
+  var components = @stage(food).components.map(((pick, weight)) => (Int(pick) % food, weight))
   for flaw in @flaws_of(food) {
     :extra_component(pick) = flaw else continue
-    components.push((Int(pick) % @food_count(), Weight { count: 1, measure: :g }))
+    components.push((Int(pick) % @food_count(), Weight { count: 1, unit: :g }))
   }
 
   components
@@ -170,7 +178,7 @@ pub fn Kitchen.nanograms_in(self, food: Int) -> Int {
 // them.
 pub fn Kitchen.unlikely_weight(self, food: Int) -> Weight? {
   if @components(food).is_empty() or @has(food, :no_cooked_weight) { return none }
-  cooked = try @stages[food - 3].cooked
+  cooked = try @stage(food).cooked
   (before, after) = (@nanograms_in(food), @nanograms(cooked))
   if after > 50 * before or 50 * after < before { cooked } else { none }
 }
@@ -178,11 +186,11 @@ pub fn Kitchen.unlikely_weight(self, food: Int) -> Weight? {
 // Lowers each part's values and shares to its whole's.
 pub fn Kitchen.with_parts_in_bounds(self) -> Kitchen {
   var mended = self
-  for part in 0..3 {
+  for part in 0..nutrient_count {
     whole = @whole(part) else continue
     for edit raw in mended.raws { raw.values[part] = min(raw.values[part], raw.values[whole]) }
     for at, stage in @stages {
-      most = mended.percent_kept(at + 3, whole)
+      most = mended.percent_kept(raw_count + at, whole)
       mended.stages[at].kept[part] = stage.kept[part].map(own => min(own, most))
     }
   }
@@ -196,23 +204,23 @@ pub fn Kitchen.with_parts_in_bounds(self) -> Kitchen {
 pub fn Kitchen.without_slips(self) -> Kitchen {
   var mended = @with_parts_in_bounds()
   for edit scale in mended.scales { scale.unit = none }
-  for food in 3..@food_count() {
+  for food in raw_count..@food_count() {
     cooked = @unlikely_weight(food) else continue
     (_, heaviest) = @components(food).max_by(((_, weight)) => @nanograms(weight)) else continue
-    mended.stages[food - 3].cooked = Weight { ..cooked, measure: heaviest.measure }
+    mended.stages[food - raw_count].cooked = Weight { ..cooked, unit: heaviest.unit }
   }
 
   mended
 }
 
 pub fn Kitchen.serving(self, food: Int) -> Weight? {
-  if food < 3 or @has(food, :undefined) { return none }
-  @stages[food - 3].serving else if food == @food_count() - 1 { @last_serving } else { none }
+  if is_raw(food) or @has(food, :undefined) { return none }
+  @stage(food).serving else if food == @food_count() - 1 { @last_serving } else { none }
 }
 
 // A pack that's drawn lighter than its serving is just one serving, as the program refuses less.
 pub fn Kitchen.pack(self, food: Int) -> Weight? {
-  drawn = try @stages[food - 3].pack
+  drawn = try @stage(food).pack
   if @serving(food) is some(serving) and @nanograms(drawn) < @nanograms(serving) {
     serving
   } else {
@@ -230,14 +238,14 @@ pub fn Kitchen.written_order(self) -> List<Int> {
 fn Kitchen.is_in_first_file(self, food: Int) -> Bool { (@first_file >> food) % 2 == 1 }
 
 pub fn Kitchen.weight_text(self, weight: Weight) -> Text {
-  measure = @measure(weight)
-  if measure is :tenths { return "{weight.count / 10}.{weight.count % 10} g" }
-  "{weight.count} {measure.name}"
+  unit = @weight_unit(weight)
+  if unit is :tenths { return "{weight.count / 10}.{weight.count % 10} g" }
+  "{weight.count} {unit.name}"
 }
 
 pub fn Kitchen.value_line(self, food: Int, nutrient: Int) -> Text {
   is_wrong = @has(food, :wrong_unit(nutrient))
-  unit = if is_wrong { @wrong_unit(nutrient) } else { @unit(nutrient) }
+  unit = if is_wrong { @wrong_unit(nutrient) } else { @nutrient_unit(nutrient) }
   "{nutrient_names[nutrient].upper_ascii()}: {@raws[food].values[nutrient]} {unit}"
 }
 
@@ -245,7 +253,7 @@ pub fn Kitchen.value_line(self, food: Int, nutrient: Int) -> Text {
 fn Kitchen.raw_section(self, food: Int) -> Text {
   raw = @raws[food]
   var text = "ingredient {name(food)}\n"
-  for nutrient in reverse 0..3 {
+  for nutrient in reverse 0..nutrient_count {
     if nutrient == food and raw.listing is some(listing) { text += " listed as: {listing.words}\n" }
     if not @has(food, :no_value(nutrient)) { text += " {@value_line(food, nutrient)}\n" }
   }
@@ -256,11 +264,11 @@ fn Kitchen.raw_section(self, food: Int) -> Text {
 }
 
 pub fn Kitchen.cooked_line(self, food: Int) -> Text {
-  "cooked weight: {@stages[food - 3].cooked.map(weight => @weight_text(weight)) else "unchanged"}"
+  "cooked weight: {@stage(food).cooked.map(weight => @weight_text(weight)) else "unchanged"}"
 }
 
 fn Kitchen.recipe_section(self, food: Int) -> Text {
-  stage = @stages[food - 3]
+  stage = @stage(food)
   var text = "recipe {name(food)}\n"
   if stage.has_measure { text += " measure: {food} cups\n" }
   if @pack(food) is some(weight) { text += " pack: {@weight_text(weight)}\n" }
@@ -270,7 +278,7 @@ fn Kitchen.recipe_section(self, food: Int) -> Text {
 
   if not @has(food, :no_cooked_weight) { text += " {@cooked_line(food)}\n" }
   if @has(food, :unknown_nutrient) { text += " keeps zinc: 1\n" }
-  for nutrient in reverse 0..3 {
+  for nutrient in reverse 0..nutrient_count {
     percent = stage.kept[nutrient] else continue
     share = if food % 2 == 0 {
       "{percent}%"
@@ -287,7 +295,7 @@ fn Kitchen.recipe_section(self, food: Int) -> Text {
 
 fn Kitchen.nutrient_section(self, nutrient: Int) -> Text {
   scale = @scales[nutrient]
-  var text = "nutrient {nutrient_names[nutrient]}\n unit: {@unit(nutrient)}\n", halves = 0
+  var text = "nutrient {nutrient_names[nutrient]}\n unit: {@nutrient_unit(nutrient)}\n", halves = 0
   for at, band in scale.bands {
     halves += band.rise
     text += " {if band.is_included { "up to" } else { "under" }} {halves / 2}.{halves % 2 * 5}: "
@@ -295,7 +303,10 @@ fn Kitchen.nutrient_section(self, nutrient: Int) -> Text {
   }
 
   text += " otherwise: " + style_text(scale.otherwise, nutrient, scale.bands.size)
-  if scale.daily_value is some(amount) { text += " daily value: {amount} {@unit(nutrient)}\n" }
+  if scale.daily_value is some(amount) {
+    text += " daily value: {amount} {@nutrient_unit(nutrient)}\n"
+  }
+
   if @whole(nutrient) is some(whole) { text += " part of: {nutrient_names[whole].upper_ascii()}\n" }
   text
 }
@@ -310,11 +321,11 @@ pub fn Kitchen.files(self) -> List<SourceFile> {
   var files: List<SourceFile> = ["a", "b"].map(file => SourceFile { name: file, contents: "" })
   for food in @written_order() {
     if @has(food, :undefined) { continue }
-    section = if food < 3 { @raw_section(food) } else { @recipe_section(food) }
+    section = if is_raw(food) { @raw_section(food) } else { @recipe_section(food) }
     files[if @is_in_first_file(food) { 0 } else { 1 }].contents += section
   }
 
-  for nutrient in 0..3 {
+  for nutrient in 0..nutrient_count {
     files[min(nutrient, 1)].contents += @nutrient_section(nutrient)
   }
 

@@ -4,7 +4,10 @@
 import big { Nat }
 import ./book { Book }
 import ./columns { Column }
-import ./kitchen { Band, Kitchen, Listing, Step, Weight, name, nutrient_names, wording }
+import ./kitchen {
+  Band, Kitchen, Listing, Step, Weight, is_raw, name, nutrient_count, nutrient_names, raw_count,
+  wording,
+}
 import ./label { Label }
 import ./panel
 import ./problems { Problems }
@@ -32,8 +35,8 @@ fn Exact.compare(self, other: Exact) -> Int {
 fn Exact.is_same_as(self, ratio: Ratio) -> Bool { @top.mul(ratio.bottom) == ratio.top.mul(@bottom) }
 
 fn grams_of(kitchen: Kitchen, weight: Weight) -> Exact {
-  measure = kitchen.measure(weight)
-  exact(weight.count * measure.top, measure.bottom)
+  unit = kitchen.weight_unit(weight)
+  exact(weight.count * unit.top, unit.bottom)
 }
 
 // A serving's weight of each raw ingredient, and its amount of each nutrient.
@@ -42,7 +45,7 @@ data Totals { grams: List<Exact>, amounts: List<Exact> }
 // `grams` of this food are in the serving. `kept` is the share of each nutrient that survives the
 // stages above it.
 fn follow(kitchen: Kitchen, food: Int, grams: Exact, kept: [Exact], edit totals: Totals) {
-  if food < 3 {
+  if is_raw(food) {
     raw = kitchen.raws[food]
     per = raw.per.map(weight => grams_of(kitchen, weight)) else exact(100)
     totals.grams[food].add(grams)
@@ -53,11 +56,14 @@ fn follow(kitchen: Kitchen, food: Int, grams: Exact, kept: [Exact], edit totals:
     return
   }
 
-  stage = kitchen.stages[food - 3]
+  stage = kitchen.stage(food)
   var going_in = exact(0)
   for (_, weight) in kitchen.components(food) { going_in.add(grams_of(kitchen, weight)) }
   cooked = stage.cooked.map(weight => grams_of(kitchen, weight)) else going_in
-  still_kept = List.filled_by(3, at => kept[at].scaled(exact(kitchen.percent_kept(food, at), 100)))
+  still_kept = List.filled_by(
+    nutrient_count,
+    at => kept[at].scaled(exact(kitchen.percent_kept(food, at), 100)),
+  )
   for (component, weight) in kitchen.components(food) {
     used = grams.scaled(grams_of(kitchen, weight), over: cooked)
     follow(kitchen, component, used, still_kept, edit totals)
@@ -65,8 +71,12 @@ fn follow(kitchen: Kitchen, food: Int, grams: Exact, kept: [Exact], edit totals:
 }
 
 fn totals_in(kitchen: Kitchen, food: Int, grams: Exact) -> Totals {
-  var totals = Totals { grams: List.filled(3, exact(0)), amounts: List.filled(3, exact(0)) }
-  follow(kitchen, food, grams, List.filled(3, exact(1)), edit totals)
+  var totals = Totals {
+    grams: List.filled(raw_count, exact(0)),
+    amounts: List.filled(nutrient_count, exact(0)),
+  }
+
+  follow(kitchen, food, grams, List.filled(nutrient_count, exact(1)), edit totals)
   totals
 }
 
@@ -93,7 +103,8 @@ fn printed(kitchen: Kitchen, nutrient: Int, amount: Exact) -> Text {
   }
 
   step = if band < scale.bands.size { scale.bands[band].step } else { scale.otherwise }
-  step.map(one => "{rounded(amount, one)} {kitchen.unit(nutrient)}") else wording(nutrient, band)
+  step.map(one => "{rounded(amount, one)} {kitchen.nutrient_unit(nutrient)}")
+    else wording(nutrient, band)
 }
 
 fn divide(top: Nat, bottom: Nat) -> big.NatDivision {
@@ -138,7 +149,7 @@ fn capital_pairs(text: Str) -> Int {
 
 // Each name that a shopper reads, with the weight of all that goes by it, heaviest first.
 fn ranking(kitchen: Kitchen, grams: [Exact]) -> List<(Text, Exact)> {
-  used = [0, 1, 2].filter(raw => not grams[raw].top.is_zero())
+  used = List.filled_by(raw_count, raw => raw).filter(raw => not grams[raw].top.is_zero())
   var ranked = List<(Text, Exact)>()
   for plain in Set.of(used.map(raw => plain_name(kitchen, raw))).keys().sorted() {
     alike = used.filter(raw => plain_name(kitchen, raw) == plain)
@@ -162,7 +173,7 @@ pub fn expect_label(kitchen: Kitchen, food: Int, actual: Label) {
   for rank, item in ranked { expect item.1.is_same_as(actual.ingredients[rank].grams) }
 
   var size = kitchen.weight_text(serving)
-  if kitchen.stages[food - 3].has_measure { size = "{food} cups ({size})" }
+  if kitchen.stage(food).has_measure { size = "{food} cups ({size})" }
   var lines: List<Text> = [name(food), "Nutrition Facts", "Serving size {size}"]
   if kitchen.pack(food) is some(pack) {
     lines.push("Servings per pack {count_of(kitchen.nanograms(pack), kitchen.nanograms(serving))}")
@@ -215,7 +226,7 @@ fn column_of(kitchen: Kitchen, food: Int, column: Column) -> List<Text> {
 
 // Builds the table from the left, a column at a time, and expects it to the very space.
 fn expect_columns(kitchen: Kitchen, food: Int, columns: [Column], drawn: Str, plain: Str) {
-  var names: List<Text> = [""], cells = List<Text>.filled(4, "")
+  var names: List<Text> = [""], cells = List<Text>.filled(1 + nutrient_count, "")
   for at, nutrient in nutrient_names {
     names.push("  ".repeat(kitchen.lineage(at).size - 1) + nutrient)
   }
@@ -226,7 +237,7 @@ fn expect_columns(kitchen: Kitchen, food: Int, columns: [Column], drawn: Str, pl
   }
 
   width = max(40, longest(names) + longest(cells))
-  table = List.filled_by(4, at => {
+  table = List.filled_by(names.size, at => {
     "{(names[at] + cells[at].pad_start(width - names[at].char_count())).trim_end()}"
   })
 
@@ -277,7 +288,7 @@ test "a label whose weights are all 1 g or 2 g agrees with the model" (
   }
 
   for edit raw in kitchen.raws {
-    raw.per = Weight { count: 2, measure: :g }
+    raw.per = Weight { count: 2, unit: :g }
     for edit value in raw.values { value %= 6 }
   }
 

@@ -3,8 +3,10 @@
 import tasks
 import server/scenarios { CommandResult, run_command, start_command, write_file }
 import ./columns { Column }
+import ./end_to_end/outcomes { label_text }
 import ./helpers { book_of }
 
+const porridge: Str = embed "../examples/first/porridge.txt"
 const nutrients: Str = embed "../examples/nutrients.txt"
 const pantry: Str = embed "../examples/pantry.txt"
 const lasagna: Str = embed "../examples/lasagna.txt"
@@ -13,6 +15,21 @@ pub const chili: Str = embed "../examples/pack/chili.txt"
 fn with_examples(scene: fn()) {
   files = [("nutrients", nutrients), ("pantry", pantry), ("lasagna", lasagna)]
   scenarios.run(main, autostart: false, files: files.map(x => (x.0, x.1.bytes)), scene)
+}
+
+// Runs the tool on one file, named book.txt.
+pub fn run_on(book: Str, options: Str = "") -> CommandResult {
+  var outcome: CommandResult? = none
+  scenarios.run(main, autostart: false, files: [("book.txt", book.bytes)], () => {
+    outcome = run_command("{options} book.txt".trim())
+  })
+
+  outcome else panic("the command has run")
+}
+
+test "the README's first example prints the label that it shows" with scenarios {
+  printed = label_text("Porridge", "200 g", ("Fat", "10.0 g"), "milk, oats")
+  expect run_on(porridge) == CommandResult { stdout: printed }
 }
 
 // Worked out apart from the program. Butter only outweighs parmesan when both sauces are counted.
@@ -133,16 +150,6 @@ test "a reader that goes away ends the tool with 141" with scenarios {
     process.close_output()
     expect process.wait_for_exit(1m) == 141
   })
-}
-
-// Runs the tool on one file, named book.txt.
-pub fn run_on(book: Str, options: Str = "") -> CommandResult {
-  var outcome: CommandResult? = none
-  scenarios.run(main, autostart: false, files: [("book.txt", book.bytes)], () => {
-    outcome = run_command("{options} book.txt".trim())
-  })
-
-  outcome else panic("the command has run")
 }
 
 // Changes one byte of the examples, or truncates them there.
